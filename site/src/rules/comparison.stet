@@ -1,0 +1,77 @@
+// Compares a street's signs with its orders, at every place and every minute of the week.
+import ./hours { week_minutes }
+import ./kerb { Distance, Span, is_covered, next_end, restrictions_at }
+import ./restriction { Restriction, access_at, next_change }
+import ./runs { Run }
+import ./street { Reading, Street }
+
+pub type Period = Run<Reading>
+
+// A length of kerb along which the whole week reads the same.
+pub data Section { span: Span, periods: List<Period> }
+
+pub table Verdict | label: Str {
+  agrees          | "Agrees"
+  differs         | "Differs"
+  unsurveyed      | "Not surveyed"
+}
+
+pub fn Section.verdict(self) -> Verdict {
+  if @periods.any(period => period.value.signed is none) { return :unsurveyed }
+  if @periods.any(period => period.value.differs()) { :differs } else { :agrees }
+}
+
+pub fn compare(street: Street) -> List<Section> {
+  // The sections go from one end of the street to the other, and no two could be joined.
+  claim result.size > 0 and result[0].span.from == 0
+  claim result[result.size - 1].span.to == street.length
+  claim every i in 1..result.size {
+    result[i - 1].span.to == result[i].span.from and result[i - 1].periods != result[i].periods
+  }
+
+  claim every section in result {
+    every place in section.span.from..section.span.to { describes(section.periods, street, place) }
+  }
+
+  weeks_along(street)
+    .map(run => Section { span: Span { from: run.from, to: run.to }, periods: run.value })
+}
+
+// The periods fill the week, and each is right for every minute in it.
+pub spec fn describes(periods: [Period], street: Street, place: Distance) -> Bool {
+  runs.tiles(periods, week_minutes) and runs.are_longest(periods) and every period in periods {
+    every minute in period.from..period.to { street.reading_at(place, minute) == period.value }
+  }
+}
+
+fn weeks_along(street: Street) -> List<Run<List<Period>>> {
+  runs.cut(
+    street.length,
+    place => week_at(street, place),
+    place => min(
+      next_end(street.orders, place, street.length),
+      next_end(street.signs, place, street.length),
+    ),
+  )
+}
+
+fn week_at(street: Street, place: Distance) -> List<Period> {
+  claim describes(result, street, place)
+
+  week_under(
+    restrictions_at(street.orders, place),
+    restrictions_at(street.signs, place),
+    is_covered(street.signs, place),
+  )
+}
+
+fn week_under(ordered: [Restriction], signed: [Restriction], is_surveyed: Bool) -> List<Period> {
+  runs.cut(
+    week_minutes,
+    minute => Reading {
+      ordered: access_at(ordered, minute),
+      signed: if is_surveyed { access_at(signed, minute) } else { none },
+    },
+    minute => min(next_change(ordered, minute), next_change(signed, minute)),
+  )
+}

@@ -1,0 +1,83 @@
+import ./helpers { Sketch, kept, minute_step, no_sign, place_step, sketched, street_of }
+import ./hours { Day, Hours }
+import ./kerb { Stretch }
+
+fn verdicts(street: Street) -> List<(Int, Int, Verdict)> {
+  compare(street).map(section => (section.span.from, section.span.to, section.verdict()))
+}
+
+test "adjoining stretches compare equal to one long stretch" {
+  halves: List<Stretch> = [kept(120, 300, [:residents]), kept(0, 120, [:residents])]
+  expect verdicts(street_of(halves, [kept(0, 300, [:residents])])) == [(0, 300, :agrees)]
+}
+
+test "a gap of ten centimetres is found" {
+  parts: List<Stretch> = [kept(0, 120, [:residents]), kept(121, 300, [:residents])]
+  expect verdicts(street_of(parts, [kept(0, 300, [:residents])]))
+    == [(0, 120, :agrees), (120, 121, :differs), (121, 300, :agrees)]
+}
+
+test "overnight hours equal the same hours written as two days" {
+  night = kept(0, 300, [], hours: Hours { days: [:sunday], start: 22 * 60, end: 120 })
+  evening = kept(0, 300, [], hours: Hours { days: [:sunday], start: 22 * 60, end: 0 })
+  morning = kept(0, 300, [], hours: Hours { days: [:monday], start: 0, end: 120 })
+  expect verdicts(street_of([night], [evening, morning])) == [(0, 300, :agrees)]
+
+  missed = compare(street_of([night], [evening]))[0].periods.filter(it => it.value.differs())
+  expect missed
+    == [Run { from: 0, to: 120, value: Reading { ordered: :only([]), signed: :anyone } }]
+}
+
+test "kerb with no order and no sign agrees only once it has been surveyed" {
+  expect verdicts(street_of([], [no_sign(0, 100)])) == [(0, 100, :agrees), (100, 300, :unsurveyed)]
+}
+
+// The model walks forward from each start, and notes which of three drivers is turned away.
+fn turned_away(sketches: [Sketch], tenth: Int) -> Set<(Int, Text)> {
+  var refusals = Set<(Int, Text)>()
+  for sketch in sketches.filter(it => reaches(it, tenth)) {
+    drivers: List<Text> = match sketch.kind {
+      :bare => []
+      :shared => ["visitor"]
+      :residents => ["visitor", "payer"]
+      :no_waiting => ["visitor", "payer", "resident"]
+    }
+
+    for day in sketch.days {
+      var third = Int(day) * 3 + sketch.start
+      loop {
+        for driver in drivers { refusals.add((third % 21, driver)) }
+        third += 1
+        if third % 3 == sketch.end { break }
+      }
+    }
+  }
+
+  refusals
+}
+
+fn reaches(sketch: Sketch, tenth: Int) -> Bool {
+  sketch.first <= tenth <= sketch.last or sketch.last <= tenth <= sketch.first
+}
+
+test "every place and time is judged as a plain model judges it" (
+  orders: List<Sketch>,
+  signs: List<Sketch>,
+) {
+  sections = compare(sketched(orders, signs))
+  for tenth in 0..10 {
+    section = sections.first_where(it => it.span.has(tenth * place_step)) else panic("a gap")
+    is_surveyed = signs.any(it => reaches(it, tenth))
+    (ordered, signed) = (turned_away(orders, tenth), turned_away(signs, tenth))
+    expect (section.verdict() == :unsurveyed) == not is_surveyed
+    expect (section.verdict() == :agrees) == (is_surveyed and ordered == signed)
+
+    for third in 0..21 {
+      period = section.periods.first_where(it => it.has(third * minute_step)) else panic("a gap")
+      is_misled = ["visitor", "payer", "resident"].any(
+        driver => ordered.has((third, driver)) != signed.has((third, driver))
+      )
+      expect period.value.differs() == (is_surveyed and is_misled)
+    }
+  }
+}

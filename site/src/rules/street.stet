@@ -1,0 +1,34 @@
+// One side of a street, as the orders describe it and as the survey found it.
+import ./hours { WeekMinute }
+import ./kerb { Distance, Stretch, is_covered, longest_street, metre, restrictions_at }
+import ./restriction { Access, access_at }
+
+pub type StreetLength = Int where metre <= it <= longest_street
+pub type CarLength = Int where 2 * metre <= it <= 10 * metre
+
+pub const usual_car_length = 5 * metre
+
+pub data Street {
+  name: Text,
+  length: StreetLength,
+  car_length: CarLength = usual_car_length,
+  orders: List<Stretch> = [],
+  signs: List<Stretch> = [],
+}
+
+// What the orders and the signs say at one place and minute. Nothing is known of the signs on kerb
+// that hasn't been surveyed.
+pub data Reading { ordered: Access, signed: Access? }
+
+pub fn Reading.differs(self) -> Bool { @signed is some(signed) and signed != @ordered }
+
+// This is the plain meaning of a street, which the comparison is proved against.
+pub fn Street.reading_at(self, place: Int, minute: WeekMinute) -> Reading {
+  claim (result.signed is none) == every stretch in @signs { not stretch.span.has(place) }
+
+  signed = access_at(restrictions_at(@signs, place), minute)
+  Reading {
+    ordered: access_at(restrictions_at(@orders, place), minute),
+    signed: if is_covered(@signs, place) { signed } else { none },
+  }
+}
