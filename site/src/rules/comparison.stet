@@ -75,3 +75,23 @@ fn week_under(ordered: [Restriction], signed: [Restriction], is_surveyed: Bool) 
     minute => min(next_change(ordered, minute), next_change(signed, minute)),
   )
 }
+
+// Where stretches are divided makes no difference to the comparison.
+pub proof fn ignores_joins(ours: Street, theirs: Street) {
+  require ours.length == theirs.length
+  require kerb.say_the_same(ours.orders, theirs.orders)
+  require kerb.say_the_same(ours.signs, theirs.signs)
+  claim compare(ours) == compare(theirs)
+
+  prove every place in 0..ours.length { week_at(ours, place) == week_at(theirs, place) }
+  prove every a in weeks_along(ours) {
+    every b in weeks_along(theirs) {
+      if a.from < b.to and b.from < a.to {
+        a.value == week_at(ours, max(a.from, b.from))
+          and b.value == week_at(theirs, max(a.from, b.from))
+      }
+    }
+  }
+
+  runs.are_unique(weeks_along(ours), weeks_along(theirs), ours.length)
+}

@@ -50,3 +50,11 @@ pub fn next_end(stretches: [Stretch], place: Int, length: Distance) -> Int {
 
   nearest
 }
+
+// The two lists put the same restrictions in the same places, wherever their stretches are divided.
+pub spec fn say_the_same(ours: [Stretch], theirs: [Stretch]) -> Bool {
+  every place in 0..longest_street {
+    restrictions_at(ours, place) == restrictions_at(theirs, place)
+      and is_covered(ours, place) == is_covered(theirs, place)
+  }
+}

@@ -51,3 +51,47 @@ pub fn cut<T: Equal + Owned>(
 
   runs
 }
+
+// Every point of the line is in one of its runs.
+pub proof fn has_every_point<T>(runs: [Run<T>], end: Int, point: Int) {
+  require tiles(runs, end) and 0 <= point < end
+  claim any run in runs { run.has(point) }
+
+  i = runs.find_where(run => point < run.to) else return
+  prove runs[i].has(point)
+}
+
+// Both lists cut the same line into longest runs, and have the same value wherever they overlap.
+pub spec fn cut_one_line<T: Equal>(ours: [Run<T>], theirs: [Run<T>], end: Int) -> Bool {
+  tiles(ours, end)
+    and are_longest(ours)
+    and tiles(theirs, end)
+    and are_longest(theirs)
+    and every a in ours {
+      every b in theirs {
+        if a.from < b.to and b.from < a.to { a.value == b.value }
+      }
+    }
+}
+
+// There's only one way to cut a line into longest runs.
+pub proof fn are_unique<T: Equal>(ours: [Run<T>], theirs: [Run<T>], end: Int) {
+  require cut_one_line(ours, theirs, end)
+  claim ours == theirs
+
+  begin_alike(ours, theirs, end, min(ours.size, theirs.size))
+}
+
+proof fn begin_alike<T: Equal>(ours: [Run<T>], theirs: [Run<T>], end: Int, count: Int) {
+  require cut_one_line(ours, theirs, end) and 0 <= count <= min(ours.size, theirs.size)
+  claim every i in 0..count { ours[i] == theirs[i] }
+
+  if count == 0 { return }
+  last = count - 1
+  begin_alike(ours, theirs, end, last)
+  prove ours[last].from == theirs[last].from and ours[last].value == theirs[last].value
+
+  // If either run ended first, the one after it would have the same value.
+  if count < ours.size { prove ours[count].from >= theirs[last].to }
+  if count < theirs.size { prove theirs[count].from >= ours[last].to }
+}

@@ -1,0 +1,50 @@
+// What an officer can rely on, stated from her side. Nothing here runs.
+import ./comparison { Section, compare, describes }
+import ./hours { WeekMinute, week_minutes }
+import ./kerb { Distance, Span, Stretch, is_covered, restrictions_at }
+import ./runs
+import ./street { Street }
+
+// Kerb is said to agree just when it has been surveyed, and its signs match its orders all week.
+pub proof fn verdicts_are_true(street: Street, section: Section, place: Distance) {
+  require compare(street).has(section) and section.span.has(place)
+
+  spec is_surveyed = any stretch in street.signs { stretch.span.from <= place < stretch.span.to }
+  claim (section.verdict() == :unsurveyed) == not is_surveyed
+  claim (section.verdict() == :agrees)
+    == (is_surveyed and every minute in 0..week_minutes {
+      street.reading_at(place, minute).signed == street.reading_at(place, minute).ordered
+    })
+
+  prove describes(section.periods, street, place)
+  prove every period in section.periods { period.value == street.reading_at(place, period.from) }
+  prove every minute in 0..week_minutes {
+    any period in section.periods { period.has(minute) }
+  } by {
+    runs.has_every_point(section.periods, week_minutes, minute)
+  }
+}
+
+// The same stretches, with one of them entered as two that meet at `place`.
+spec fn halved(stretches: [Stretch], index: Size, place: Distance) -> [Stretch] {
+  require index < stretches.size and stretches[index].span.from < place < stretches[index].span.to
+
+  whole = stretches[index]
+  first = Stretch { ..whole, span: Span { ..whole.span, to: place } }
+  second = Stretch { ..whole, span: Span { ..whole.span, from: place } }
+  stretches[..index] + [first, second] + stretches[index + 1..]
+}
+
+// Two adjoining stretches with the same restriction say the same as one long stretch.
+pub proof fn halves_say_the_same(
+  stretches: [Stretch],
+  parts: [Stretch],
+  index: Size,
+  place: Distance,
+) {
+  require index < stretches.size and stretches[index].span.from < place < stretches[index].span.to
+  require parts == halved(stretches, index, place)
+  claim kerb.say_the_same(stretches, parts)
+
+  prove stretches == stretches[..index] + [stretches[index]] + stretches[index + 1..]
+}
