@@ -51,6 +51,39 @@ pub fn next_end(stretches: [Stretch], place: Int, length: Distance) -> Int {
   nearest
 }
 
+// Returns the part of the stretch between two places, if it has one.
+fn Stretch.between(self, from: Distance, to: Distance) -> List<Stretch> {
+  claim every place: Int {
+    restrictions_at(result, place) == (if from <= place < to { @at(place) } else { [] })
+      and is_covered(result, place) == (from <= place < to and @span.has(place))
+  }
+
+  (start, end) = (max(from, @span.from), min(to, @span.to))
+  if start < end { [Stretch { ..self, span: Span { from: start, to: end } }] } else { [] }
+}
+
+pub fn inside(stretches: [Stretch], span: Span) -> List<Stretch> {
+  claim every place: Int {
+    restrictions_at(result, place)
+        == (if span.has(place) { restrictions_at(stretches, place) } else { [] })
+      and is_covered(result, place) == (span.has(place) and is_covered(stretches, place))
+  }
+
+  stretches.flat_map(stretch => stretch.between(span.from, span.to))
+}
+
+pub fn outside(stretches: [Stretch], span: Span) -> List<Stretch> {
+  claim every place: Distance {
+    restrictions_at(result, place)
+        == (if span.has(place) { [] } else { restrictions_at(stretches, place) })
+      and is_covered(result, place) == (not span.has(place) and is_covered(stretches, place))
+  }
+
+  stretches.flat_map(
+    stretch => stretch.between(0, span.from) + stretch.between(span.to, longest_street)
+  )
+}
+
 // The two lists put the same restrictions in the same places, wherever their stretches are divided.
 pub spec fn say_the_same(ours: [Stretch], theirs: [Stretch]) -> Bool {
   every place in 0..longest_street {

@@ -1,4 +1,5 @@
 // One side of a street, as the orders describe it and as the survey found it.
+import ./decisions { Decision }
 import ./hours { WeekMinute }
 import ./kerb { Distance, Stretch, is_covered, longest_street, metre, restrictions_at }
 import ./restriction { Access, access_at }
@@ -14,6 +15,7 @@ pub data Street {
   car_length: CarLength = usual_car_length,
   orders: List<Stretch> = [],
   signs: List<Stretch> = [],
+  decisions: List<Decision> = [],
 }
 
 // What the orders and the signs say at one place and minute. Nothing is known of the signs on kerb
