@@ -1,0 +1,103 @@
+// How distances, times and restrictions are written for the officer, and read from what she types.
+import ./rules/clashes { Spell }
+import ./rules/hours { Day, Hours, clock_of, day_minutes, day_of }
+import ./rules/kerb { Distance, Span, metre }
+import ./rules/restriction { Access, Group, Restriction }
+
+type Metres = Decimal(1)
+
+// Reads a distance such as "12.5" or "12.5 m".
+pub fn read_distance(typed: Str) -> Distance? {
+  number = typed.trim().strip_suffix("m") else typed
+  Distance.of((try Metres.read(number.trim())).units)
+}
+
+pub fn in_metres(tenths: Int) -> Text {
+  if tenths % metre == 0 { "{tenths / metre}" } else { "{Metres.units(tenths)}" }
+}
+
+pub fn distance(tenths: Int) -> Text { "{in_metres(tenths)} m" }
+
+pub fn span(along: Span) -> Text { "{in_metres(along.from)}–{distance(along.to)}" }
+
+pub fn clock(minute: Int) -> Text {
+  "{(clock_of(minute) / 60).zero_pad(2)}:{(clock_of(minute) % 60).zero_pad(2)}"
+}
+
+pub fn moment(minute: Int) -> Text { "{day_of(minute).long} {clock(minute)}" }
+
+pub fn duration(minutes: Int) -> Text {
+  if minutes % 60 == 0 { return "{minutes / 60} h" }
+  if minutes < 60 { "{minutes} min" } else { "{minutes / 60} h {minutes % 60} min" }
+}
+
+// Three or more days in a row are written as a range.
+pub fn days(chosen: [Day]) -> Text {
+  if Day.all.all(day => chosen.has(day)) { return "Every day" }
+
+  var parts = List<Text>()
+  for row in Day.all.split_where(day => not chosen.has(day)) {
+    if row.size >= 3 {
+      parts.push("{row[0].short}–{row[row.size - 1].short}")
+    } else {
+      for day in row { parts.push(day.short) }
+    }
+  }
+
+  parts.join(", ")
+}
+
+pub fn times(during: Hours) -> Text {
+  if during.start == 0 and during.end == 0 {
+    is_every_day = Day.all.all(day => during.days.has(day))
+    return if is_every_day { "At all times" } else { "{days(during.days)} all day" }
+  }
+
+  end = if during.end == 0 { "midnight" } else { clock(during.end) }
+  next_day = if during.is_overnight() { " next day" } else { "" }
+  "{days(during.days)} {clock(during.start)}–{end}{next_day}"
+}
+
+// Spells at the same time on different days are written together, as they would be on a sign.
+pub fn spells(all: [Spell]) -> Text {
+  var daily = Map<(Int, Int), List<Day>>(), long = List<Text>()
+  for spell in all {
+    (start, end) = (spell.start, spell.start + spell.minutes)
+    clocks: (Int, Int) = (clock_of(start), clock_of(end))
+    if spell.minutes <= day_minutes or clocks == (0, 0) {
+      for minute in start..end by day_minutes {
+        daily.get_or_insert(clocks, []).push(day_of(minute))
+      }
+    } else {
+      long.push("{day_of(start).short} {clock(start)} to {day_of(end).short} {clock(end)}")
+    }
+  }
+
+  short = daily.map((clocks, on) => times(Hours { days: on, start: clocks.0, end: clocks.1 }))
+  (short + long).join("; ")
+}
+
+pub fn users(groups: [Group]) -> Text {
+  labels: List<Text> = Group.all.filter(group => groups.has(group)).map(group => group.label)
+  match labels {
+    [] => "No waiting"
+    [one] => "{one} only"
+    else => labels.join(" or ")
+  }
+}
+
+pub fn access(allowed: Access) -> Text {
+  match allowed {
+    :anyone => "Anyone may park"
+    :only(groups) => users(groups)
+  }
+}
+
+pub fn rule(restriction: Restriction) -> Text {
+  "{users(restriction.users)} ({times(restriction.hours)})"
+}
+
+// A change in a count, with its sign.
+pub fn change(amount: Int) -> Text {
+  if amount > 0 { "+{amount}" } else if amount < 0 { "−{-amount}" } else { "0" }
+}
