@@ -3,7 +3,7 @@ import ./hours { WeekMinute, week_minutes }
 import ./kerb { Span, Stretch, next_end, restrictions_at }
 import ./restriction { Access, Restriction, access_at, next_change }
 import ./runs { Run }
-import ./street { CarLength, StreetLength }
+import ./street { CarLength, Source, Street, StreetLength }
 
 pub type Timetable = List<Run<Access>>
 
@@ -73,6 +73,10 @@ pub fn find_bays(stretches: [Stretch], length: StreetLength, car: CarLength) -> 
   }
 
   bays
+}
+
+pub fn bays_of(street: Street, source: Source) -> List<Bay> {
+  find_bays(street.stretches(source), street.length, street.car_length)
 }
 
 pub fn Bay.access_at(self, minute: WeekMinute) -> Access {

@@ -1,5 +1,5 @@
 // Compares a street's signs with its orders, at every place and every minute of the week.
-import ./hours { week_minutes }
+import ./hours { WeekMinute, week_minutes }
 import ./kerb { Distance, Span, is_covered, next_end, restrictions_at }
 import ./restriction { Restriction, access_at, next_change }
 import ./runs { Run }
@@ -21,6 +21,16 @@ pub fn Section.verdict(self) -> Verdict {
   if @periods.any(period => period.value.differs()) { :differs } else { :agrees }
 }
 
+pub fn verdict_of(reading: Reading) -> Verdict {
+  claim (result == :agrees) == (reading.signed == reading.ordered)
+
+  if reading.signed is none { :unsurveyed } else if reading.differs() { :differs } else { :agrees }
+}
+
+pub fn Section.differs_at(self, minute: WeekMinute) -> Bool {
+  @periods.any(period => period.has(minute) and period.value.differs())
+}
+
 pub fn compare(street: Street) -> List<Section> {
   // The sections go from one end of the street to the other, and no two could be joined.
   claim result.size > 0 and result[0].span.from == 0
@@ -35,6 +45,17 @@ pub fn compare(street: Street) -> List<Section> {
 
   weeks_along(street)
     .map(run => Section { span: Span { from: run.from, to: run.to }, periods: run.value })
+}
+
+// The kerb that's still to be surveyed, in as few spans as possible.
+pub fn unsurveyed(street: Street) -> List<Span> {
+  surveyed = runs.cut(
+    street.length,
+    place => is_covered(street.signs, place),
+    place => next_end(street.signs, place, street.length),
+  )
+
+  surveyed.filter(run => not run.value).map(run => Span { from: run.from, to: run.to })
 }
 
 // The periods fill the week, and each is right for every minute in it.

@@ -11,6 +11,7 @@ pub const usual_car_length = 5 * metre
 
 pub data Street {
   name: Text,
+  side: Text = "",
   length: StreetLength,
   car_length: CarLength = usual_car_length,
   orders: List<Stretch> = [],
@@ -32,5 +33,18 @@ pub fn Street.reading_at(self, place: Int, minute: WeekMinute) -> Reading {
   Reading {
     ordered: access_at(restrictions_at(@orders, place), minute),
     signed: if is_covered(@signs, place) { signed } else { none },
+  }
+}
+
+// The two accounts of a street.
+pub table Source | label: Str {
+  orders         | "Orders"
+  signs          | "Signs"
+}
+
+pub fn Street.stretches(self, source: Source) -> edit List<Stretch> {
+  match source {
+    :orders => @orders
+    :signs => @signs
   }
 }

@@ -1,0 +1,57 @@
+.board { display: grid; grid-template-columns: minmax(0, 1fr); gap: 0.75rem; scroll-margin-top: 5rem; }
+.scroller { overflow-x: auto; }
+
+.drawing {
+  --gutter: 4.25rem;
+  position: relative;
+  display: grid;
+  grid-template-columns: var(--gutter) minmax(0, 1fr);
+  user-select: none;
+}
+
+.drawing > b {
+  position: sticky;
+  left: 0;
+  z-index: 1;
+  display: grid;
+  align-items: center;
+  background: var(--card);
+  color: var(--muted-foreground);
+  font-size: 0.75rem;
+  font-weight: 400;
+}
+
+.drawing > .source { color: var(--foreground); font-size: 0.95rem; font-weight: 700; }
+
+.ruler { position: relative; height: 1.4rem; overflow: hidden; }
+
+.ruler span {
+  position: absolute;
+  bottom: 0;
+  padding-left: 3px;
+  border-left: 1px solid;
+  color: var(--muted-foreground);
+  font-size: 0.75rem;
+}
+
+.verdicts { position: relative; height: 1.6rem; margin-block: 4px; }
+
+.verdict {
+  display: flex;
+  min-width: 2px;
+  height: 100%;
+  overflow: hidden;
+  flex-wrap: wrap;
+  justify-content: center;
+  font-size: 0.75rem;
+  line-height: 1.6rem;
+  white-space: nowrap;
+}
+
+/* Words that don't fit wrap onto a second line, where they're hidden whole. */
+.verdict::before { height: 100%; content: ""; }
+.verdict strong + span { margin-left: 0.4em; }
+.agrees { background: color-mix(in srgb, var(--agrees) 22%, var(--card)); }
+.unsurveyed { background: var(--hatching); }
+.differs { background: color-mix(in srgb, var(--differs) 12%, var(--card)); box-shadow: inset 0 0 0 1px var(--differs); }
+.differs.now { background: var(--differs); color: white; }

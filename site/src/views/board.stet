@@ -1,0 +1,64 @@
+// The two kerbs under the slider, with the verdict on each section between them.
+import ../cursor
+import ../desk
+import ../rules/comparison { Section }
+import ../rules/street { StreetLength }
+import ../words
+import ./lane { Lane }
+import ./scale { Along, percent, ruler_step }
+import ./time_slider { TimeSlider }
+
+pub view Board() {
+  live street = desk.street
+  live sections = desk.sections
+
+  <section id="board" class="card board" aria-label="The two kerbs">
+    <TimeSlider sections={@sections}/>
+    <div class="scroller">
+      // A long street scrolls sideways, so that its cars stay large enough to see.
+      <div class="drawing" style.min-width="{max(720, @street.length / 2)}px">
+        <b>"Metres"</b>
+        <Ruler length={@street.length}/>
+        <b class="source">"Orders"</b>
+        <Lane street={@street} source={:orders}/>
+        <b>"Verdict"</b>
+        <Verdicts sections={@sections} length={@street.length}/>
+        <b class="source">"Signs"</b>
+        <Lane street={@street} source={:signs}/>
+      </div>
+    </div>
+  </section>
+}
+
+view Ruler(length: StreetLength) {
+  <div class="ruler" aria-hidden="true">
+    for place in 0..length by ruler_step(length) {
+      <span style.left="{percent(place, length)}%">{words.in_metres(place)}</span>
+    }
+  </div>
+}
+
+view Verdicts(sections: [Section], length: StreetLength) {
+  <div class="verdicts" role="list" aria-label="Verdicts">
+    for section in sections key section.span.from {
+      verdict = section.verdict()
+      is_now = section.differs_at(cursor.minute)
+      when = if verdict != :differs { "" } else if is_now { " now" } else { " at other times" }
+      description = "{words.span(section.span)}: {verdict.label}{when}"
+      <Along
+        span={section.span}
+        length={length}
+        class="verdict {verdict.name}"
+        class.now={is_now}
+        role="listitem"
+        aria-label={description}
+        data-tip={description}
+      >
+        if desk.differences.find(section) is some(index) {
+          <strong>"{index + 1}"</strong>
+        }
+        <span>"{verdict.label}{when}"</span>
+      </Along>
+    }
+  </div>
+}

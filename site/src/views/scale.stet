@@ -1,0 +1,22 @@
+// Where things go in the drawings.
+import ../rules/kerb { Span, metre }
+import ../rules/street { StreetLength }
+
+pub fn percent(part: Int, whole: Int) -> F64 { F64(part * 100_000 / whole) / 1000.0 }
+
+// The distance between a ruler's labels.
+pub fn ruler_step(length: StreetLength) -> Int {
+  if length <= 15 * metre { metre } else if length <= 60 * metre { 5 * metre } else { 10 * metre }
+}
+
+// A box that lies along a span of the street.
+pub view Along(span: Span, length: StreetLength, children: view(), ...div) {
+  <div
+    style.position="absolute"
+    style.left="{percent(span.from, length)}%"
+    style.width="{percent(span.size(), length)}%"
+    ...
+  >
+    children()
+  </div>
+}
