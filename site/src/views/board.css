@@ -55,3 +55,8 @@
 .unsurveyed { background: var(--hatching); }
 .differs { background: color-mix(in srgb, var(--differs) 12%, var(--card)); box-shadow: inset 0 0 0 1px var(--differs); }
 .differs.now { background: var(--differs); color: white; }
+
+.drawing > .days { padding-top: 0.6rem; line-height: 1; }
+
+.overlay { position: absolute; inset: 1.4rem 2px 0 var(--gutter); pointer-events: none; }
+.pin { position: absolute; inset-block: 0; width: 2px; background: var(--primary-text); box-shadow: 0 0 0 1px var(--card); }

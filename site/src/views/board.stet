@@ -2,11 +2,14 @@
 import ../cursor
 import ../desk
 import ../rules/comparison { Section }
+import ../rules/hours { Day }
 import ../rules/street { StreetLength }
 import ../words
 import ./lane { Lane }
 import ./scale { Along, percent, ruler_step }
+import ./spot_check { SpotCheck }
 import ./time_slider { TimeSlider }
+import ./week_map { WeekMap }
 
 pub view Board() {
   live street = desk.street
@@ -25,8 +28,18 @@ pub view Board() {
         <Verdicts sections={@sections} length={@street.length}/>
         <b class="source">"Signs"</b>
         <Lane street={@street} source={:signs}/>
+        <b class="days" aria-hidden="true">
+          for day in Day.all { <span>{day.short}</span> }
+        </b>
+        <WeekMap sections={@sections} length={@street.length}/>
+        if cursor.place is some(place) and place <= @street.length {
+          <div class="overlay">
+            <i class="pin" style.left="{percent(place, @street.length)}%"></i>
+          </div>
+        }
       </div>
     </div>
+    <SpotCheck street={@street}/>
   </section>
 }
 

@@ -42,3 +42,35 @@ test "playing goes round the end of the week, until a time is chosen" {
   wait(1s)
   expect tab.value("Time") == "10:00" and tab.is_visible("Play the week")
 }
+
+test "a complaint is answered for its place and time" {
+  tab = open_tab("/")
+  tab.type("Check a complaint at", "40")
+  expect tab.texts(css(".answer .badge")) == ["Agrees"]
+  tab.type("Day", "saturday")
+  expect tab.texts(css(".answer"))
+    == ["Differs Saturday 10:00. Order: Anyone may park. Signs: Residents or Pay by phone."]
+
+  // The order is at rest here, and no sign is recorded, but that isn't agreement.
+  tab.type("Check a complaint at", "105")
+  expect tab.texts(css(".answer"))
+    == ["Not surveyed Saturday 10:00. Order: Anyone may park. Signs: Unknown."]
+  tab.type("Check a complaint at", "120.1")
+  expect tab.texts(css(".answer")) == ["Enter a distance from 0 to 120 m, to the nearest 0.1 m."]
+}
+
+test "the chart draws Saturday's difference in its place, and a click on it goes there" {
+  tab = open_tab("/")
+  tab.resize(1300, 1000)
+  saturday = css(".week-map .column:nth-child(4) .clash")
+  (chart, patch) = (tab.bounding_box(css(".week-map")), tab.bounding_box(saturday))
+  expect ((patch.x - chart.x) / chart.width * 120.0).round() == 36.0
+  expect (patch.width / chart.width * 120.0).round() == 22.0
+  expect ((patch.y - chart.y) / chart.height * 336.0).round() == 5.0 * 48.0 + 17.0
+  expect (patch.height / chart.height * 168.0).round() == 10.0
+
+  tab.point_at(saturday, patch.width / 2.0, patch.height / 2.0)
+  tab.pointer_down()
+  tab.pointer_up()
+  expect tab.value("Day") == "saturday" and tab.texts(css(".answer .badge")) == ["Differs"]
+}

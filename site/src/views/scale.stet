@@ -4,6 +4,11 @@ import ../rules/street { StreetLength }
 
 pub fn percent(part: Int, whole: Int) -> F64 { F64(part * 100_000 / whole) / 1000.0 }
 
+// The point under the pointer, on a line from 0 to `last` that's drawn `pixels` long.
+pub fn point_under(offset: F64, pixels: F64, last: Size) -> Size {
+  (offset / pixels * F64(last)).round().to_int_clamped(0, last)
+}
+
 // The distance between a ruler's labels.
 pub fn ruler_step(length: StreetLength) -> Int {
   if length <= 15 * metre { metre } else if length <= 60 * metre { 5 * metre } else { 10 * metre }

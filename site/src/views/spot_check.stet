@@ -1,0 +1,54 @@
+// Answers a complaint about one place at the slider's time.
+import ../cursor
+import ../rules/comparison { Verdict, verdict_of }
+import ../rules/street { Reading, Street }
+import ../words
+
+pub view SpotCheck(street: Street) {
+  <div class="spot-check">
+    <label for="spot">"Check a complaint at"</label>
+    <span class="input">
+      <input
+        id="spot"
+        inputmode="decimal"
+        autocomplete="off"
+        value={cursor.typed_place}
+        on.input={cursor.type_place(value)}
+      />
+      "m"
+    </span>
+    <p class="answer">
+      if cursor.place is some(place) and place <= street.length {
+        // The very end of the street belongs to the kerb that leads up to it.
+        <Answer reading={street.reading_at(min(place, street.length - 1), cursor.minute)}/>
+      } else if cursor.typed_place.is_blank() {
+        <span class="muted">
+          "The chart is red wherever and whenever the signs differ. Click it to check that place and time."
+        </span>
+      } else {
+        <span class="danger">
+          "Enter a distance from 0 to {words.distance(street.length)}, to the nearest 0.1 m."
+        </span>
+      }
+    </p>
+  </div>
+}
+
+table tone(verdict: Verdict) -> Literal {
+  :agrees     => "success"
+  :differs    => "danger"
+  :unsurveyed => "warning"
+}
+
+view Answer(reading: Reading) {
+  verdict = verdict_of(reading)
+
+  <span class="badge {tone(verdict)}">{verdict.label}</span>
+  " {words.moment(cursor.minute)}. Order: "
+  <b>{words.access(reading.ordered)}</b>
+  ". Signs: "
+  <b>
+    if reading.signed is some(signed) { {words.access(signed)} } else { "Unknown" }
+  </b>
+  "."
+}
