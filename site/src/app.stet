@@ -1,6 +1,7 @@
 import widgets/tooltips
 import ./desk
 import ./views/board { Board }
+import ./views/differences { Differences }
 
 view Page() {
   <div class="shell">
@@ -12,6 +13,7 @@ view Page() {
     <main>
       <h1>{desk.street.name}</h1>
       <Board/>
+      <Differences/>
     </main>
     <tooltips.Tooltips/>
   </div>

@@ -1,4 +1,5 @@
 // How distances, times and restrictions are written for the officer, and read from what she types.
+import ./rules/bays { Supply }
 import ./rules/clashes { Spell }
 import ./rules/hours { Day, Hours, clock_of, day_minutes, day_of }
 import ./rules/kerb { Distance, Span, metre }
@@ -97,7 +98,21 @@ pub fn rule(restriction: Restriction) -> Text {
   "{users(restriction.users)} ({times(restriction.hours)})"
 }
 
-// A change in a count, with its sign.
-pub fn change(amount: Int) -> Text {
-  if amount > 0 { "+{amount}" } else if amount < 0 { "−{-amount}" } else { "0" }
+// Space-minutes are shown as space-hours, to two decimal places if they need them.
+pub fn space_hours(space_minutes: Int) -> Text {
+  if space_minutes % 60 == 0 { return (space_minutes / 60).with_commas() }
+  (F64(space_minutes) / 60.0).to_fixed(if space_minutes % 6 == 0 { 1 } else { 2 })
+}
+
+pub fn effect(amount: Supply) -> Text {
+  if amount.spaces != 0 {
+    return "{sign_of(amount.spaces)}{amount.spaces.abs().with_noun("resident space", "resident spaces")}"
+  }
+
+  if amount.space_minutes == 0 { return "No change to resident spaces" }
+  "Same spaces, {sign_of(amount.space_minutes)}{space_hours(amount.space_minutes.abs())} space-hours a week"
+}
+
+fn sign_of(amount: Int) -> Str {
+  if amount < 0 { "−" } else { "+" }
 }

@@ -13,15 +13,17 @@ pub fn clashes_in(section: Section) -> List<Clash> {
   for period in section.periods {
     if period.value.differs() and period.value.signed is some(signed) {
       spell = Spell { start: period.from, minutes: period.size() }
-      found.get_or_insert((period.value.ordered, signed), []).push(spell)
+      found.get_or_insert((copy period.value.ordered, copy signed), []).push(spell)
     }
   }
 
-  found.map((sides, spells) => Clash {
+  clashes = found.map((sides, spells) => Clash {
     ordered: sides.0,
     signed: sides.1,
     spells: join_round_week(spells),
   })
+
+  clashes.sorted_by(clash => clash.spells[0].start)
 }
 
 // Sunday night and Monday morning are one spell, though they're at opposite ends of the week.

@@ -1,11 +1,11 @@
 // What the officer has decided to do about each difference, and what doing it changes.
 import ./comparison { Section, compare }
 import ./kerb { Span, Stretch, inside, is_covered, outside, restrictions_at }
-import ./street { Street }
+import ./street { Source, Street }
 
-pub table Remedy | label: Str {
-  change_sign    | "Change the sign"
-  amend_order    | "Amend the order"
+pub table Remedy | label: Str        | changes: Source {
+  change_sign    | "Change the sign" | :signs
+  amend_order    | "Amend the order" | :orders
 }
 
 // A decision holds the whole difference that it was made about, so it can't be taken for a decision

@@ -37,9 +37,9 @@ pub fn Street.reading_at(self, place: Int, minute: WeekMinute) -> Reading {
 }
 
 // The two accounts of a street.
-pub table Source | label: Str {
-  orders         | "Orders"
-  signs          | "Signs"
+pub table Source | label: Str | whereabouts: Str {
+  orders         | "Orders"   | "in the orders"
+  signs          | "Signs"    | "on the street"
 }
 
 pub fn Street.stretches(self, source: Source) -> edit List<Stretch> {

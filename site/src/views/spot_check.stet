@@ -15,7 +15,7 @@ pub view SpotCheck(street: Street) {
         value={cursor.typed_place}
         on.input={cursor.type_place(value)}
       />
-      "m"
+      <span>"m"</span>
     </span>
     <p class="answer">
       if cursor.place is some(place) and place <= street.length {

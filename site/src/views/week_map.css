@@ -1,16 +1,13 @@
 .week-map { position: relative; height: 140px; margin-top: 0.6rem; overflow: hidden; cursor: crosshair; }
 
-.week-map::after {
-  position: absolute;
-  inset: 0;
-  background: linear-gradient(var(--card) 1px, transparent 0) 0 0 / 100% calc(100% / 7);
-  content: "";
-  opacity: 0.8;
-  pointer-events: none;
+.column { height: 100%; }
+
+.agrees, .differs {
+  background:
+    linear-gradient(var(--card) 1px, transparent 0) 0 0 / 100% calc(100% / 7),
+    color-mix(in srgb, var(--agrees) 15%, var(--card));
 }
 
-.column { height: 100%; }
-.agrees, .differs { background: color-mix(in srgb, var(--agrees) 15%, var(--card)); }
 .unsurveyed { background: var(--hatching); }
 .clash { position: absolute; width: 100%; min-width: 2px; min-height: 2px; background: var(--differs); }
 .time-line { position: absolute; width: 100%; height: 2px; background: var(--primary-text); }

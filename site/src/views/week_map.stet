@@ -12,12 +12,8 @@ pub view WeekMap(sections: [Section], length: StreetLength) {
     cursor.pin(point_under(event.x, event.width, length))
   }
 
-  <div
-    class="week-map"
-    role="img"
-    aria-label="Where and when the signs differ from the orders"
-    on.click={look_at(event)}
-  >
+  // The slider, the spot check and the list of differences do the same for a keyboard.
+  <div class="week-map" role="presentation" on.click={look_at(event)}>
     for section in sections key section.span.from {
       <Along span={section.span} length={length} class="column {section.verdict().name}">
         for period in section.periods key period.from {

@@ -1,0 +1,54 @@
+.differences { display: grid; grid-template-columns: repeat(auto-fill, minmax(min(100%, 28rem), 1fr)); gap: 1rem; }
+.differences:empty { display: none; }
+.difference { display: flex; flex-direction: column; gap: 0.9rem; }
+
+header { display: flex; flex-wrap: wrap; align-items: center; gap: 0.25rem 0.6rem; margin: 0; }
+header button { margin-left: auto; }
+h2 { margin: 0; font-size: 1.15rem; }
+
+.numeral {
+  display: grid;
+  min-width: 1.7rem;
+  height: 1.7rem;
+  place-items: center;
+  border-radius: 1rem;
+  background: var(--differs);
+  color: white;
+  font-weight: 700;
+}
+
+.numeral.decided { background: var(--sign-blue); }
+
+.evidence, .remedies { display: grid; grid-template-columns: repeat(2, minmax(0, 1fr)); gap: 0.6rem; }
+
+.clashes { display: grid; flex: 1; align-content: start; gap: 0.5rem; margin: 0; padding: 0; font-size: 0.875rem; }
+.clashes li { display: grid; margin: 0; }
+.clashes b { font-weight: 600; }
+.clashes span { color: var(--muted-foreground); }
+
+.remedy {
+  display: grid;
+  height: auto;
+  align-content: start;
+  justify-content: start;
+  gap: 0.15rem;
+  padding: 0.6rem 0.75rem;
+  text-align: left;
+  white-space: normal;
+}
+
+.remedy b { display: flex; align-items: center; gap: 0.4rem; }
+.remedy small { color: inherit; font-weight: 400; }
+.remedy[aria-pressed="true"] { border-color: var(--sign-blue); background: var(--sign-blue); color: white; }
+
+.gap {
+  display: flex;
+  flex-wrap: wrap;
+  align-items: center;
+  justify-content: space-between;
+  gap: 0.5rem;
+  padding: 0.75rem 1rem 0.75rem 3.5rem;
+  border: 1px solid var(--border);
+  border-radius: var(--radius);
+  background: var(--hatching) left / 2.5rem 100% no-repeat, var(--card);
+}

@@ -1,0 +1,99 @@
+// A card for each place where the signs differ from the orders, on which she decides what to do.
+import icons { Icon }
+import ../cursor
+import ../desk
+import ../rules/clashes { clashes_in, minutes_differing }
+import ../rules/comparison { Section }
+import ../rules/decisions { Remedy, remedy_for }
+import ../rules/effects { effect_of }
+import ../rules/kerb { restrictions_at }
+import ../words
+import ./plates { OrderExtract, SignPost }
+
+pub view Differences() {
+  <div class="stack">
+    if desk.differences.is_empty() { <NoDifferences/> }
+    <div class="differences">
+      for index, difference in desk.differences key difference.span.from {
+        <Difference number={index + 1} difference={difference}/>
+      }
+    </div>
+    for span in desk.unsurveyed key span.from {
+      <div class="gap">
+        <p>
+          <b>"{words.span(span)} has not been surveyed."</b>
+          " Its signs may or may not match the orders."
+        </p>
+      </div>
+    }
+  </div>
+}
+
+view NoDifferences() {
+  if desk.unsurveyed.is_empty() {
+    <p class="alert success">"The signs agree with the orders along the whole kerb, all week."</p>
+  } else if desk.street.signs.is_empty() {
+    <p class="alert">
+      "There is nothing to compare yet. Enter the orders, and then the signs that the survey found."
+    </p>
+  } else {
+    <p class="alert">"There are no differences on the kerb that has been surveyed so far."</p>
+  }
+}
+
+view Difference(number: Int, difference: Section) {
+  live clashes = clashes_in(difference)
+
+  fn show_on_kerb() {
+    cursor.go_to(@clashes[0].spells[0].start)
+    cursor.pin((difference.span.from + difference.span.to) / 2)
+    Window.scroll_into_view("board")
+  }
+
+  <article class="card difference" aria-label="Difference {number}">
+    <header>
+      <span class="numeral" class.decided={remedy_for(desk.street, difference) is not none}>
+        "{number}"
+      </span>
+      <h2>{words.span(difference.span)}</h2>
+      <span class="muted extent">
+        "differs for {words.duration(minutes_differing(difference))} a week"
+      </span>
+      <button class="ghost small" aria-label="Show difference {number}" on.click={show_on_kerb()}>
+        <Icon name={icons.map_pin}/>"Show"
+      </button>
+    </header>
+    <div class="evidence">
+      <OrderExtract restrictions={restrictions_at(desk.street.orders, difference.span.from)}/>
+      <SignPost restrictions={restrictions_at(desk.street.signs, difference.span.from)}/>
+    </div>
+    <ul class="clashes">
+      for i, clash in @clashes key i {
+        <li>
+          <b>{words.spells(clash.spells)}</b>
+          <span>"Order: {words.access(clash.ordered)}. Signs: {words.access(clash.signed)}."</span>
+        </li>
+      }
+    </ul>
+    <div class="remedies" role="group" aria-label="What to do about difference {number}">
+      for remedy in Remedy.all { <RemedyButton difference={difference} remedy={remedy}/> }
+    </div>
+  </article>
+}
+
+// A second press takes the decision back.
+view RemedyButton(difference: Section, remedy: Remedy) {
+  live is_chosen = remedy_for(desk.street, difference) == remedy
+  live effect = effect_of(desk.street, difference, remedy)
+
+  <button
+    class="remedy {remedy.name}"
+    aria-pressed={@is_chosen}
+    on.click={desk.decide(difference, if @is_chosen { none } else { remedy })}
+  >
+    <b>
+      <Icon name={if @is_chosen { icons.circle_check } else { icons.circle }}/>{remedy.label}
+    </b>
+    <small>"{words.effect(@effect)} {remedy.changes.whereabouts}"</small>
+  </button>
+}

@@ -1,0 +1,61 @@
+import test_tabs { css, open_tab }
+import ./helpers { choose }
+
+with test_tabs
+
+test "each place and period that differs is listed" {
+  tab = open_tab("/")
+  expect tab.texts(css(".difference h2")) == ["6–9 m", "36–58 m", "58–70 m", "83–89.6 m"]
+  expect tab.texts(css(".extent")) == [168, 10, 9, 168].map(hours => "differs for {hours} h a week")
+
+  out_of_hours = "Mon–Thu 18:30–08:30 next day; Fri 18:30 to Mon 08:30"
+  expect tab.texts(css(".clashes b")) == [
+    "Mon–Fri 08:30–18:30",
+    out_of_hours,
+    "Sat 08:30–18:30",
+    "Mon, Sat, Sun 00:00–03:00",
+    "Mon–Fri 08:30–18:30",
+    out_of_hours,
+  ]
+  expect tab.texts(css(".difference:first-child .clashes span"))
+    == ["Order: Residents only. Signs: No waiting.", "Order: Anyone may park. Signs: No waiting."]
+  expect tab.texts(css(".difference:last-child .extract b")) == ["Residents only"]
+  expect tab.texts(css(".difference:last-child .plate b")) == ["Blue Badge only"]
+  expect tab.texts(css(".gap b")) == ["102–120 m has not been surveyed."]
+}
+
+test "each remedy says what it would do to resident spaces" {
+  tab = open_tab("/")
+  expect tab.texts(css(".change_sign small")) == [
+    "+1 resident space on the street",                    // 27 m becomes 30 m.
+    "Same spaces, −40 space-hours a week on the street",  // Four cars lose ten hours.
+    "No change to resident spaces on the street",
+    "+2 resident spaces on the street",  // 13 m and 12.4 m become 32 m.
+  ]
+  expect tab.texts(css(".amend_order small")) == [
+    "−1 resident space in the orders",
+    "Same spaces, +40 space-hours a week in the orders",
+    "No change to resident spaces in the orders",
+    "−2 resident spaces in the orders",  // 44 m becomes 13 m and 24.4 m.
+  ]
+}
+
+test "a decision can be changed, and taken back" {
+  tab = open_tab("/")
+  chosen = css(".remedy[aria-pressed=true] b")
+  choose(tab, 2, :change_sign)
+  choose(tab, 2, :amend_order)
+  expect tab.texts(chosen) == ["Amend the order"]
+  choose(tab, 2, :amend_order)
+  expect tab.count(chosen) == 0
+}
+
+test "Show goes to a place and a time that differ" {
+  tab = open_tab("/")
+  for number in 1..=4 {
+    tab.click("Show difference {number}")
+    expect tab.texts(css(".answer .badge")) == ["Differs"]
+  }
+
+  expect tab.value("Check a complaint at") == "86.3"
+}
