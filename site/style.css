@@ -3,6 +3,8 @@
 @palette { color: #1456b8; gray: warm }
 
 :root {
+  --page-width: 84rem;
+  --margin: clamp(0.6rem, 2vw, 1.5rem);
   --paper: light-dark(#f5f3ee, #141414);
   --agrees: #2f9e62;
   --differs: #d32f2a;
@@ -21,12 +23,12 @@ body { background: var(--paper); }
 main {
   display: grid;
   width: 100%;
-  max-width: 84rem;
+  max-width: var(--page-width);
   grid-template-columns: minmax(0, 1fr);
   align-content: start;
   gap: 1.1rem;
   margin-inline: auto;
-  padding: 1.1rem clamp(0.6rem, 2vw, 1.5rem) 4rem;
+  padding: 1.1rem var(--margin) 4rem;
 }
 
 .card { background: var(--card); }

@@ -1,20 +1,42 @@
+import widgets/shortcuts
+import widgets/toasts
 import widgets/tooltips
 import ./desk
 import ./views/board { Board }
 import ./views/differences { Differences }
+import ./views/top_bar { TopBar }
+
+type Shortcut = undo | redo
+
+const commands = [
+  shortcuts.Command { id: Shortcut.undo, label: "Undo", keys: "mod+z" },
+  shortcuts.Command { id: Shortcut.redo, label: "Redo", keys: "mod+shift+z" },
+]
 
 view Page() {
-  <div class="shell">
-    <header>
-      <span class="brand">
-        <span class="parking-p" aria-hidden="true">"P"</span>"Signs Against Orders"
-      </span>
-    </header>
+  var keys = shortcuts.Listener()
+
+  fn press(event: KeyEvent) {
+    match @keys.press(event, commands) {
+      some(:undo) => desk.undo_change()
+      some(:redo) => desk.redo_change()
+      none => {}
+    }
+  }
+
+  <div on.keydown={press(event)}>
+    <TopBar/>
     <main>
+      if desk.is_unreadable {
+        <p class="alert warning" role="alert">
+          "The streets saved in this browser could not be read, so this is the example."
+        </p>
+      }
       <h1>{desk.street.name}</h1>
       <Board/>
       <Differences/>
     </main>
+    <toasts.ToastList/>
     <tooltips.Tooltips/>
   </div>
 }

@@ -1,13 +1,69 @@
-// The street that's open, and all that follows from it.
+// The saved streets, the one that's open, and all that follows from it. Every change goes through
+// `save`, so each is kept at once and can be undone.
+import storage
+import extra/undo
+import widgets/toasts
 import ./example { example_street }
+import ./rules/casebook { Casebook }
 import ./rules/comparison { Section, compare }
 import ./rules/decisions { Remedy }
+import ./rules/street { Street }
 
-pub var street = example_street()
+// Undo goes back to the street that was open, so that she sees what it has undone.
+data Snapshot { casebook: Casebook, open_id: Int }
+
+var history = undo.History<Snapshot>.new(max_steps: 100)
+var open_id = 0
+
+live saved = storage.slot(
+  "casebook",
+  Casebook { streets: [example_street()] },
+  area: :unsent,
+  on.outside_change: @history.clear(),
+)
+
+pub live street = @saved.value.street_or_first(@open_id)
 pub live sections = compare(@street)
 pub live differences = @sections.filter(section => section.verdict() == :differs)
 pub live unsurveyed = comparison.unsurveyed(@street)
 
+pub live is_unreadable = @saved.is_unreadable
+pub live can_undo = @history.can_undo()
+pub live can_redo = @history.can_redo()
+
+pub fn save(take changed: Street) {
+  lapsed = decisions.drop_lapsed(edit changed)
+  if lapsed > 0 {
+    toasts.show(
+      "That changed {lapsed.with_noun("difference", "differences")} that you had decided, so the work for that kerb was withdrawn."
+    )
+  }
+
+  if changed == @street { return }
+  @history.record(snapshot())
+  @saved.change(casebook => casebook.put(copy changed))
+  @open_id = changed.id
+}
+
 pub fn decide(difference: Section, remedy: Remedy?) {
-  decisions.decide(edit @street, difference, remedy)
+  var changed = copy @street
+  decisions.decide(edit changed, difference, remedy)
+  save(changed)
+}
+
+pub fn undo_change() {
+  var state = snapshot()
+  if @history.undo(edit state) { restore(state) }
+}
+
+pub fn redo_change() {
+  var state = snapshot()
+  if @history.redo(edit state) { restore(state) }
+}
+
+fn snapshot() -> Snapshot { Snapshot { casebook: @saved.value, open_id: @open_id } }
+
+fn restore(state: Snapshot) {
+  @saved.set(state.casebook)
+  @open_id = state.open_id
 }

@@ -10,6 +10,7 @@ pub type CarLength = Int where 2 * metre <= it <= 10 * metre
 pub const usual_car_length = 5 * metre
 
 pub data Street {
+  key id: Int = 0,
   name: Text,
   side: Text = "",
   length: StreetLength,
@@ -17,6 +18,12 @@ pub data Street {
   orders: List<Stretch> = [],
   signs: List<Stretch> = [],
   decisions: List<Decision> = [],
+}
+  where fit_within(orders, length) and fit_within(signs, length),
+    "must be long enough for all its stretches"
+
+pub fn fit_within(stretches: [Stretch], length: Int) -> Bool {
+  stretches.all(stretch => stretch.span.to <= length)
 }
 
 // What the orders and the signs say at one place and minute. Nothing is known of the signs on kerb

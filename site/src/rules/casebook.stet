@@ -1,0 +1,23 @@
+// All the streets that the desk keeps.
+import json { Json }
+import ./street { Street }
+
+pub data Casebook { streets: List<Street> } where streets.size > 0, "must have a street"
+pub Casebook is Json
+
+// The street may have been deleted, in this tab or another, and then the first one stands in.
+pub fn Casebook.street_or_first(self, id: Int) -> read Street {
+  @streets.first_where(street => street.id == id) else @streets[0]
+}
+
+// Replaces the street that has this one's id, or else adds it.
+pub fn Casebook.put(edit self, take street: Street) {
+  claim @street_or_first(street.id) == street
+  claim every other in old @streets { other.id == street.id or @streets.has(other) }
+
+  if @streets.find_where(other => other.id == street.id) is some(index) {
+    @streets[index] = street
+  } else {
+    @streets.push(street)
+  }
+}

@@ -1,0 +1,13 @@
+.top-bar {
+  display: flex;
+  flex-wrap: wrap;
+  align-items: center;
+  justify-content: space-between;
+  gap: 0.5rem;
+  padding: 0.55rem max(var(--margin), (100% - var(--page-width)) / 2 + var(--margin));
+  border-bottom: 1px solid var(--border);
+  background: var(--card);
+}
+
+.brand { display: flex; align-items: center; gap: 0.55rem; font-size: 1.05rem; font-weight: 700; }
+.tools { display: flex; min-width: 0; align-items: center; gap: 0.35rem; }

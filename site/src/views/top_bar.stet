@@ -1,0 +1,30 @@
+import icons { Icon }
+import ../desk
+
+pub view TopBar() {
+  <header class="top-bar">
+    <span class="brand">
+      <span class="parking-p" aria-hidden="true">"P"</span>"Signs Against Orders"
+    </span>
+    <div class="tools">
+      <button
+        class="ghost icon"
+        aria-label="Undo"
+        data-tip="Undo"
+        disabled={not desk.can_undo}
+        on.click={desk.undo_change()}
+      >
+        <Icon name={icons.undo_2}/>
+      </button>
+      <button
+        class="ghost icon"
+        aria-label="Redo"
+        data-tip="Redo"
+        disabled={not desk.can_redo}
+        on.click={desk.redo_change()}
+      >
+        <Icon name={icons.redo_2}/>
+      </button>
+    </div>
+  </header>
+}
