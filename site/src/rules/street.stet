@@ -49,9 +49,16 @@ pub table Source | label: Str | whereabouts: Str {
   signs          | "Signs"    | "on the street"
 }
 
-pub fn Street.stretches(self, source: Source) -> edit List<Stretch> {
+pub fn Street.stretches(self, source: Source) -> read List<Stretch> {
   match source {
     :orders => @orders
     :signs => @signs
+  }
+}
+
+pub fn Street.with_stretches(take self, source: Source, take stretches: List<Stretch>) -> Street {
+  match source {
+    :orders => Street { ..self, orders: stretches }
+    :signs => Street { ..self, signs: stretches }
   }
 }

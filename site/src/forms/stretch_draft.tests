@@ -1,0 +1,35 @@
+import ../rules/helpers { Sketch, kept, street_of }
+
+test "opening a stretch and saving it changes nothing" (sketch: Sketch, day: Day) {
+  stretch = Sketch { ..sketch, days: sketch.days + [day] }.stretch()
+  street = street_of([], [stretch])
+  expect StretchDraft.editing(street, :signs, stretch).enter(street) == street
+}
+
+test "a stretch is added to what's there, unless it's to replace it" {
+  street = street_of([kept(0, 300, [:residents])], [])
+  var draft = StretchDraft.along(street, :orders, Span { from: 100, to: 166 })
+  expect draft.overlaps(street) == street.orders
+  expect draft.enter(street).orders.map(it => words.span(it.span)) == ["0–30 m", "10–16.6 m"]
+  draft.replaces = true
+  expect draft.enter(street).orders.map(it => words.span(it.span))
+    == ["0–10 m", "16.6–30 m", "10–16.6 m"]
+}
+
+fn mistake_in(draft: StretchDraft) -> Text {
+  _ = draft.enter(street_of([], [])) catch mistake { return mistake.message }
+  ""
+}
+
+test "each mistake is named" {
+  good = StretchDraft { street_id: 0, source: :orders, from: "5", to: "30" }
+  expect mistake_in(good) == ""
+  expect mistake_in(StretchDraft { ..good, from: "" }).starts_with("“From” needs")
+  expect mistake_in(StretchDraft { ..good, to: "7.25" }).starts_with("“To” needs")
+  expect mistake_in(StretchDraft { ..good, to: "5" }).contains("end further along")
+  expect mistake_in(StretchDraft { ..good, to: "30.1" }) == "The street ends at 30 m."
+  expect mistake_in(StretchDraft { ..good, users: [] }) == "Choose who may park here."
+  expect mistake_in(StretchDraft { ..good, days: [] }) == "Choose at least one day."
+  expect mistake_in(StretchDraft { ..good, end: none }).starts_with("Enter both times")
+  expect mistake_in(StretchDraft { ..good, street_id: 1 }).contains("deleted in another tab")
+}
