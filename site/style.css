@@ -45,3 +45,10 @@ main {
   font-weight: 800;
   line-height: 1;
 }
+
+dialog:has(form) { width: 35rem; }
+.field-row { display: flex; flex-wrap: wrap; align-items: end; gap: 0.75rem; }
+:where(.field-row) > label { flex: 1 1 7rem; }
+
+.panel-heading { display: flex; flex-wrap: wrap; align-items: center; justify-content: space-between; gap: 0.5rem 1rem; }
+.panel-heading p { flex: 1 1 20rem; margin: 0; color: var(--muted-foreground); }

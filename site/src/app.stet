@@ -3,7 +3,8 @@ import widgets/toasts
 import widgets/tooltips
 import ./desk
 import ./views/board { Board }
-import ./views/differences { Differences }
+import ./views/panels { Panels }
+import ./views/stretch_form { StretchDialog }
 import ./views/top_bar { TopBar }
 
 type Shortcut = undo | redo
@@ -34,8 +35,9 @@ view Page() {
       }
       <h1>{desk.street.name}</h1>
       <Board/>
-      <Differences/>
+      <Panels/>
     </main>
+    <StretchDialog/>
     <toasts.ToastList/>
     <tooltips.Tooltips/>
   </div>

@@ -7,7 +7,7 @@ import ./example { example_street }
 import ./rules/casebook { Casebook }
 import ./rules/comparison { Section, compare }
 import ./rules/decisions { Remedy }
-import ./rules/street { Street }
+import ./rules/street { Source, Street }
 
 // Undo goes back to the street that was open, so that she sees what it has undone.
 data Snapshot { casebook: Casebook, open_id: Int }
@@ -49,6 +49,12 @@ pub fn decide(difference: Section, remedy: Remedy?) {
   var changed = copy @street
   decisions.decide(edit changed, difference, remedy)
   save(changed)
+}
+
+pub fn delete_stretch(source: Source, index: Int) {
+  var stretches = copy @street.stretches(source)
+  stretches.remove(index)
+  save(@street.with_stretches(source, stretches))
 }
 
 pub fn undo_change() {

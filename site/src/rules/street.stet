@@ -44,9 +44,9 @@ pub fn Street.reading_at(self, place: Int, minute: WeekMinute) -> Reading {
 }
 
 // The two accounts of a street.
-pub table Source | label: Str | whereabouts: Str {
-  orders         | "Orders"   | "in the orders"
-  signs          | "Signs"    | "on the street"
+pub table Source | label: Str | noun: Str | whereabouts: Str {
+  orders         | "Orders"   | "order"   | "in the orders"
+  signs          | "Signs"    | "sign"    | "on the street"
 }
 
 pub fn Street.stretches(self, source: Source) -> read List<Stretch> {

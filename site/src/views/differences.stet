@@ -2,6 +2,7 @@
 import icons { Icon }
 import ../cursor
 import ../desk
+import ../forms/stretch_draft { StretchDraft }
 import ../rules/clashes { clashes_in, minutes_differing }
 import ../rules/comparison { Section }
 import ../rules/decisions { Remedy, remedy_for }
@@ -9,6 +10,7 @@ import ../rules/effects { effect_of }
 import ../rules/kerb { restrictions_at }
 import ../words
 import ./plates { OrderExtract, SignPost }
+import ./stretch_form
 
 pub view Differences() {
   <div class="stack">
@@ -24,6 +26,12 @@ pub view Differences() {
           <b>"{words.span(span)} has not been surveyed."</b>
           " Its signs may or may not match the orders."
         </p>
+        <button
+          aria-label="Enter the survey for {words.span(span)}"
+          on.click={stretch_form.open(StretchDraft.along(desk.street, :signs, span))}
+        >
+          "Enter the survey"
+        </button>
       </div>
     }
   </div>

@@ -5,3 +5,12 @@ import ../rules/decisions { Remedy }
 pub fn choose(tab: BrowserTab, number: Int, remedy: Remedy) {
   tab.click(css(".difference:nth-child({number}) .{remedy.name}"))
 }
+
+pub fn open_panel(tab: BrowserTab, name: Str) { tab.click(css(".panel-name", text: name)) }
+
+pub fn verdicts(tab: BrowserTab) -> List<Text> {
+  List.filled_by(
+    tab.count(css(".verdict")),
+    index => tab.attribute(css(".verdict:nth-child({index + 1})"), "aria-label") else "",
+  )
+}

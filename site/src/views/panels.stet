@@ -1,0 +1,43 @@
+// The tabs under the drawing.
+import widgets/tabs
+import ../desk
+import ./differences { Differences }
+import ./stretch_table { StretchTable }
+
+table Panel   | label: Str {
+  differences | "Differences"
+  orders      | "Orders"
+  signs       | "Sign survey"
+}
+
+fn count_in(panel: Panel) -> Int? {
+  match panel {
+    :differences => desk.differences.size
+    :orders => desk.street.orders.size
+    :signs => desk.street.signs.size
+  }
+}
+
+pub view Panels() {
+  var selected = Panel.differences
+
+  <tabs.Tabs
+    id="panels"
+    aria-label="Details"
+    items={Panel.all}
+    selected={@selected}
+    on.select={@selected = value}
+  >
+    view label(panel) {
+      <span class="panel-name">{panel.label}</span>
+      if count_in(panel) is some(count) { <span class="badge">"{count}"</span> }
+    }
+  </tabs.Tabs>
+  <tabs.Panel id="panels">
+    match @selected {
+      :differences => <Differences/>
+      :orders => <StretchTable source={:orders}/>
+      :signs => <StretchTable source={:signs}/>
+    }
+  </tabs.Panel>
+}

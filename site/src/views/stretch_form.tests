@@ -1,0 +1,93 @@
+import test_tabs { css, open_tab }
+import ./helpers { choose, open_panel, verdicts }
+
+with test_tabs
+
+test "surveying the rest of the street shows what agrees there and what doesn't" {
+  tab = open_tab("/")
+  tab.click("Enter the survey for 102–120 m")
+  tab.type("To (m)", "114")
+  tab.click("Save")
+  expect verdicts(tab).last_items(2) == ["89.6–114 m: Agrees", "114–120 m: Not surveyed"]
+
+  tab.click("Enter the survey for 114–120 m")
+  tab.type("What is here", "no_sign")
+  tab.click("Save")
+  expect verdicts(tab).last() == "114–120 m: Differs now"
+  expect tab.is_visible("There is no sign here.")
+}
+
+test "correcting a sign's hours to run past midnight settles its difference" {
+  tab = open_tab("/")
+  choose(tab, 3, :amend_order)
+  open_panel(tab, "Sign survey")
+  tab.click("Edit 58–70 m, No waiting")
+  tab.type("Ends", "03:00")
+  expect tab.has_text(css(".reads-as"), "Fri–Sun 22:00–03:00 next day")
+  tab.click("Save")
+  expect verdicts(tab).has("58–70 m: Agrees")
+  expect tab.has_text(css(".toast"), "1 difference that you had decided")
+}
+
+test "a mistake keeps the form as it was, and Cancel forgets it" {
+  tab = open_tab("/")
+  open_panel(tab, "Sign survey")
+  tab.click("Add a stretch")
+  tab.type("To (m)", "130")
+  tab.click("Loading")
+  tab.click("Save")
+  expect tab.is_visible("The street ends at 120 m.") and tab.is_checked("Loading")
+  tab.type("To (m)", "110")
+  tab.type("Ends", "")
+  tab.click("Save")
+  expect tab.is_visible("Enter both times, or tick “All day”.")
+
+  tab.click("Cancel")
+  expect tab.is_disabled("Undo")
+  tab.click("Add a stretch")
+  expect tab.value("From (m)") == "102"
+    and tab.value("To (m)") == ""
+    and not tab.is_checked("Loading")
+}
+
+test "an order can replace the middle of another" {
+  tab = open_tab("/")
+  open_panel(tab, "Orders")
+  tab.click("Add a stretch")
+  tab.type("From (m)", "83")
+  tab.type("To (m)", "89.6")
+  for label in ["Residents", "Blue Badge", "Sat", "Sun", "All day", "Replace what is there"] {
+    tab.click(label)
+  }
+
+  tab.click("Save")
+  expect tab.texts(css("tbody td:not(:last-child)"))
+      .last_items(16)
+      .chunks(4)
+      .list()
+      .map(row => row.join(" | "))
+    == [
+      "70–83 m | 13 m | Residents only | Mon–Fri 08:30–18:30",
+      "83–89.6 m | 6.6 m | Blue Badge only | At all times",
+      "89.6–114 m | 24.4 m | Residents only | Mon–Fri 08:30–18:30",
+      "114–120 m | 6 m | No waiting | At all times",
+    ]
+  expect verdicts(tab).has("83–89.6 m: Agrees")
+}
+
+test "deleting a sign leaves its kerb unsurveyed" {
+  tab = open_tab("/")
+  open_panel(tab, "Sign survey")
+  tab.click("Delete 9–36 m, Residents only")
+  expect verdicts(tab)[2] == "9–36 m: Not surveyed"
+}
+
+test "a stretch that another tab has deleted isn't brought back by saving its form" {
+  (first, second) = (open_tab("/"), open_tab("/"))
+  open_panel(first, "Orders")
+  first.click("Edit 0–6 m, No waiting")
+  open_panel(second, "Orders")
+  second.click("Delete 0–6 m, No waiting")
+  first.click("Save")
+  expect first.is_visible("This stretch has been changed in another tab.")
+}
