@@ -7,6 +7,7 @@ import ./example { example_street }
 import ./rules/casebook { Casebook }
 import ./rules/comparison { Section, compare }
 import ./rules/decisions { Remedy }
+import ./rules/kerb { Span }
 import ./rules/street { Source, Street }
 
 // Undo goes back to the street that was open, so that she sees what it has undone.
@@ -48,6 +49,15 @@ pub fn save(take changed: Street) {
 pub fn decide(difference: Section, remedy: Remedy?) {
   var changed = copy @street
   decisions.decide(edit changed, difference, remedy)
+  save(changed)
+}
+
+// Records that the work decided for this span has been done.
+pub fn finish_work(span: Span) {
+  var changed = copy @street
+  index = changed.decisions.find_where(decision => decision.difference.span == span) else return
+  decision = changed.decisions.remove(index)
+  decisions.carry_out(edit changed, span, decision.remedy)
   save(changed)
 }
 

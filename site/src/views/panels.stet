@@ -3,9 +3,11 @@ import widgets/tabs
 import ../desk
 import ./differences { Differences }
 import ./stretch_table { StretchTable }
+import ./work_lists { WorkLists }
 
 table Panel   | label: Str {
   differences | "Differences"
+  work        | "Work lists"
   orders      | "Orders"
   signs       | "Sign survey"
 }
@@ -13,6 +15,7 @@ table Panel   | label: Str {
 fn count_in(panel: Panel) -> Int? {
   match panel {
     :differences => desk.differences.size
+    :work => desk.street.decisions.size + desk.unsurveyed.size
     :orders => desk.street.orders.size
     :signs => desk.street.signs.size
   }
@@ -36,6 +39,7 @@ pub view Panels() {
   <tabs.Panel id="panels">
     match @selected {
       :differences => <Differences/>
+      :work => <WorkLists/>
       :orders => <StretchTable source={:orders}/>
       :signs => <StretchTable source={:signs}/>
     }
