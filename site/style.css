@@ -52,3 +52,13 @@ dialog:has(form) { width: 35rem; }
 
 .panel-heading { display: flex; flex-wrap: wrap; align-items: center; justify-content: space-between; gap: 0.5rem 1rem; }
 .panel-heading p { flex: 1 1 20rem; margin: 0; color: var(--muted-foreground); }
+
+.card-grid { display: grid; grid-template-columns: repeat(auto-fill, minmax(min(100%, 28rem), 1fr)); gap: 1rem; }
+.card-grid > * { align-content: start; }
+.card-grid:empty { display: none; }
+
+.figures { display: flex; flex-wrap: wrap; gap: 0.5rem 1.6rem; margin: 0; }
+.figures > div { display: block; }
+.figures dt { color: var(--muted-foreground); font-size: 0.8rem; }
+.figures dd { margin: 0; font-size: 1.5rem; font-weight: 700; line-height: 1.25; }
+.figures .after { color: var(--primary-text); }

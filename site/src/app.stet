@@ -5,6 +5,7 @@ import ./desk
 import ./views/board { Board }
 import ./views/panels { Panels }
 import ./views/stretch_form { StretchDialog }
+import ./views/summary { Summary }
 import ./views/top_bar { TopBar }
 
 type Shortcut = undo | redo
@@ -33,7 +34,7 @@ view Page() {
           "The streets saved in this browser could not be read, so this is the example."
         </p>
       }
-      <h1>{desk.street.name}</h1>
+      <Summary/>
       <Board/>
       <Panels/>
     </main>

@@ -27,6 +27,7 @@ pub live street = @saved.value.street_or_first(@open_id)
 pub live sections = compare(@street)
 pub live differences = @sections.filter(section => section.verdict() == :differs)
 pub live unsurveyed = comparison.unsurveyed(@street)
+pub live planned = decisions.after_work(@street)
 
 pub live is_unreadable = @saved.is_unreadable
 pub live can_undo = @history.can_undo()

@@ -60,3 +60,5 @@
 
 .overlay { position: absolute; inset: 1.4rem 2px 0 var(--gutter); pointer-events: none; }
 .pin { position: absolute; inset-block: 0; width: 2px; background: var(--primary-text); box-shadow: 0 0 0 1px var(--card); }
+
+.under { display: flex; flex-wrap: wrap; align-items: center; gap: 0.5rem 1rem; }

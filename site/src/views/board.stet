@@ -1,7 +1,7 @@
 // The two kerbs under the slider, with the verdict on each section between them.
 import ../cursor
 import ../desk
-import ../rules/comparison { Section }
+import ../rules/comparison { Section, compare }
 import ../rules/hours { Day }
 import ../rules/street { StreetLength }
 import ../words
@@ -12,8 +12,18 @@ import ./time_slider { TimeSlider }
 import ./week_map { WeekMap }
 
 pub view Board() {
-  live street = desk.street
-  live sections = desk.sections
+  var wants_preview = false
+  live has_work = not desk.street.decisions.is_empty()
+  live is_preview = @wants_preview and @has_work
+  live street = if @is_preview { desk.planned } else { desk.street }
+  live sections = if @is_preview { compare(desk.planned) } else { desk.sections }
+
+  // Otherwise her next decision would bring the preview back unasked.
+  task end_preview {
+    restart on @has_work, desk.street.id
+
+    @wants_preview = false
+  }
 
   <section id="board" class="card board" aria-label="The two kerbs">
     <TimeSlider sections={@sections}/>
@@ -39,7 +49,17 @@ pub view Board() {
         }
       </div>
     </div>
-    <SpotCheck street={@street}/>
+    <div class="under screen-only">
+      <SpotCheck street={@street}/>
+      if @has_work {
+        <label>
+          <input type="checkbox" role="switch" checked={edit @wants_preview}/>"Show after the work"
+        </label>
+      }
+    </div>
+    if @is_preview {
+      <p class="alert primary">"This is the street as it will be once the decided work is done."</p>
+    }
   </section>
 }
 

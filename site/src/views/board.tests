@@ -1,4 +1,5 @@
 import test_tabs { css, open_tab, wait }
+import ./helpers { choose, verdicts }
 
 with test_tabs
 
@@ -73,4 +74,15 @@ test "the chart draws Saturday's difference in its place, and a click on it goes
   tab.pointer_down()
   tab.pointer_up()
   expect tab.value("Day") == "saturday" and tab.texts(css(".answer .badge")) == ["Differs"]
+}
+
+test "the preview shows the decided work as done, and ends when there's none" {
+  tab = open_tab("/")
+  choose(tab, 1, :change_sign)
+  tab.click("Show after the work")
+  expect verdicts(tab)[1..3] == ["6–36 m: Agrees", "36–58 m: Differs at other times"]
+  expect tab.count(css(".lane-signs .residents .car")) == 6 + 2 + 2
+  tab.click("Undo")
+  choose(tab, 1, :amend_order)
+  expect verdicts(tab)[1] == "6–9 m: Differs now"
 }

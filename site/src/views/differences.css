@@ -1,5 +1,3 @@
-.differences { display: grid; grid-template-columns: repeat(auto-fill, minmax(min(100%, 28rem), 1fr)); gap: 1rem; }
-.differences:empty { display: none; }
 .difference { display: flex; flex-direction: column; gap: 0.9rem; }
 
 header { display: flex; flex-wrap: wrap; align-items: center; gap: 0.25rem 0.6rem; margin: 0; }

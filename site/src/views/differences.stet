@@ -15,7 +15,7 @@ import ./stretch_form
 pub view Differences() {
   <div class="stack">
     if desk.differences.is_empty() { <NoDifferences/> }
-    <div class="differences">
+    <div class="card-grid">
       for index, difference in desk.differences key difference.span.from {
         <Difference number={index + 1} difference={difference}/>
       }

@@ -2,12 +2,14 @@
 import widgets/tabs
 import ../desk
 import ./differences { Differences }
+import ./spaces { Spaces }
 import ./stretch_table { StretchTable }
 import ./work_lists { WorkLists }
 
 table Panel   | label: Str {
   differences | "Differences"
   work        | "Work lists"
+  spaces      | "Resident spaces"
   orders      | "Orders"
   signs       | "Sign survey"
 }
@@ -16,6 +18,7 @@ fn count_in(panel: Panel) -> Int? {
   match panel {
     :differences => desk.differences.size
     :work => desk.street.decisions.size + desk.unsurveyed.size
+    :spaces => none
     :orders => desk.street.orders.size
     :signs => desk.street.signs.size
   }
@@ -40,6 +43,7 @@ pub view Panels() {
     match @selected {
       :differences => <Differences/>
       :work => <WorkLists/>
+      :spaces => <Spaces/>
       :orders => <StretchTable source={:orders}/>
       :signs => <StretchTable source={:signs}/>
     }

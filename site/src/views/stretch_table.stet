@@ -24,8 +24,8 @@ fn row_for(index: Int, stretch: Stretch) -> Row {
 }
 
 const columns = [
-  data_table.column("from", "Kerb"),
-  data_table.column("length", "Length"),
+  data_table.column("from", "Kerb", width: 140),
+  data_table.column("length", "Length", width: 120),
   data_table.column("users", "Restriction", cell_class: "wrap"),
   data_table.column("hours", "Days and hours", cell_class: "wrap"),
   data_table.actions_column("Actions", width: 104),

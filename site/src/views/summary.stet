@@ -1,0 +1,31 @@
+// The street's nameplate, and its main figures.
+import ../desk
+import ../rules/comparison { Verdict }
+import ../rules/effects { supply_in }
+import ../rules/street { Source }
+import ../words
+import ./spaces { Figure }
+
+pub view Summary() {
+  <div class="summary">
+    <hgroup class="nameplate">
+      <h1>{desk.street.name}</h1>
+      <p>{desk.street.side}</p>
+    </hgroup>
+    <dl class="figures lengths">
+      for verdict in Verdict.all {
+        length = desk.sections.filter(it => it.verdict() == verdict).sum(it => it.span.size())
+        <div class={verdict.name}><dt>{verdict.label}</dt><dd>{words.distance(length)}</dd></div>
+      }
+    </dl>
+    <dl class="figures totals">
+      for source in Source.all {
+        <Figure
+          label="Resident spaces {source.whereabouts}"
+          now="{supply_in(desk.street, source).spaces}"
+          after="{supply_in(desk.planned, source).spaces}"
+        />
+      }
+    </dl>
+  </div>
+}
