@@ -7,14 +7,17 @@ import ./example { example_street }
 import ./rules/casebook { Casebook }
 import ./rules/comparison { Section, compare }
 import ./rules/decisions { Remedy }
-import ./rules/kerb { Span }
+import ./rules/kerb { Span, longest_street }
 import ./rules/street { Source, Street }
 
 // Undo goes back to the street that was open, so that she sees what it has undone.
 data Snapshot { casebook: Casebook, open_id: Int }
 
 var history = undo.History<Snapshot>.new(max_steps: 100)
-var open_id = 0
+
+// Each tab has its own open street, and starts with the one that was opened last.
+live last_opened = storage.slot("last-opened", 0)
+var open_id = @last_opened.value
 
 live saved = storage.slot(
   "casebook",
@@ -23,6 +26,7 @@ live saved = storage.slot(
   on.outside_change: @history.clear(),
 )
 
+pub live streets = @saved.value.streets
 pub live street = @saved.value.street_or_first(@open_id)
 pub live sections = compare(@street)
 pub live differences = @sections.filter(section => section.verdict() == :differs)
@@ -32,6 +36,16 @@ pub live planned = decisions.after_work(@street)
 pub live is_unreadable = @saved.is_unreadable
 pub live can_undo = @history.can_undo()
 pub live can_redo = @history.can_redo()
+
+pub fn open(id: Int) {
+  @open_id = id
+  @last_opened.set(id)
+}
+
+// Ids are random, so that two tabs don't give out the same one.
+fn new_id() -> Int { Random.below(1 << 50) }
+
+pub fn blank_street() -> Street { Street { id: new_id(), name: "", length: longest_street } }
 
 pub fn save(take changed: Street) {
   lapsed = decisions.drop_lapsed(edit changed)
@@ -44,7 +58,7 @@ pub fn save(take changed: Street) {
   if changed == @street { return }
   @history.record(snapshot())
   @saved.change(casebook => casebook.put(copy changed))
-  @open_id = changed.id
+  open(changed.id)
 }
 
 pub fn decide(difference: Section, remedy: Remedy?) {
@@ -68,6 +82,13 @@ pub fn delete_stretch(source: Source, index: Int) {
   save(@street.with_stretches(source, stretches))
 }
 
+pub fn delete_street() {
+  (id, name) = (@street.id, copy @street.name)
+  @history.record(snapshot())
+  @saved.change(casebook => casebook.remove(id))
+  toasts.show("Deleted {name}. Undo brings it back.")
+}
+
 pub fn undo_change() {
   var state = snapshot()
   if @history.undo(edit state) { restore(state) }
@@ -82,5 +103,5 @@ fn snapshot() -> Snapshot { Snapshot { casebook: @saved.value, open_id: @open_id
 
 fn restore(state: Snapshot) {
   @saved.set(state.casebook)
-  @open_id = state.open_id
+  open(state.open_id)
 }

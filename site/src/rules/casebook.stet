@@ -21,3 +21,11 @@ pub fn Casebook.put(edit self, take street: Street) {
     @streets.push(street)
   }
 }
+
+// The last street stays, so that there's always one to show.
+pub fn Casebook.remove(edit self, id: Int) {
+  claim every other in old @streets { other.id == id or @streets.has(other) }
+
+  rest = @streets.filter(street => street.id != id)
+  if not rest.is_empty() { @streets = rest }
+}

@@ -14,3 +14,15 @@ pub fn verdicts(tab: BrowserTab) -> List<Text> {
     index => tab.attribute(css(".verdict:nth-child({index + 1})"), "aria-label") else "",
   )
 }
+
+pub fn add_street(tab: BrowserTab, name: Str, metres: Str) {
+  tab.click("New street")
+  tab.type("Name", name)
+  tab.type("Length of kerb (m)", metres)
+  tab.click("Save")
+}
+
+pub fn pick_from_menu(tab: BrowserTab, item: Str) {
+  tab.click("More")
+  tab.click(item)
+}

@@ -1,0 +1,43 @@
+// A street's details as they stand in their form.
+import ../rules/kerb { longest_street }
+import ../rules/street { CarLength, Street, StreetLength, fit_within, usual_car_length }
+import ../words
+import ./stretch_draft { Mistake }
+
+pub data StreetDraft {
+  name: Text = "",
+  side: Text = "",
+  length: Text = "",
+  car_length: Text = words.in_metres(usual_car_length),
+}
+
+pub fn StreetDraft.editing(street: Street) -> StreetDraft {
+  StreetDraft {
+    name: street.name,
+    side: street.side,
+    length: words.in_metres(street.length),
+    car_length: words.in_metres(street.car_length),
+  }
+}
+
+// Returns the street with these details, and with all its stretches.
+pub fn StreetDraft.apply_to(self, take street: Street) -> Street {
+  if @name.is_blank() { fail Mistake { message: "Give the street a name." } }
+  length = read_length(@length) else fail Mistake {
+    message: "The kerb’s length must be from 1 to {words.distance(longest_street)}, to the nearest 0.1 m.",
+  }
+
+  car_length = read_car_length(@car_length)
+    else fail Mistake { message: "A car’s space must be from 2 to 10 m, to the nearest 0.1 m." }
+  if not fit_within(street.orders, length) or not fit_within(street.signs, length) {
+    fail Mistake {
+      message: "Some stretches go past {words.distance(length)}. Shorten or delete those first.",
+    }
+  }
+
+  Street { ..street, name: @name.trim(), side: @side.trim(), length, car_length }
+}
+
+fn read_length(typed: Str) -> StreetLength? { StreetLength.of(try words.read_distance(typed)) }
+
+fn read_car_length(typed: Str) -> CarLength? { CarLength.of(try words.read_distance(typed)) }
