@@ -1,6 +1,8 @@
+import uploads
 import widgets/shortcuts
 import widgets/toasts
 import widgets/tooltips
+import ./backup
 import ./desk
 import ./views/board { Board }
 import ./views/panels { Panels }
@@ -37,9 +39,26 @@ view Page() {
       <Summary/>
       <Board/>
       <Panels/>
+      <BackupBar/>
     </main>
     <StretchDialog/>
     <toasts.ToastList/>
     <tooltips.Tooltips/>
   </div>
+}
+
+view BackupBar() {
+  <footer class="panel-heading screen-only">
+    <p>
+      "Your streets are kept in this browser, and are sent nowhere. Tanner’s Grove is a made-up example."
+    </p>
+    <button on.click={backup.download()}>"Download a backup"</button>
+    <uploads.FileButton
+      accept=".json"
+      multiple={false}
+      on.files={for file in value { backup.load(file) }}
+    >
+      "Open a backup"
+    </uploads.FileButton>
+  </footer>
 }

@@ -89,6 +89,20 @@ pub fn delete_street() {
   toasts.show("Deleted {name}. Undo brings it back.")
 }
 
+// Adds the streets of a backup as one change, and returns how many of them were new.
+pub fn adopt(found: [Street]) -> Int {
+  var casebook = copy @saved.value
+  for one in found { casebook.adopt(copy one, new_id()) }
+
+  count = casebook.streets.size - @streets.size
+  if count > 0 {
+    @history.record(snapshot())
+    restore(Snapshot { open_id: casebook.streets[@streets.size].id, casebook })
+  }
+
+  count
+}
+
 pub fn undo_change() {
   var state = snapshot()
   if @history.undo(edit state) { restore(state) }

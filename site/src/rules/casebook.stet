@@ -1,5 +1,6 @@
 // All the streets that the desk keeps.
 import json { Json }
+import ./decisions { drop_lapsed }
 import ./street { Street }
 
 pub data Casebook { streets: List<Street> } where streets.size > 0, "must have a street"
@@ -28,4 +29,21 @@ pub fn Casebook.remove(edit self, id: Int) {
 
   rest = @streets.filter(street => street.id != id)
   if not rest.is_empty() { @streets = rest }
+}
+
+// Adds a street from a backup under a new id, unless it's here already. It never replaces a street,
+// since the one that's here may have newer work in it.
+pub fn Casebook.adopt(edit self, take street: Street, new_id: Int) {
+  claim @streets.starts_with(old @streets)
+
+  _ = drop_lapsed(edit street)
+  renamed = Street { ..street, name: "{street.name} (from backup)" }
+  if @holds(street) or @holds(renamed) { return }
+  is_name_taken = @streets.any(other => other.name == street.name and other.side == street.side)
+  adopted = if is_name_taken { renamed } else { street }
+  @streets.push(Street { ..adopted, id: new_id })
+}
+
+fn Casebook.holds(self, street: Street) -> Bool {
+  @streets.any(other => Street { ..copy other, id: street.id } == street)
 }

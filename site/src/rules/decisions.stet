@@ -28,9 +28,9 @@ pub fn decide(edit street: Street, difference: Section, remedy: Remedy?) {
 
 // Forgets the decisions whose differences have since changed or gone, and returns how many.
 pub fn drop_lapsed(edit street: Street) -> Int {
-  sections = compare(street)
+  differences = compare(street).filter(section => section.verdict() == :differs)
   count = street.decisions.size
-  street.decisions.retain(decision => sections.has(decision.difference))
+  street.decisions.retain(decision => differences.has(decision.difference))
   count - street.decisions.size
 }
 

@@ -26,3 +26,8 @@ pub fn pick_from_menu(tab: BrowserTab, item: Str) {
   tab.click("More")
   tab.click(item)
 }
+
+pub fn open_backup(tab: BrowserTab, text: Str) {
+  tab.add_file("backup.json", "application/json", text.bytes)
+  tab.type(css("input[type=file]"), "backup.json")
+}
