@@ -6,6 +6,7 @@ import ../rules/hours { Day }
 import ../rules/street { StreetLength }
 import ../words
 import ./lane { Lane }
+import ./measuring_tape { MeasuringTape }
 import ./scale { Along, percent, ruler_step }
 import ./spot_check { SpotCheck }
 import ./time_slider { TimeSlider }
@@ -33,11 +34,11 @@ pub view Board() {
         <b>"Metres"</b>
         <Ruler length={@street.length}/>
         <b class="source">"Orders"</b>
-        <Lane street={@street} source={:orders}/>
+        <MeasuringTape source={:orders}><Lane street={@street} source={:orders}/></MeasuringTape>
         <b>"Verdict"</b>
         <Verdicts sections={@sections} length={@street.length}/>
         <b class="source">"Signs"</b>
-        <Lane street={@street} source={:signs}/>
+        <MeasuringTape source={:signs}><Lane street={@street} source={:signs}/></MeasuringTape>
         <b class="days" aria-hidden="true">
           for day in Day.all { <span>{day.short}</span> }
         </b>

@@ -23,7 +23,8 @@ pub view SpotCheck(street: Street) {
         <Answer reading={street.reading_at(min(place, street.length - 1), cursor.minute)}/>
       } else if cursor.typed_place.is_blank() {
         <span class="muted">
-          "The chart is red wherever and whenever the signs differ. Click it to check that place and time."
+          "The chart is red where and when the signs differ. Click it to check that place and time, "
+          "or drag along a kerb to add a stretch."
         </span>
       } else {
         <span class="danger">
