@@ -62,3 +62,13 @@ dialog:has(form) { width: 35rem; }
 .figures dt { color: var(--muted-foreground); font-size: 0.8rem; }
 .figures dd { margin: 0; font-size: 1.5rem; font-weight: 700; line-height: 1.25; }
 .figures .after { color: var(--primary-text); }
+
+[role="tablist"] { flex-wrap: wrap; row-gap: 0; }
+
+/* A printout is the street's name and figures, and the tab that's open. */
+@media print {
+  body { background: white; }
+  main { display: block; }
+  main > * { margin-bottom: 1rem; }
+  .screen-only, [role="tablist"] { display: none !important; }
+}

@@ -1,3 +1,4 @@
+import site
 import uploads
 import widgets/shortcuts
 import widgets/toasts
@@ -9,6 +10,8 @@ import ./views/panels { Panels }
 import ./views/stretch_form { StretchDialog }
 import ./views/summary { Summary }
 import ./views/top_bar { TopBar }
+
+const config = site.Config { base: "./" }
 
 type Shortcut = undo | redo
 

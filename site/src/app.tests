@@ -1,5 +1,5 @@
-import test_tabs { css, open_tab }
-import ./views/helpers { choose }
+import test_tabs { becomes_true, css, open_tab }
+import ./views/helpers { choose, open_panel }
 
 with test_tabs
 
@@ -33,3 +33,18 @@ test "two tabs keep each other's decisions, and Undo can't erase the other's" {
   expect first.texts(css(chosen)) == ["Change the sign", "Amend the order"]
   expect first.is_disabled("Undo")
 }
+
+test "every tab fits a phone, and Show brings its difference into view" {
+  tab = open_tab("/")
+  tab.resize(360, 740)
+  tab.click("Show difference 4")
+  expect becomes_true(2s, () => 0.0 < tab.bounding_box(css(".pin")).x < 360.0)
+
+  choose(tab, 3, :change_sign)
+  for name in ["Differences", "Work lists", "Resident spaces", "Orders", "Sign survey"] {
+    open_panel(tab, name)
+    expect not tab.overflows_horizontally(css("html"))
+  }
+}
+
+test "random use never breaks the page" { open_tab("/").run_random_steps(80) }

@@ -60,7 +60,7 @@ fn job_for(street: Street, decision: Decision) -> Job {
 // it.
 fn wording(stretches: [Stretch], span: Span) -> Text? {
   restrictions = restrictions_at(stretches, span.from)
-  if restrictions.is_empty() { none } else { restrictions.map(words.rule).join("; ") }
+  if restrictions.is_empty() { none } else { restrictions.map(words.rule).join("\n") }
 }
 
 fn survey_job(span: Span) -> Job {

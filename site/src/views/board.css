@@ -1,4 +1,4 @@
-.board { display: grid; grid-template-columns: minmax(0, 1fr); gap: 0.75rem; scroll-margin-top: 5rem; }
+.board { display: grid; grid-template-columns: minmax(0, 1fr); gap: 0.75rem; scroll-margin-top: 1rem; }
 .scroller { overflow-x: auto; }
 
 .drawing {
@@ -59,6 +59,6 @@
 .drawing > .days { padding-top: 0.6rem; line-height: 1; }
 
 .overlay { position: absolute; inset: 1.4rem 2px 0 var(--gutter); pointer-events: none; }
-.pin { position: absolute; inset-block: 0; width: 2px; background: var(--primary-text); box-shadow: 0 0 0 1px var(--card); }
+.pin { position: absolute; scroll-margin-inline: 8rem; inset-block: 0; width: 2px; background: var(--primary-text); box-shadow: 0 0 0 1px var(--card); }
 
 .under { display: flex; flex-wrap: wrap; align-items: center; gap: 0.5rem 1rem; }

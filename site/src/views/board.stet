@@ -26,7 +26,7 @@ pub view Board() {
     @wants_preview = false
   }
 
-  <section id="board" class="card board" aria-label="The two kerbs">
+  <section id="board" class="card board screen-only" aria-label="The two kerbs">
     <TimeSlider sections={@sections}/>
     <div class="scroller">
       // A long street scrolls sideways, so that its cars stay large enough to see.
@@ -45,12 +45,12 @@ pub view Board() {
         <WeekMap sections={@sections} length={@street.length}/>
         if cursor.place is some(place) and place <= @street.length {
           <div class="overlay">
-            <i class="pin" style.left="{percent(place, @street.length)}%"></i>
+            <i id="pin" class="pin" style.left="{percent(place, @street.length)}%"></i>
           </div>
         }
       </div>
     </div>
-    <div class="under screen-only">
+    <div class="under">
       <SpotCheck street={@street}/>
       if @has_work {
         <label>

@@ -2,6 +2,7 @@
 
 header { display: flex; flex-wrap: wrap; align-items: center; gap: 0.25rem 0.6rem; margin: 0; }
 header button { margin-left: auto; }
+@media (width < 30rem) { .extent { order: 1; width: 100%; } }
 h2 { margin: 0; font-size: 1.15rem; }
 
 .numeral {

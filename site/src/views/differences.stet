@@ -52,10 +52,16 @@ view NoDifferences() {
 view Difference(number: Int, difference: Section) {
   live clashes = clashes_in(difference)
 
-  fn show_on_kerb() {
+  action show_on_kerb() {
+    restart if running
+
     cursor.go_to(@clashes[0].spells[0].start)
     cursor.pin((difference.span.from + difference.span.to) / 2)
     Window.scroll_into_view("board")
+
+    // On a long street or a narrow screen, the pin may be off to one side.
+    await next_draw()
+    Window.scroll_into_view("pin")
   }
 
   <article class="card difference" aria-label="Difference {number}">

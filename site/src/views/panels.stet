@@ -27,6 +27,14 @@ fn count_in(panel: Panel) -> Int? {
 pub view Panels() {
   var selected = Panel.differences
 
+  // A street with nothing entered yet starts at its orders.
+  task start_each_street {
+    restart on desk.street.id
+
+    is_new = desk.street.orders.is_empty() and desk.street.signs.is_empty()
+    @selected = if is_new { :orders } else { :differences }
+  }
+
   <tabs.Tabs
     id="panels"
     aria-label="Details"

@@ -85,12 +85,11 @@ view RowButtons(name: Str, on.edit, on.delete) {
     <Icon name={icons.pencil}/>
   </button>
 
-  // The next row moves up under the pointer, where a double click would delete that too.
   <button
     class="ghost icon small"
     aria-label="Delete {name}"
     data-tip="Delete"
-    on.click={if event.click_count <= 1 { on.delete() }}
+    on.click={on.delete()}
   >
     <Icon name={icons.trash_2}/>
   </button>

@@ -20,3 +20,4 @@
 .agrees dt::before { background: var(--agrees); }
 .differs dt::before { background: var(--differs); }
 .unsurveyed dt::before { background: var(--hatching); box-shadow: inset 0 0 0 1px #888; }
+.totals { flex-wrap: nowrap; }

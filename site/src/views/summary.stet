@@ -20,8 +20,9 @@ pub view Summary() {
     </dl>
     <dl class="figures totals">
       for source in Source.all {
+        is_partial = source is :signs and not desk.unsurveyed.is_empty()
         <Figure
-          label="Resident spaces {source.whereabouts}"
+          label="Resident spaces {if is_partial { "surveyed so far" } else { source.whereabouts }}"
           now="{supply_in(desk.street, source).spaces}"
           after="{supply_in(desk.planned, source).spaces}"
         />

@@ -17,11 +17,10 @@
 
 .week span {
   flex: 1;
-  padding-top: 0.35rem;
+  padding: 0.35rem 0 0 min(0.5rem, 0.6vw);
   background: linear-gradient(90deg, var(--night), var(--daylight) 33% 72%, var(--night));
   box-shadow: inset -1px 0 var(--card);
   font-size: 0.8rem;
-  text-align: center;
 }
 
 .week .today { font-weight: 800; }

@@ -7,9 +7,12 @@ import ./street_form { Purpose, StreetDialog }
 pub view TopBar() {
   var asked: Purpose? = none
 
-  <header class="top-bar">
+  <header class="top-bar screen-only">
     <span class="brand">
       <span class="parking-p" aria-hidden="true">"P"</span>"Signs Against Orders"
+      <small class="muted wide-only">
+        "Where and when a street’s signs differ from its parking orders"
+      </small>
     </span>
     <div class="tools">
       <select aria-label="Street" value={desk.street.id} on.change={desk.open(value)}>

@@ -1,5 +1,5 @@
 import test_tabs { css, open_tab }
-import ./helpers { add_street, pick_from_menu, verdicts }
+import ./helpers { add_street, open_panel, pick_from_menu, verdicts }
 
 with test_tabs
 
@@ -9,6 +9,8 @@ test "a new street is all unsurveyed, and is still open after a reload" {
   tab.reload()
   expect tab.texts(css("h1")) == ["Mill Lane"]
   expect verdicts(tab) == ["0–45.5 m: Not surveyed"]
+  expect tab.is_visible("Add a stretch")
+  open_panel(tab, "Differences")
   expect tab.count(css(".alert.success")) == 0
   tab.type("Street", "0")
   expect tab.texts(css("h1")) == ["Tanner’s Grove"]
@@ -17,6 +19,7 @@ test "a new street is all unsurveyed, and is still open after a reload" {
 test "a street is said to agree only once all of it has been surveyed" {
   tab = open_tab("/")
   add_street(tab, "Mill Lane", "40")
+  open_panel(tab, "Differences")
   tab.click("Enter the survey for 0–40 m")
   tab.type("To (m)", "39.9")
   tab.type("What is here", "no_sign")

@@ -7,6 +7,7 @@ import ../words
 
 pub view WorkLists() {
   live all = jobs_for(desk.street)
+  live undecided = desk.differences.size - desk.street.decisions.size
 
   <div class="stack">
     <div class="panel-heading screen-only">
@@ -18,6 +19,11 @@ pub view WorkLists() {
       </button>
       <button on.click={Window.print()}><Icon name={icons.printer}/>"Print"</button>
     </div>
+    if @undecided > 0 {
+      <p class="alert warning">
+        "These lists leave out {@undecided.with_noun("undecided difference", "undecided differences")}."
+      </p>
+    }
     for team in Team.all {
       <WorkList team={team} list={@all.filter(job => job.team == team)}/>
     }
@@ -44,6 +50,8 @@ view WorkList(team: Team, list: List<Job>) {
         view cell(job, field) {
           match field {
             "span.from" => "{words.span(job.span)}"
+            "now" => <Lines text={job.now}/>
+            "wanted" => <Lines text={job.wanted}/>
             "actions" => if team != :surveyors { <DoneButton job={job}/> }
             else => "{@table.cell_text(job, field)}"
           }
@@ -53,12 +61,13 @@ view WorkList(team: Team, list: List<Job>) {
   </section>
 }
 
+view Lines(text: Str) { <span style.white-space="pre-line">{text}</span> }
+
 view DoneButton(job: Job) {
-  // The next row moves up under the pointer, where a double click would finish that too.
   <button
     class="small screen-only"
     aria-label="Mark done: {words.span(job.span)}"
-    on.click={if event.click_count <= 1 { desk.finish_work(job.span) }}
+    on.click={desk.finish_work(job.span)}
   >
     <Icon name={icons.check}/>"Mark done"
   </button>

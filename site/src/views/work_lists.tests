@@ -32,6 +32,7 @@ test "each decision and each gap goes to its own team" {
     "Blue Badge only (At all times)",
   ]
   expect tab.texts(css(".surveyors td:not(:last-child)"))[..2] == ["102–120 m", "Survey the kerb"]
+  expect tab.is_visible("These lists leave out 1 undecided difference.")
 }
 
 test "a difference stays until its work is done, and a double click does one job" {
@@ -56,4 +57,11 @@ test "the download has every job" {
   tab.click("Download CSV")
   expect csv.decode<Line>(tab.downloads()[0].text(), ',').map(line => "{line.team} {line.to}")
     == ["Sign crew 9", "Traffic orders team 58", "Traffic orders team 89.6", "Surveyors 120"]
+}
+
+test "a printout has the street's name and its jobs, and no controls" {
+  tab = with_three_decisions()
+  tab.set_printing(true)
+  expect tab.is_visible(css("h1")) and tab.is_visible("Replace signs")
+  expect not tab.is_visible("Mark done: 6–9 m") and not tab.is_visible("Time of week")
 }
