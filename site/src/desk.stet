@@ -7,6 +7,7 @@ import ./example { example_street }
 import ./rules/casebook { Casebook }
 import ./rules/comparison { Section, compare }
 import ./rules/decisions { Remedy }
+import ./rules/effects { Plan }
 import ./rules/kerb { Span, longest_street }
 import ./rules/street { Source, Street }
 
@@ -31,7 +32,7 @@ pub live street = @saved.value.street_or_first(@open_id)
 pub live sections = compare(@street)
 pub live differences = @sections.filter(section => section.verdict() == :differs)
 pub live unsurveyed = comparison.unsurveyed(@street)
-pub live planned = decisions.after_work(@street)
+pub live plan = Plan(@street)
 
 pub live is_unreadable = @saved.is_unreadable
 pub live can_undo = @history.can_undo()

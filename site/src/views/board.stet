@@ -16,8 +16,8 @@ pub view Board() {
   var wants_preview = false
   live has_work = not desk.street.decisions.is_empty()
   live is_preview = @wants_preview and @has_work
-  live street = if @is_preview { desk.planned } else { desk.street }
-  live sections = if @is_preview { compare(desk.planned) } else { desk.sections }
+  live street = if @is_preview { desk.plan.street } else { desk.street }
+  live sections = if @is_preview { compare(desk.plan.street) } else { desk.sections }
 
   // Otherwise her next decision would bring the preview back unasked.
   task end_preview {

@@ -6,7 +6,6 @@ import ../forms/stretch_draft { StretchDraft }
 import ../rules/clashes { clashes_in, minutes_differing }
 import ../rules/comparison { Section }
 import ../rules/decisions { Remedy, remedy_for }
-import ../rules/effects { effect_of }
 import ../rules/kerb { restrictions_at }
 import ../words
 import ./plates { OrderExtract, SignPost }
@@ -98,7 +97,7 @@ view Difference(number: Int, difference: Section) {
 // A second press takes the decision back.
 view RemedyButton(difference: Section, remedy: Remedy) {
   live is_chosen = remedy_for(desk.street, difference) == remedy
-  live effect = effect_of(desk.street, difference, remedy)
+  live effect = desk.plan.effect_of(desk.street, difference.span, remedy)
 
   <button
     class="remedy {remedy.name}"

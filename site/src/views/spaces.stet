@@ -21,7 +21,7 @@ pub view Spaces() {
 
 view SpacesIn(source: Source) {
   live now = bays_of(desk.street, source)
-  live after = bays_of(desk.planned, source)
+  live after = desk.plan.bays(source)
   live supply_now = resident_supply(@now)
   live supply_after = resident_supply(@after)
   live unknown = desk.unsurveyed.sum(span => span.size())

@@ -1,5 +1,6 @@
 // The street's nameplate, and its main figures.
 import ../desk
+import ../rules/bays { resident_supply }
 import ../rules/comparison { Verdict }
 import ../rules/effects { supply_in }
 import ../rules/street { Source }
@@ -24,7 +25,7 @@ pub view Summary() {
         <Figure
           label="Resident spaces {if is_partial { "surveyed so far" } else { source.whereabouts }}"
           now="{supply_in(desk.street, source).spaces}"
-          after="{supply_in(desk.planned, source).spaces}"
+          after="{resident_supply(desk.plan.bays(source)).spaces}"
         />
       }
     </dl>
