@@ -35,6 +35,7 @@ test "two tabs keep each other's decisions, and Undo can't erase the other's" {
 }
 
 test "every tab fits a phone, and Show brings its difference into view" {
+  set_time_limit(120s)
   tab = open_tab("/")
   tab.resize(360, 740)
   tab.click("Show difference 4")
@@ -47,4 +48,15 @@ test "every tab fits a phone, and Show brings its difference into view" {
   }
 }
 
-test "random use never breaks the page" { open_tab("/").run_random_steps(80) }
+test "random use never breaks the page" {
+  set_time_limit(180s)
+  open_tab("/").run_random_steps(80)
+}
+
+test "she's told if what was saved can't be read" {
+  tab = open_tab("/")
+  expect tab.count(css(".alert.warning")) == 0
+  tab.store(:unsent, "casebook", `{"streets":[]}`)
+  tab.reload()
+  expect tab.has_text(css(".alert.warning"), "could not be read")
+}

@@ -1,4 +1,4 @@
-import ./helpers { kept, no_sign }
+import ./helpers { Sketch, kept, minute_step, no_sign, place_step }
 import ./hours { Day, Hours }
 
 fn spaces(stretches: List<Stretch>) -> Int { resident_supply(find_bays(stretches, 300, 50)).spaces }
@@ -39,4 +39,27 @@ test "spaces count only during their hours" {
   expect resident_spaces_at(bays, Day.monday.at(60)) == 0
   expect resident_spaces_at(bays, Day.monday.at(600)) == 2
   expect resident_supply(bays) == Supply { spaces: 5, space_minutes: (2 * 50 + 3 * 3) * 60 }
+}
+
+test "the count is that of someone who walks the kerb and parks cars" (
+  sketches: List<Sketch>,
+  car: CarLength,
+) {
+  stretches = sketches.map(sketch => sketch.stretch())
+  var walked = Supply { spaces: 0, space_minutes: 0 }, room = 0, last_week = List<Access>()
+  for place in 0..300 by place_step {
+    rules = restrictions_at(stretches, place)
+    week = List.filled_by(21, third => access_at(rules, third * minute_step))
+    room = if week == last_week { room + place_step } else { place_step }
+    thirds_kept = week.count(access => access is :only(users) and users.has(:residents))
+    while room >= car and thirds_kept > 0 {
+      room -= car
+      walked.spaces += 1
+      walked.space_minutes += thirds_kept * minute_step
+    }
+
+    last_week = week
+  }
+
+  expect resident_supply(find_bays(stretches, 300, car)) == walked
 }

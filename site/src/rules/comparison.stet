@@ -49,11 +49,25 @@ pub fn compare(street: Street) -> List<Section> {
 
 // The kerb that's still to be surveyed, in as few spans as possible.
 pub fn unsurveyed(street: Street) -> List<Span> {
+  claim every span in result {
+    every place in span.from..span.to { not is_covered(street.signs, place) }
+  }
+
+  claim every place in 0..street.length {
+    is_covered(street.signs, place) or any span in result { span.has(place) }
+  }
+
   surveyed = runs.cut(
     street.length,
     place => is_covered(street.signs, place),
     place => next_end(street.signs, place, street.length),
   )
+
+  prove every place in 0..street.length {
+    any run in surveyed { run.has(place) }
+  } by {
+    runs.has_every_point(surveyed, street.length, place)
+  }
 
   surveyed.filter(run => not run.value).map(run => Span { from: run.from, to: run.to })
 }

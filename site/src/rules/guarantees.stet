@@ -1,9 +1,11 @@
 // What an officer can rely on, stated from her side. Nothing here runs.
+import ./bays { Bay, bays_of }
 import ./comparison { Section, compare, describes }
 import ./hours { WeekMinute, week_minutes }
 import ./kerb { Distance, Span, Stretch, is_covered, restrictions_at }
+import ./restriction { access_at }
 import ./runs
-import ./street { Street }
+import ./street { Source, Street }
 
 // Kerb is said to agree just when it has been surveyed, and its signs match its orders all week.
 pub proof fn verdicts_are_true(street: Street, section: Section, place: Distance) {
@@ -22,6 +24,22 @@ pub proof fn verdicts_are_true(street: Street, section: Section, place: Distance
     any period in section.periods { period.has(minute) }
   } by {
     runs.has_every_point(section.periods, week_minutes, minute)
+  }
+}
+
+// A bay is never said to be for someone who would be turned away from any part of it.
+pub proof fn bays_are_true(
+  street: Street,
+  source: Source,
+  bay: Bay,
+  place: Distance,
+  minute: WeekMinute,
+) {
+  require bays_of(street, source).has(bay) and bay.span.has(place)
+  claim every period in bay.timetable {
+    if period.has(minute) {
+      period.value == access_at(restrictions_at(street.stretches(source), place), minute)
+    }
   }
 }
 

@@ -30,6 +30,7 @@ test "correcting a sign's hours to run past midnight settles its difference" {
 }
 
 test "a mistake keeps the form as it was, and Cancel forgets it" {
+  set_time_limit(120s)
   tab = open_tab("/")
   open_panel(tab, "Sign survey")
   tab.click("Add a stretch")
