@@ -86,3 +86,22 @@ test "the preview shows the decided work as done, and ends when there's none" {
   choose(tab, 1, :amend_order)
   expect verdicts(tab)[1] == "6–9 m: Differs now"
 }
+
+test "the pin, the chart's time line and the slider's marks are where they should be" {
+  tab = open_tab("/")
+  tab.resize(1300, 1000)
+  for number in [1, 3, 4] { choose(tab, number, :change_sign) }
+  tab.click("Show after the work")
+  tab.type("Check a complaint at", "86")
+  tab.type("Time of week", "{2 * 24 * 60}")
+  expect tab.texts(css(".answer .badge")) == ["Agrees"]
+
+  chart = tab.bounding_box(css(".week-map"))
+  expect ((tab.bounding_box(css(".pin")).x - chart.x) / chart.width * 120.0).round() == 86.0
+  expect ((tab.bounding_box(css(".time-line")).y - chart.y) / chart.height * 168.0).round() == 48.0
+
+  // Only Saturday's difference is left, from 08:30 for ten hours.
+  (week, mark) = (tab.bounding_box(css(".week")), tab.bounding_box(css(".mark")))
+  expect ((mark.x - week.x) / week.width * 336.0).round() == 5.0 * 48.0 + 17.0
+  expect (mark.width / week.width * 168.0).round() == 10.0
+}

@@ -33,6 +33,7 @@ test "each decision and each gap goes to its own team" {
   ]
   expect tab.texts(css(".surveyors td:not(:last-child)"))[..2] == ["102–120 m", "Survey the kerb"]
   expect tab.is_visible("These lists leave out 1 undecided difference.")
+  expect tab.texts(css("[role=tab] .badge")) == ["4", "4", "8", "8"]
 }
 
 test "a difference stays until its work is done, and a double click does one job" {
@@ -45,17 +46,22 @@ test "a difference stays until its work is done, and a double click does one job
   expect tab.is_visible("Mark done: 36–58 m")
 }
 
-data Line { team: Text, to: Text }
+data Line { team: Text, to: Text, now: Text, wanted: Text }
 
 Line is csv.Csv {
   team as "Team"
   to as "To (m)"
+  now as "Now"
+  wanted as "Should be"
 }
 
 test "the download has every job" {
   tab = with_three_decisions()
   tab.click("Download CSV")
-  expect csv.decode<Line>(tab.downloads()[0].text(), ',').map(line => "{line.team} {line.to}")
+  lines = csv.decode<Line>(tab.downloads()[0].text(), ',')
+  expect lines[0].now == "No waiting (At all times)"
+  expect lines[0].wanted == "Residents only (Mon–Fri 08:30–18:30)"
+  expect lines.map(line => "{line.team} {line.to}")
     == ["Sign crew 9", "Traffic orders team 58", "Traffic orders team 89.6", "Surveyors 120"]
 }
 
