@@ -65,8 +65,6 @@ pub fn unsurveyed(street: Street) -> List<Span> {
 
   prove every place in 0..street.length {
     any run in surveyed { run.has(place) }
-  } by {
-    runs.has_every_point(surveyed, street.length, place)
   }
 
   surveyed.filter(run => not run.value).map(run => Span { from: run.from, to: run.to })

@@ -22,8 +22,6 @@ pub proof fn verdicts_are_true(street: Street, section: Section, place: Distance
   prove every period in section.periods { period.value == street.reading_at(place, period.from) }
   prove every minute in 0..week_minutes {
     any period in section.periods { period.has(minute) }
-  } by {
-    runs.has_every_point(section.periods, week_minutes, minute)
   }
 }
 
@@ -63,6 +61,4 @@ pub proof fn halves_say_the_same(
   require index < stretches.size and stretches[index].span.from < place < stretches[index].span.to
   require parts == halved(stretches, index, place)
   claim kerb.say_the_same(stretches, parts)
-
-  prove stretches == stretches[..index] + [stretches[index]] + stretches[index + 1..]
 }

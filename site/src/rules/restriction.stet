@@ -48,7 +48,6 @@ pub fn next_change(restrictions: [Restriction], minute: WeekMinute) -> Int {
 
   var edge = week_minutes
   for i, rule in restrictions {
-    invariant minute < edge <= week_minutes
     invariant every later in minute..edge {
       in_force(restrictions[..i], later) == in_force(restrictions[..i], minute)
     }

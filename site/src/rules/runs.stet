@@ -52,15 +52,6 @@ pub fn cut<T: Equal + Owned>(
   runs
 }
 
-// Every point of the line is in one of its runs.
-pub proof fn has_every_point<T>(runs: [Run<T>], end: Int, point: Int) {
-  require tiles(runs, end) and 0 <= point < end
-  claim any run in runs { run.has(point) }
-
-  i = runs.find_where(run => point < run.to) else return
-  prove runs[i].has(point)
-}
-
 // Both lists cut the same line into longest runs, and have the same value wherever they overlap.
 pub spec fn cut_one_line<T: Equal>(ours: [Run<T>], theirs: [Run<T>], end: Int) -> Bool {
   tiles(ours, end)
@@ -89,9 +80,10 @@ proof fn begin_alike<T: Equal>(ours: [Run<T>], theirs: [Run<T>], end: Int, count
   if count == 0 { return }
   last = count - 1
   begin_alike(ours, theirs, end, last)
-  prove ours[last].from == theirs[last].from and ours[last].value == theirs[last].value
 
-  // If either run ended first, the one after it would have the same value.
+  // If our run ended first, the one after it would have the same value.
   if count < ours.size { prove ours[count].from >= theirs[last].to }
+
+  // The same goes for theirs.
   if count < theirs.size { prove theirs[count].from >= ours[last].to }
 }
