@@ -28,12 +28,16 @@ fn timetable_at(stretches: [Stretch], place: Int) -> Timetable {
 }
 
 fn is_restricted(timetable: [Run<Access>]) -> Bool {
+  claim result == any period in timetable { period.value is :only(_) }
+
   timetable.any(period => period.value != :anyone)
 }
 
 pub fn find_bays(stretches: [Stretch], length: StreetLength, car: CarLength) -> List<Bay> {
   // A bay holds all the whole cars that fit in it, and no part of one.
-  claim every bay in result { bay.cars * car <= bay.span.size() < (bay.cars + 1) * car }
+  claim every bay in result {
+    bay.cars * car <= bay.span.to - bay.span.from < (bay.cars + 1) * car
+  }
 
   // Nothing breaks a bay, and it goes on until something does.
   claim every bay in result {
