@@ -1,5 +1,6 @@
-import ./helpers { Sketch, kept, minute_step, no_sign, place_step }
+import ./helpers { FineStreet, Sketch, kept, minute_step, no_sign, place_step }
 import ./hours { Day, Hours }
+import ./model
 
 fn spaces(stretches: List<Stretch>) -> Int { resident_supply(find_bays(stretches, 300, 50)).spaces }
 
@@ -62,4 +63,20 @@ test "the count is that of someone who walks the kerb and parks cars" (
   }
 
   expect resident_supply(find_bays(stretches, 300, car)) == walked
+}
+
+test "so it is with any ends, times and users" (
+  fine: FineStreet,
+  source: Source,
+  minute: WeekMinute,
+) {
+  street = fine.street()
+  cars = model.park_cars(street.stretches(source), street.length, street.car_length)
+  minutes_kept = cars.map(week => week.count(model.is_for_residents))
+
+  bays = bays_of(street, source)
+  expect resident_supply(bays)
+    == Supply { spaces: minutes_kept.count(it => it > 0), space_minutes: minutes_kept.sum() }
+  expect resident_spaces_at(bays, minute)
+    == cars.count(week => model.is_for_residents(week[minute]))
 }

@@ -1,6 +1,7 @@
-import ./helpers { Sketch, kept, minute_step, no_sign, place_step, sketched, street_of }
+import ./helpers { FineStreet, Sketch, kept, minute_step, no_sign, place_step, sketched, street_of }
 import ./hours { Day, Hours }
 import ./kerb { Stretch }
+import ./model
 
 fn verdicts(street: Street) -> List<(Int, Int, Verdict)> {
   compare(street).map(section => (section.span.from, section.span.to, section.verdict()))
@@ -80,4 +81,29 @@ test "every place and time is judged as a plain model judges it" (
       expect period.value.differs() == (is_surveyed and is_misled)
     }
   }
+}
+
+test "with any ends, times and users, every minute reads as the model paints it" (
+  fine: FineStreet,
+) {
+  street = fine.street()
+  (sections, gaps) = (compare(street), unsurveyed(street))
+  for place in model.telling_places(street) {
+    section = sections.first_where(it => it.span.has(place)) else panic("a gap")
+    (ordered, signed) = (model.week_at(street.orders, place), model.week_at(street.signs, place))
+    is_surveyed = not model.covering(street.signs, place).is_empty()
+    expect gaps.any(gap => gap.has(place)) == not is_surveyed
+    expect (section.verdict() == :unsurveyed) == not is_surveyed
+    expect (section.verdict() == :agrees) == (is_surveyed and ordered == signed)
+
+    for period in section.periods {
+      expect (period.value.signed is not none) == is_surveyed
+      expect is_painted(ordered, period, period.value.ordered)
+      expect is_painted(signed, period, period.value.signed else :anyone)
+    }
+  }
+}
+
+fn is_painted(week: [u8], period: Period, access: restriction.Access) -> Bool {
+  week[period.from..period.to] == List.filled(period.size(), model.turned_away(access))
 }

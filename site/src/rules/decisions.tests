@@ -1,8 +1,4 @@
-import ./helpers { Sketch, kept, no_sign, sketched, street_of }
-
-fn differences(street: Street) -> List<Section> {
-  compare(street).filter(section => section.verdict() == :differs)
-}
+import ./helpers { FineStreet, Sketch, differences, kept, no_sign, sketched, street_of }
 
 fn short_bay() -> Street {
   street_of([kept(0, 200, [:residents])], [kept(0, 150, [:residents]), no_sign(150, 250)])
@@ -37,7 +33,14 @@ test "the work settles just the decided differences, and surveys nothing" (
 ) {
   var street = sketched(orders, signs)
   for i, difference in differences(street) { decide(edit street, difference, choices[i]) }
+  expect_work_to_settle(street)
+}
 
+test "so it does on a street with any ends, times and users" (fine: FineStreet) {
+  expect_work_to_settle(fine.decided())
+}
+
+fn expect_work_to_settle(street: Street) {
   done = after_work(street)
   expect differences(done) == differences(street).filter(it => remedy_for(street, it) is none)
   for place in 0..street.length {

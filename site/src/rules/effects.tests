@@ -1,6 +1,6 @@
 import ./comparison { compare }
 import ./decisions { decide }
-import ./helpers { Sketch, kept, no_sign, sketched, street_of }
+import ./helpers { FineStreet, Sketch, differences, kept, no_sign, sketched, street_of }
 
 test "two remedies may make room for a car that neither does alone" {
   var street = street_of([kept(0, 60, [:residents])], [kept(0, 30, []), no_sign(30, 60)])
@@ -20,11 +20,17 @@ test "a remedy's effect is what a recount of the whole street finds" (
   remedy: Remedy,
 ) {
   var street = sketched(orders, signs)
-  differences = compare(street).filter(section => section.verdict() == :differs)
-  for i, difference in differences { decide(edit street, difference, choices[i]) }
+  for i, difference in differences(street) { decide(edit street, difference, choices[i]) }
+  expect_recounts_to_match(street, remedy)
+}
 
+test "so it is on a street with any ends, times and users" (fine: FineStreet, remedy: Remedy) {
+  expect_recounts_to_match(fine.decided(), remedy)
+}
+
+fn expect_recounts_to_match(street: Street, remedy: Remedy) {
   plan = Plan(street)
-  for difference in differences {
+  for difference in differences(street) {
     var trial = copy street
     decide(edit trial, difference, none)
     before = supply_in(after_work(trial), remedy.changes)

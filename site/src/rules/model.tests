@@ -1,0 +1,80 @@
+// A slow, plain model of the brief, which paints each minute of the week and walks each step of the
+// kerb. It calls none of the rules that it's compared with.
+import ./kerb { Stretch }
+import ./restriction { Access, Group }
+import ./street { Street }
+
+// For each minute, a bit for each kind of driver who is turned away.
+pub type Week = List<u8>
+
+// Six groups, and a visitor who belongs to none.
+const everyone: u8 = 0b111_1111
+
+fn all_but(users: [Group]) -> u8 {
+  var refused = everyone
+  for group in users { refused &= ~(u8(1) << Int(group)) }
+  refused
+}
+
+pub fn turned_away(access: Access) -> u8 {
+  if access is :only(users) { all_but(users) } else { 0 }
+}
+
+pub fn is_for_residents(refused: u8) -> Bool {
+  refused != 0 and (refused & all_but([:residents])) == refused
+}
+
+pub fn covering(stretches: [Stretch], place: Int) -> List<Stretch> {
+  stretches.filter(stretch => stretch.span.from <= place and place < stretch.span.to)
+}
+
+pub fn week_at(stretches: [Stretch], place: Int) -> Week {
+  var week = List.filled(7 * 1440, u8(0))
+  for stretch in covering(stretches, place) {
+    rule = stretch.restriction else continue
+    refused = all_but(rule.users)
+    for day in rule.hours.days {
+      var minute = Int(day) * 1440 + rule.hours.start
+      loop {
+        week[minute] |= refused
+        minute = (minute + 1) % week.size
+        if minute % 1440 == rule.hours.end { break }
+      }
+    }
+  }
+
+  week
+}
+
+// The places on both sides of each end of a stretch, and at the ends of the street.
+pub fn telling_places(street: Street) -> List<Int> {
+  var places = Set.of([0, street.length - 1])
+  for stretch in street.orders + street.signs {
+    for end in [Int(stretch.span.from), stretch.span.to] {
+      if end > 0 { places.add(end - 1) }
+      if end < street.length { places.add(end) }
+    }
+  }
+
+  places.keys()
+}
+
+// Parks cars nose to tail, starting afresh wherever the week changes, and returns each car's week.
+pub fn park_cars(stretches: [Stretch], length: Int, car: Int) -> List<Week> {
+  var cars = List<Week>(), week = week_at(stretches, 0), room = 0
+  for place in 0..length {
+    if stretches.any(stretch => stretch.span.from == place or stretch.span.to == place) {
+      next = week_at(stretches, place)
+      if next != week { room = 0 }
+      week = next
+    }
+
+    room += 1
+    if room == car {
+      cars.push(week)
+      room = 0
+    }
+  }
+
+  cars
+}
