@@ -4,6 +4,8 @@ import json
 import widgets/toasts
 import ./desk
 import ./rules/casebook { Casebook }
+import ./rules/flaws { flaw_in }
+import ./rules/street { Street }
 
 pub fn download() {
   Files.download(File([json.encode(Casebook { streets: desk.streets })], "parking-streets.json"))
@@ -18,8 +20,19 @@ pub action load(file: File) {
     return
   }
 
-  match desk.adopt(found.streets) {
-    0 => toasts.show("Every street in that backup is here already.")
-    count => toasts.show("Added {count.with_noun("street", "streets")}.", kind: :success)
+  refusals = found.streets.filter_map(refusal_of)
+  if not refusals.is_empty() { toasts.show(refusals.join(" "), kind: :error) }
+
+  count = desk.adopt(found.streets)
+  if count > 0 {
+    toasts.show("Added {count.with_noun("street", "streets")}.", kind: :success)
+  } else if refusals.is_empty() {
+    toasts.show("Every street in that backup is here already.")
   }
+}
+
+fn refusal_of(street: Street) -> Text? {
+  flaw = try flaw_in(street)
+  name = if flaw is :no_name { "A street" } else { street.name }
+  "{name} was left out, since {flaw.description}."
 }

@@ -1,4 +1,8 @@
 import test_tabs { css, open_tab }
+import ./example { example_street }
+import ./rules/decisions { Decision, Remedy }
+import ./rules/helpers as streets { differences, kept, no_sign, street_of }
+import ./rules/hours { Hours }
 import ./views/helpers { add_street, choose, open_backup }
 
 with test_tabs
@@ -32,4 +36,55 @@ test "a file that isn't a sound backup changes nothing" {
     ),
   )
   expect tab.has_text(css(".toast"), "isn’t a backup") and tab.is_disabled("Undo")
+}
+
+const no_days = Hours { days: [], start: 0, end: 0 }
+
+fn backup_of(streets: List<Street>) -> Text { json.encode(Casebook { streets }) }
+
+fn decided_both_ways() -> Street {
+  street = example_street()
+  Street {
+    ..street,
+    decisions: Remedy.all.map(remedy => Decision { difference: differences(street)[0], remedy }),
+  }
+}
+
+test "a street that the forms would refuse is left out, and she's told why" {
+  (street, name, reason) = each(
+    (Street { name: " ", length: 100 }, "A street", "it has no name"),
+    (
+      street_of([kept(0, 50, [:residents], hours: no_days)], []),
+      "Test Street",
+      "one of its restrictions has no days",
+    ),
+    (
+      street_of([], [kept(0, 50, [], hours: no_days)]),
+      "Test Street",
+      "one of its restrictions has no days",
+    ),
+    (street_of([no_sign(0, 50)], []), "Test Street", "one of its orders has no restriction"),
+    (decided_both_ways(), "Tanner’s Grove", "one of its differences is decided twice"),
+  )
+
+  tab = open_tab("/")
+  open_backup(tab, backup_of([street]))
+  expect tab.is_visible("{name} was left out, since {reason}.") and tab.count(css(".toast")) == 1
+  expect tab.count(css(".tools option")) == 1 and tab.is_disabled("Undo")
+}
+
+test "one flawed street doesn't keep the others out" {
+  tab = open_tab("/")
+  open_backup(tab, backup_of([Street { name: "", length: 100 }, street_of([], [])]))
+  expect tab.texts(css(".tools option"))[1..] == ["Test Street"]
+  expect tab.is_visible("Added 1 street.")
+  expect tab.is_visible("A street was left out, since it has no name.")
+}
+
+test "a flawed street that's already saved still opens, and its order isn't shown as in force" {
+  street = street_of([kept(0, 50, [:residents], hours: no_days)], [kept(0, 50, [])])
+  tab = open_tab("/")
+  tab.store(:unsent, "casebook", backup_of([street]))
+  tab.reload()
+  expect tab.texts(css(".extract p")) == ["Residents only Never in force"]
 }

@@ -8,6 +8,7 @@ import ./rules/casebook { Casebook }
 import ./rules/comparison { Section, compare }
 import ./rules/decisions { Remedy }
 import ./rules/effects { Plan }
+import ./rules/flaws { flaw_in }
 import ./rules/kerb { Span, longest_street }
 import ./rules/street { Source, Street }
 
@@ -90,10 +91,12 @@ pub fn delete_street() {
   toasts.show("Deleted {name}. Undo brings it back.")
 }
 
-// Adds the streets of a backup as one change, and returns how many of them were new.
+// Adds the sound streets of a backup as one change, and returns how many of them were new.
 pub fn adopt(found: [Street]) -> Int {
   var casebook = copy @saved.value
-  for one in found { casebook.adopt(copy one, new_id()) }
+  for one in found {
+    if flaw_in(one) is none { casebook.adopt(copy one, new_id()) }
+  }
 
   count = casebook.streets.size - @streets.size
   if count > 0 {

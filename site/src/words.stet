@@ -49,6 +49,9 @@ pub fn days(chosen: [Day]) -> Text {
 }
 
 pub fn times(during: Hours) -> Text {
+  // Backups weren't always checked for this, so a saved street may have it.
+  if during.days.is_empty() { return "Never in force" }
+
   if during.start == 0 and during.end == 0 {
     is_every_day = Day.all.all(day => during.days.has(day))
     return if is_every_day { "At all times" } else { "{days(during.days)} all day" }

@@ -1,4 +1,5 @@
 // A street's details as they stand in their form.
+import ../rules/flaws { is_sound }
 import ../rules/kerb { longest_street }
 import ../rules/street { CarLength, Street, StreetLength, fit_within, usual_car_length }
 import ../words
@@ -22,6 +23,9 @@ pub fn StreetDraft.editing(street: Street) -> StreetDraft {
 
 // Returns the street with these details, and with all its stretches.
 pub fn StreetDraft.apply_to(self, take street: Street) -> Street {
+  claim if succeeds { not result.name.is_blank() }
+  claim if succeeds and is_sound(street) { is_sound(result) }
+
   if @name.is_blank() { fail Mistake { message: "Give the street a name." } }
   length = read_length(@length) else fail Mistake {
     message: "The kerb’s length must be from 1 to {words.distance(longest_street)}, to the nearest 0.1 m.",

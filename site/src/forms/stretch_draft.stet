@@ -1,4 +1,5 @@
 // A stretch as it stands in its form, where it may be half filled in or wrong.
+import ../rules/flaws { is_sound }
 import ../rules/hours { Day, DayMinute, Hours }
 import ../rules/kerb { Span, Stretch, outside }
 import ../rules/restriction { Group, Restriction }
@@ -76,7 +77,14 @@ fn StretchDraft.span(self, street: Street) -> Span {
 }
 
 fn StretchDraft.restriction(self) -> Restriction? {
-  if @kind is :no_sign { return none }
+  if @kind is :no_sign {
+    if @source is :orders {
+      fail Mistake { message: "Choose what this order puts here." }
+    }
+
+    return none
+  }
+
   if @kind is :bay and @users.is_empty() { fail Mistake { message: "Choose who may park here." } }
   if @days.is_empty() { fail Mistake { message: "Choose at least one day." } }
   hours = @hours() else fail Mistake { message: "Enter both times, or tick “All day”." }
@@ -106,6 +114,8 @@ pub fn StretchDraft.overlaps(self, street: Street) -> List<Stretch> {
 
 // Returns the street with this stretch entered in it.
 pub fn StretchDraft.enter(self, take street: Street) -> Street {
+  claim if succeeds and is_sound(street) { is_sound(result) }
+
   if street.id != @street_id {
     fail Mistake { message: "This street has been deleted in another tab." }
   }

@@ -29,6 +29,7 @@ test "each mistake is named" {
   expect mistake_in(StretchDraft { ..good, to: "5" }).contains("end further along")
   expect mistake_in(StretchDraft { ..good, to: "30.1" }) == "The street ends at 30 m."
   expect mistake_in(StretchDraft { ..good, users: [] }) == "Choose who may park here."
+  expect mistake_in(StretchDraft { ..good, kind: :no_sign }) == "Choose what this order puts here."
   expect mistake_in(StretchDraft { ..good, days: [] }) == "Choose at least one day."
   expect mistake_in(StretchDraft { ..good, end: none }).starts_with("Enter both times")
   expect mistake_in(StretchDraft { ..good, street_id: 1 }).contains("deleted in another tab")

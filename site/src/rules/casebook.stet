@@ -1,6 +1,7 @@
 // All the streets that the desk keeps.
 import json { Json }
 import ./decisions { drop_lapsed }
+import ./flaws { is_sound }
 import ./street { Street }
 
 pub data Casebook { streets: List<Street> } where streets.size > 0, "must have a street"
@@ -34,6 +35,7 @@ pub fn Casebook.remove(edit self, id: Int) {
 // Adds a street from a backup under a new id, unless it's here already. It never replaces a street,
 // since the one that's here may have newer work in it.
 pub fn Casebook.adopt(edit self, take street: Street, new_id: Int) {
+  proved require is_sound(street)
   claim @streets.starts_with(old @streets)
 
   _ = drop_lapsed(edit street)

@@ -12,6 +12,12 @@ pub table Remedy | label: Str        | changes: Source {
 // about anything else that's later found in the same place.
 pub data Decision { difference: Section, remedy: Remedy }
 
+pub spec fn are_decided_once(decisions: [Decision]) -> Bool {
+  every later in 0..decisions.size {
+    every earlier in 0..later { decisions[earlier].difference != decisions[later].difference }
+  }
+}
+
 pub fn remedy_for(street: Street, difference: Section) -> Remedy? {
   street.decisions.first_where(decision => decision.difference == difference)?.remedy
 }
@@ -19,6 +25,7 @@ pub fn remedy_for(street: Street, difference: Section) -> Remedy? {
 // With no remedy, the difference goes back to being undecided.
 pub fn decide(edit street: Street, difference: Section, remedy: Remedy?) {
   claim remedy_for(street, difference) == remedy
+  claim if are_decided_once(old street.decisions) { are_decided_once(street.decisions) }
 
   street.decisions.retain(decision => decision.difference != difference)
   if remedy is some(chosen) {

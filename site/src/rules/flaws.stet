@@ -1,0 +1,42 @@
+// What the forms refuse, and a backup file could still hold. These aren't rules of the Street type,
+// since a browser that has already saved such a street would then be unable to read any of them.
+import ./decisions { are_decided_once }
+import ./kerb { Stretch }
+import ./street { Street }
+
+pub table Flaw  | description: Str {
+  no_name       | "it has no name"
+  no_days       | "one of its restrictions has no days"
+  empty_order   | "one of its orders has no restriction"
+  decided_twice | "one of its differences is decided twice"
+}
+
+pub spec fn is_sound(street: Street) -> Bool {
+  not street.name.is_blank()
+    and (every order in street.orders {
+      order.restriction is some(rule) and rule.hours.days.size > 0
+    })
+    and (every sign in street.signs {
+      if sign.restriction is some(rule) { rule.hours.days.size > 0 }
+    })
+    and are_decided_once(street.decisions)
+}
+
+pub fn flaw_in(street: Street) -> Flaw? {
+  claim (result is none) == is_sound(street)
+
+  if street.name.is_blank() { return :no_name }
+  if street.orders.any(has_no_days) or street.signs.any(has_no_days) { return :no_days }
+  if street.orders.any(order => order.restriction is none) { return :empty_order }
+  for i, decision in street.decisions {
+    if street.decisions[..i].any(earlier => earlier.difference == decision.difference) {
+      return :decided_twice
+    }
+  }
+
+  none
+}
+
+fn has_no_days(stretch: Stretch) -> Bool {
+  stretch.restriction is some(rule) and rule.hours.days.is_empty()
+}

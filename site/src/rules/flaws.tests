@@ -1,0 +1,7 @@
+import ./decisions { after_work }
+import ./helpers { FineStreet }
+
+test "deciding and doing the work leave a street that a backup can bring back" (fine: FineStreet) {
+  street = fine.decided()
+  expect flaw_in(street) is none and flaw_in(after_work(street)) is none
+}
