@@ -72,9 +72,7 @@ pub fn decide(difference: Section, remedy: Remedy?) {
 // Records that the work decided for this span has been done.
 pub fn finish_work(span: Span) {
   var changed = copy @street
-  index = changed.decisions.find_where(decision => decision.difference.span == span) else return
-  decision = changed.decisions.remove(index)
-  decisions.carry_out(edit changed, span, decision.remedy)
+  decisions.finish(edit changed, span)
   save(changed)
 }
 

@@ -1,6 +1,6 @@
 // All the streets that the desk keeps.
 import json { Json }
-import ./decisions { drop_lapsed }
+import ./decisions { drop_lapsed, is_up_to_date }
 import ./flaws { is_sound }
 import ./street { Street }
 
@@ -14,6 +14,7 @@ pub fn Casebook.street_or_first(self, id: Int) -> read Street {
 
 // Replaces the street that has this one's id, or else adds it.
 pub fn Casebook.put(edit self, take street: Street) {
+  proved require is_up_to_date(street)
   claim @street_or_first(street.id) == street
   claim every other in old @streets { other.id == street.id or @streets.has(other) }
 

@@ -18,6 +18,19 @@ pub spec fn are_decided_once(decisions: [Decision]) -> Bool {
   }
 }
 
+// Each decision is about a difference that the street has now.
+pub spec fn is_up_to_date(street: Street) -> Bool {
+  every decision in street.decisions { is_difference(street, decision.difference) }
+}
+
+pub spec fn is_difference(street: Street, section: Section) -> Bool {
+  compare(street).has(section) and section.verdict() == :differs
+}
+
+pub spec fn remedy_at(decisions: [Decision], place: Int) -> Remedy? {
+  decisions.first_where(decision => decision.difference.span.has(place))?.remedy
+}
+
 pub fn remedy_for(street: Street, difference: Section) -> Remedy? {
   street.decisions.first_where(decision => decision.difference == difference)?.remedy
 }
@@ -26,6 +39,10 @@ pub fn remedy_for(street: Street, difference: Section) -> Remedy? {
 pub fn decide(edit street: Street, difference: Section, remedy: Remedy?) {
   claim remedy_for(street, difference) == remedy
   claim if are_decided_once(old street.decisions) { are_decided_once(street.decisions) }
+  claim identical(street, Street { ..old street, decisions: street.decisions })
+  claim every other: Decision {
+    other.difference == difference or street.decisions.has(other) == old street.decisions.has(other)
+  }
 
   street.decisions.retain(decision => decision.difference != difference)
   if remedy is some(chosen) {
@@ -35,9 +52,20 @@ pub fn decide(edit street: Street, difference: Section, remedy: Remedy?) {
 
 // Forgets the decisions whose differences have since changed or gone, and returns how many.
 pub fn drop_lapsed(edit street: Street) -> Int {
+  claim is_up_to_date(street)
+  claim every decision: Decision {
+    street.decisions.has(decision)
+      == ((old street).decisions.has(decision) and is_difference(old street, decision.difference))
+  }
+
+  claim result == old street.decisions.size - street.decisions.size
+  claim identical(street, Street { ..old street, decisions: street.decisions })
+  claim if are_decided_once(old street.decisions) { are_decided_once(street.decisions) }
+
   differences = compare(street).filter(section => section.verdict() == :differs)
   count = street.decisions.size
   street.decisions.retain(decision => differences.has(decision.difference))
+  proof comparison.ignores_joins(street, old street)
   count - street.decisions.size
 }
 
@@ -61,6 +89,13 @@ pub fn carry_out(edit street: Street, span: Span, remedy: Remedy) {
         and restrictions_at(street.signs, place) == restrictions_at(old street.signs, place)
         and is_covered(street.signs, place) == is_covered(old street.signs, place))
   }
+
+  // New signs count as surveyed, even if the job was to take the old ones down.
+  claim if remedy is :change_sign {
+    every place in span.from..span.to { is_covered(street.signs, place) }
+  }
+
+  claim identical(street, Street { ..old street, orders: street.orders, signs: street.signs })
 
   match remedy {
     :change_sign => street.signs = outside(street.signs, span) + signs_for(street.orders, span)
@@ -92,12 +127,51 @@ fn orders_for(signs: [Stretch], span: Span) -> List<Stretch> {
   inside(signs, span).filter(stretch => stretch.restriction is not none)
 }
 
+// Records that the job at a span has been done, and takes it off the list. Another tab may have
+// done that already.
+pub fn finish(edit street: Street, span: Span) {
+  spec job = (old street).decisions.first_where(decision => decision.difference.span == span)
+  claim if job is none { identical(street, old street) }
+  claim if job is some(done) {
+    is_carried_out(old street, [done], street)
+      and is_permutation(street.decisions + [done], old street.decisions)
+  }
+
+  index = street.decisions.find_where(decision => decision.difference.span == span) else return
+  decision = street.decisions.remove(index)
+  carry_out(edit street, span, decision.remedy)
+}
+
 // The street as it will be once all the decided work is done.
 pub fn after_work(street: Street) -> Street {
+  claim is_carried_out(street, street.decisions, result) and result.decisions.is_empty()
+
   var done = Street { ..street, decisions: [] }
-  for decision in street.decisions {
+  for i, decision in street.decisions {
+    invariant is_carried_out(street, street.decisions[..i], done)
+
     carry_out(edit done, decision.difference.span, decision.remedy)
   }
 
   done
+}
+
+// Where there's a decision, both sides say what the side that she judged right did. Everywhere
+// else, each says what it did before.
+pub spec fn is_carried_out(before: Street, decisions: [Decision], after: Street) -> Bool {
+  (after.id, after.name, after.side) == (before.id, before.name, before.side)
+    and (after.length, after.car_length) == (before.length, before.car_length)
+    and every place in 0..before.length {
+      remedy = remedy_at(decisions, place)
+      ordered = restrictions_at(before.orders, place)
+      signed = restrictions_at(before.signs, place)
+      restrictions_at(after.orders, place)
+          == (if remedy == :amend_order { signed } else { ordered })
+        and restrictions_at(after.signs, place)
+          == (if remedy == :change_sign { ordered } else { signed })
+        and is_covered(after.signs, place)
+          == (is_covered(before.signs, place) or any job in decisions {
+            job.remedy == :change_sign and job.difference.span.has(place)
+          })
+    }
 }

@@ -47,3 +47,16 @@ fn expect_work_to_settle(street: Street) {
     expect is_covered(done.signs, place) == is_covered(street.signs, place)
   }
 }
+
+test "jobs that are marked done one by one withdraw no other, and end as previewed" (
+  fine: FineStreet,
+) {
+  planned = fine.decided()
+  var street = copy planned
+  for decision in reverse planned.decisions {
+    finish(edit street, decision.difference.span)
+    expect drop_lapsed(edit street) == 0
+  }
+
+  expect street.decisions.is_empty() and compare(street) == compare(after_work(planned))
+}

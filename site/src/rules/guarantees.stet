@@ -1,6 +1,9 @@
 // What an officer can rely on, stated from her side. Nothing here runs.
 import ./bays { Bay, bays_of }
 import ./comparison { Section, compare, describes }
+import ./decisions {
+  Decision, after_work, are_decided_once, is_carried_out, is_difference, is_up_to_date, remedy_at,
+}
 import ./hours { WeekMinute, week_minutes }
 import ./kerb { Distance, Span, Stretch, is_covered, restrictions_at }
 import ./restriction { access_at }
@@ -61,4 +64,43 @@ pub proof fn halves_say_the_same(
   require index < stretches.size and stretches[index].span.from < place < stretches[index].span.to
   require parts == halved(stretches, index, place)
   claim kerb.say_the_same(stretches, parts)
+}
+
+// Whether it's one job or all of them, work leaves its kerb agreeing and other kerb as it was. It
+// never passes for a survey, and never loses one.
+pub proof fn work_settles_its_kerb(
+  before: Street,
+  jobs: [Decision],
+  after: Street,
+  place: Distance,
+  minute: WeekMinute,
+) {
+  require every job in jobs { is_difference(before, job.difference) }
+  require is_carried_out(before, jobs, after) and place < before.length
+
+  spec reading = after.reading_at(place, minute)
+  spec has_job = any job in jobs { job.difference.span.has(place) }
+  claim if has_job {
+    reading.signed == reading.ordered
+  } else {
+    reading == before.reading_at(place, minute)
+  }
+
+  claim is_covered(after.signs, place) == is_covered(before.signs, place)
+
+  if jobs.first_where(job => job.difference.span.has(place)) is some(job) {
+    verdicts_are_true(before, job.difference, place)
+  }
+}
+
+// No decision is overruled by another.
+pub proof fn each_decision_counts(street: Street, decision: Decision, place: Distance) {
+  require is_up_to_date(street) and are_decided_once(street.decisions)
+  require street.decisions.has(decision) and decision.difference.span.has(place)
+  claim remedy_at(street.decisions, place) == decision.remedy
+
+  sections = compare(street)
+  prove every later in 0..sections.size {
+    every earlier in 0..later { sections[earlier].span.to <= sections[later].span.from }
+  }
 }
