@@ -2,9 +2,10 @@
 import csv
 import fields
 import ./rules/comparison { unsurveyed }
-import ./rules/decisions { Decision }
-import ./rules/kerb { Span, Stretch, restrictions_at }
-import ./rules/street { Street }
+import ./rules/decisions { Decision, Remedy }
+import ./rules/kerb { Span }
+import ./rules/street { Source, Street }
+import ./rules/terms { Term, change_for }
 import ./words
 
 pub table Team | label: Str            | when_idle: Str {
@@ -24,43 +25,29 @@ pub fn jobs_for(street: Street) -> List<Job> {
 }
 
 fn job_for(street: Street, decision: Decision) -> Job {
-  span = decision.difference.span
-  (ordered, signed) = (wording(street.orders, span), wording(street.signs, span))
-  match decision.remedy {
-    :change_sign => Job {
-      team: :sign_crew,
-      span,
-      work: if signed is none {
-        "Put up signs"
-      } else if ordered is none {
-        "Take down signs"
-      } else {
-        "Replace signs"
-      },
-      now: signed else "No sign",
-      wanted: ordered else "No sign",
-    }
-    :amend_order => Job {
-      team: :order_team,
-      span,
-      work: if ordered is none {
-        "Make an order"
-      } else if signed is none {
-        "Revoke the order"
-      } else {
-        "Vary the order"
-      },
-      now: ordered else "No order",
-      wanted: signed else "No order",
-    }
+  (span, remedy) = (decision.difference.span, decision.remedy)
+  change = change_for(street, decision)
+  Job {
+    team: if remedy is :change_sign { :sign_crew } else { :order_team },
+    span,
+    work: work_for(remedy, change.now.is_empty(), change.wanted.is_empty()),
+    now: wording(change.now, span, remedy.changes),
+    wanted: wording(change.wanted, span, remedy.changes),
   }
 }
 
-// A difference means the same all along its span, so the wording at its start will do for all of
-// it.
-fn wording(stretches: [Stretch], span: Span) -> Text? {
-  restrictions = restrictions_at(stretches, span.from)
-  if restrictions.is_empty() { none } else { restrictions.map(words.rule).join("\n") }
+table work_for(remedy: Remedy, has_none: Bool, wants_none: Bool) -> Str {
+  :change_sign | true | _    => "Put up signs"
+  :change_sign | _    | true => "Take down signs"
+  :change_sign | _    | _    => "Replace signs"
+  :amend_order | true | _    => "Make an order"
+  :amend_order | _    | true => "Revoke the order"
+  :amend_order | _    | _    => "Vary the order"
+}
+
+fn wording(all: [Term], span: Span, source: Source) -> Text {
+  if all.is_empty() { return "No {source.noun}" }
+  all.map(term => words.rule(term.restriction) + words.extent(term.span, span)).join("\n")
 }
 
 fn survey_job(span: Span) -> Job {

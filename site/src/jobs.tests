@@ -1,6 +1,7 @@
 import ./rules/comparison { compare }
 import ./rules/decisions { Remedy, decide }
 import ./rules/helpers { kept, no_sign, street_of }
+import ./rules/kerb { Stretch }
 
 fn work_if_all(remedy: Remedy) -> List<Text> {
   var street = street_of([kept(0, 200, [])], [no_sign(0, 100), kept(100, 300, [:loading])])
@@ -11,4 +12,30 @@ fn work_if_all(remedy: Remedy) -> List<Text> {
 test "the work depends on whether there's a sign, an order or both" {
   expect work_if_all(:change_sign) == ["Put up signs", "Replace signs", "Take down signs"]
   expect work_if_all(:amend_order) == ["Revoke the order", "Vary the order", "Make an order"]
+}
+
+fn signs_wanted(orders: List<Stretch>) -> List<Text> {
+  var street = street_of(orders, [no_sign(0, 300)])
+  decide(edit street, compare(street)[0], :change_sign)
+  jobs_for(street).map(job => job.wanted)
+}
+
+test "a job names a restriction that's along only part of its kerb" {
+  expect signs_wanted([
+    kept(100, 200, [:residents]),
+    kept(0, 300, []),
+    kept(201, 300, [:residents]),
+  ])
+    == [
+      [
+        "No waiting (Mon–Fri 08:00–18:00)",
+        "Residents only (Mon–Fri 08:00–18:00) at 10–20 m",
+        "Residents only (Mon–Fri 08:00–18:00) at 20.1–30 m",
+      ].join("\n"),
+    ]
+}
+
+test "a job words stretches that meet or overlap as one" {
+  expect signs_wanted([kept(200, 300, []), kept(0, 100, []), kept(20, 50, []), kept(100, 200, [])])
+    == ["No waiting (Mon–Fri 08:00–18:00)"]
 }

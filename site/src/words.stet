@@ -21,6 +21,11 @@ pub fn distance(tenths: Int) -> Text { "{in_metres(tenths)} m" }
 
 pub fn span(along: Span) -> Text { "{in_metres(along.from)}–{distance(along.to)}" }
 
+// Says where a restriction is, unless it's along the whole of the kerb in question.
+pub fn extent(part: Span, whole: Span) -> Text {
+  if part == whole { "" } else { " at {span(part)}" }
+}
+
 pub fn clock(minute: Int) -> Text {
   "{(clock_of(minute) / 60).zero_pad(2)}:{(clock_of(minute) % 60).zero_pad(2)}"
 }

@@ -9,6 +9,7 @@ import ./kerb { Distance, Span, Stretch, is_covered, restrictions_at }
 import ./restriction { access_at }
 import ./runs
 import ./street { Source, Street }
+import ./terms { change_for, spell_out }
 
 // Kerb is said to agree just when it has been surveyed, and its signs match its orders all week.
 pub proof fn verdicts_are_true(street: Street, section: Section, place: Distance) {
@@ -103,4 +104,13 @@ pub proof fn each_decision_counts(street: Street, decision: Decision, place: Dis
   prove every later in 0..sections.size {
     every earlier in 0..later { sections[earlier].span.to <= sections[later].span.from }
   }
+}
+
+// All along a job's kerb, "Now" is what's there, and "Should be" is what marking it done records.
+pub proof fn jobs_are_true(before: Street, job: Decision, after: Street) {
+  require is_difference(before, job.difference) and is_carried_out(before, [job], after)
+
+  spec change = change_for(before, job)
+  claim spell_out(change.now, before.stretches(job.remedy.changes), job.difference.span)
+  claim spell_out(change.wanted, after.stretches(job.remedy.changes), job.difference.span)
 }

@@ -6,7 +6,7 @@ import ../forms/stretch_draft { StretchDraft }
 import ../rules/clashes { clashes_in, minutes_differing }
 import ../rules/comparison { Section }
 import ../rules/decisions { Remedy, remedy_for }
-import ../rules/kerb { restrictions_at }
+import ../rules/terms { terms_along }
 import ../words
 import ./plates { OrderExtract, SignPost }
 import ./stretch_form
@@ -77,8 +77,8 @@ view Difference(number: Int, difference: Section) {
       </button>
     </header>
     <div class="evidence">
-      <OrderExtract restrictions={restrictions_at(desk.street.orders, difference.span.from)}/>
-      <SignPost restrictions={restrictions_at(desk.street.signs, difference.span.from)}/>
+      <OrderExtract all={terms_along(desk.street.orders, difference.span)} span={difference.span}/>
+      <SignPost all={terms_along(desk.street.signs, difference.span)} span={difference.span}/>
     </div>
     <ul class="clashes">
       for i, clash in @clashes key i {

@@ -1,38 +1,47 @@
 // Restrictions drawn as she would meet them: on the page of an order, or on a post in the street.
 import icons { Icon }
-import ../rules/restriction { Restriction }
+import ../rules/kerb { Span }
+import ../rules/terms { Term }
 import ../words
 
-pub view OrderExtract(restrictions: [Restriction]) {
+pub view OrderExtract(all: [Term], span: Span) {
   <figure class="extract">
     <figcaption>"The order says"</figcaption>
-    if restrictions.is_empty() { <p><i>"No order covers this kerb."</i></p> }
-    for i, rule in restrictions key i {
-      <p><b>{words.users(rule.users)}</b><br/>" {words.times(rule.hours)}"</p>
+    if all.is_empty() { <p><i>"No order covers this kerb."</i></p> }
+    for i, term in all key i {
+      <p><Legend term={term} span={span}/></p>
     }
   </figure>
 }
 
-pub view SignPost(restrictions: [Restriction]) {
+pub view SignPost(all: [Term], span: Span) {
   <figure class="street-scene">
     <figcaption>"The signs say"</figcaption>
-    if restrictions.is_empty() {
+    if all.is_empty() {
       <p><i>"There is no sign here."</i></p>
     } else {
       <div class="post">
-        for i, rule in restrictions key i { <Plate rule={rule}/> }
+        for i, term in all key i { <Plate term={term} span={span}/> }
       </div>
     }
   </figure>
 }
 
-view Plate(rule: Restriction) {
-  <p class="plate" class.ban={rule.users.is_empty()}>
-    if rule.users.is_empty() {
+view Plate(term: Term, span: Span) {
+  is_ban = term.restriction.users.is_empty()
+
+  <p class="plate" class.ban={is_ban}>
+    if is_ban {
       <span class="roundel"><Icon name={icons.ban}/></span>
     } else {
       <span class="parking-p" aria-hidden="true">"P"</span>
     }
-    <span class="legend"><b>{words.users(rule.users)}</b><br/>" {words.times(rule.hours)}"</span>
+    <span class="legend"><Legend term={term} span={span}/></span>
   </p>
+}
+
+view Legend(term: Term, span: Span) {
+  <b>{words.users(term.restriction.users)}</b>
+  <br/>
+  " {words.times(term.restriction.hours)}{words.extent(term.span, span)}"
 }

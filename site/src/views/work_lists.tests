@@ -1,6 +1,9 @@
 import csv
+import json
 import test_tabs { BrowserTab, css, open_tab }
-import ./helpers { choose, open_panel, verdicts }
+import ../rules/casebook { Casebook }
+import ../rules/helpers as streets { kept, no_sign, street_of }
+import ./helpers { choose, open_backup, open_panel, verdicts }
 
 with test_tabs
 
@@ -44,6 +47,27 @@ test "a difference stays until its work is done, and a double click does one job
   expect tab.is_visible("Mark done: 83–89.6 m") and tab.count(css(".toast[data-kind=info]")) == 0
   tab.click("Undo")
   expect tab.is_visible("Mark done: 36–58 m")
+}
+
+test "marking a job done records no sign that its card and its list left out" {
+  street = street_of([kept(0, 300, []), kept(100, 200, [:residents])], [no_sign(0, 300)])
+  tab = open_tab("/")
+  open_backup(tab, json.encode(Casebook { streets: [street] }))
+  expect tab.texts(css(".extract p"))
+    == ["No waiting Mon–Fri 08:00–18:00", "Residents only Mon–Fri 08:00–18:00 at 10–20 m"]
+
+  choose(tab, 1, :change_sign)
+  open_panel(tab, "Work lists")
+  expect tab.texts(css(".sign_crew td"))[..4] == [
+    "0–30 m",
+    "Put up signs",
+    "No sign",
+    "No waiting (Mon–Fri 08:00–18:00) Residents only (Mon–Fri 08:00–18:00) at 10–20 m",
+  ]
+
+  tab.click("Mark done: 0–30 m")
+  open_panel(tab, "Sign survey")
+  expect tab.texts(css("tbody td:first-child")) == ["0–30 m", "10–20 m"]
 }
 
 data Line { team: Text, to: Text, now: Text, wanted: Text }
