@@ -1,4 +1,7 @@
-import ../rules/helpers { Sketch, kept, street_of }
+import ../rules/bays { bays_of }
+import ../rules/comparison { compare }
+import ../rules/decisions { drop_lapsed }
+import ../rules/helpers { FineStreet, Sketch, kept, street_of }
 
 test "opening a stretch and saving it changes nothing" (sketch: Sketch, day: Day) {
   stretch = Sketch { ..sketch, days: sketch.days + [day] }.stretch()
@@ -14,6 +17,23 @@ test "a stretch is added to what's there, unless it's to replace it" {
   draft.replaces = true
   expect draft.enter(street).orders.map(it => words.span(it.span))
     == ["0–10 m", "16.6–30 m", "10–16.6 m"]
+}
+
+test "a stretch that's shortened, and its rest entered anew, changes no verdict, bay or decision" (
+  fine: FineStreet,
+  source: Source,
+  offset: u16,
+) {
+  before = fine.decided()
+  for whole in before.stretches(source).filter(it => it.span.size() > 1) {
+    join = words.in_metres(whole.span.from + 1 + offset % (whole.span.size() - 1))
+    draft = StretchDraft.editing(before, source, whole)
+    shortened = StretchDraft { ..draft, to: join }.enter(before)
+    var after = StretchDraft { ..draft, original: none, from: join }.enter(shortened)
+    expect after.stretches(source).size == before.stretches(source).size + 1
+    expect compare(after) == compare(before) and bays_of(after, source) == bays_of(before, source)
+    expect drop_lapsed(edit after) == 0
+  }
 }
 
 fn mistake_in(draft: StretchDraft) -> Text {

@@ -27,6 +27,14 @@ fn timetable_at(stretches: [Stretch], place: Int) -> Timetable {
   timetable_of(restrictions_at(stretches, place))
 }
 
+fn timetables_along(stretches: [Stretch], length: StreetLength) -> List<Run<Timetable>> {
+  runs.cut(
+    length,
+    place => timetable_at(stretches, place),
+    place => next_end(stretches, place, length),
+  )
+}
+
 fn is_restricted(timetable: [Run<Access>]) -> Bool {
   claim result == any period in timetable { period.value is :only(_) }
 
@@ -49,7 +57,8 @@ pub fn find_bays(stretches: [Stretch], length: StreetLength, car: CarLength) -> 
       and (bay.span.to == length or timetable_at(stretches, bay.span.to) != bay.timetable)
   }
 
-  // No kerb is counted twice, and no restricted kerb is left out.
+  // The bays are just the restricted kerb, and none of it is counted twice.
+  claim every bay in result { bay.span.to <= length and is_restricted(bay.timetable) }
   claim every i in 1..result.size { result[i - 1].span.to <= result[i].span.from }
   claim every place in 0..length {
     if is_restricted(timetable_at(stretches, place)) {
@@ -57,26 +66,20 @@ pub fn find_bays(stretches: [Stretch], length: StreetLength, car: CarLength) -> 
     }
   }
 
-  lengths = runs.cut(
-    length,
-    place => timetable_at(stretches, place),
-    place => next_end(stretches, place, length),
-  )
-
-  var bays = List<Bay>()
-  for i, run in lengths {
-    invariant every place in 0..(if i == 0 { 0 } else { lengths[i - 1].to }) {
-      if is_restricted(timetable_at(stretches, place)) {
-        any bay in bays { bay.span.has(place) }
-      }
-    }
-
-    if not is_restricted(run.value) { continue }
-    span = Span { from: run.from, to: run.to }
-    bays.push(Bay { span, timetable: run.value, cars: span.size() / car })
+  lengths = timetables_along(stretches, length)
+  prove every place in 0..length {
+    any run in lengths { run.has(place) }
   }
 
-  bays
+  prove every later in 0..lengths.size {
+    every earlier in 0..later { lengths[earlier].to <= lengths[later].from }
+  }
+
+  lengths.filter(run => is_restricted(run.value)).map(run => Bay {
+    span: Span { from: run.from, to: run.to },
+    timetable: run.value,
+    cars: run.size() / car,
+  })
 }
 
 pub fn bays_of(street: Street, source: Source) -> List<Bay> {
@@ -110,4 +113,57 @@ pub fn resident_supply(bays: [Bay]) -> Supply {
 
 pub fn Supply.minus(self, other: Supply) -> Supply {
   Supply { spaces: @spaces - other.spaces, space_minutes: @space_minutes - other.space_minutes }
+}
+
+// How stretches are divided or ordered makes no difference to the bays, and so none to the counts.
+pub proof fn ignores_joins(
+  ours: [Stretch],
+  theirs: [Stretch],
+  length: StreetLength,
+  car: CarLength,
+) {
+  require kerb.say_the_same(ours, theirs)
+  claim find_bays(ours, length, car) == find_bays(theirs, length, car)
+
+  prove every place in 0..length { timetable_at(ours, place) == timetable_at(theirs, place) } by {
+    prove every minute in 0..week_minutes {
+      access_at(restrictions_at(ours, place), minute)
+        == access_at(restrictions_at(theirs, place), minute)
+    } by {
+      restriction.ignores_order(
+        restrictions_at(ours, place),
+        restrictions_at(theirs, place),
+        minute,
+      )
+    }
+
+    timetables_are_equal(restrictions_at(ours, place), restrictions_at(theirs, place))
+  }
+
+  prove every a in timetables_along(ours, length) {
+    every b in timetables_along(theirs, length) {
+      if a.from < b.to and b.from < a.to {
+        a.value == timetable_at(ours, max(a.from, b.from))
+          and b.value == timetable_at(theirs, max(a.from, b.from))
+      }
+    }
+  }
+
+  runs.are_unique(timetables_along(ours, length), timetables_along(theirs, length), length)
+}
+
+proof fn timetables_are_equal(ours: [Restriction], theirs: [Restriction]) {
+  require every minute in 0..week_minutes { access_at(ours, minute) == access_at(theirs, minute) }
+  claim timetable_of(ours) == timetable_of(theirs)
+
+  prove every a in timetable_of(ours) {
+    every b in timetable_of(theirs) {
+      if a.from < b.to and b.from < a.to {
+        a.value == access_at(ours, max(a.from, b.from))
+          and b.value == access_at(theirs, max(a.from, b.from))
+      }
+    }
+  }
+
+  runs.are_unique(timetable_of(ours), timetable_of(theirs), week_minutes)
 }

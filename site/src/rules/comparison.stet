@@ -109,14 +109,17 @@ fn week_under(ordered: [Restriction], signed: [Restriction], is_surveyed: Bool) 
   )
 }
 
-// Where stretches are divided makes no difference to the comparison.
+// How stretches are divided or ordered makes no difference to the comparison.
 pub proof fn ignores_joins(ours: Street, theirs: Street) {
   require ours.length == theirs.length
   require kerb.say_the_same(ours.orders, theirs.orders)
   require kerb.say_the_same(ours.signs, theirs.signs)
   claim compare(ours) == compare(theirs)
 
-  prove every place in 0..ours.length { week_at(ours, place) == week_at(theirs, place) }
+  prove every place in 0..ours.length { week_at(ours, place) == week_at(theirs, place) } by {
+    weeks_are_equal(ours, theirs, place)
+  }
+
   prove every a in weeks_along(ours) {
     every b in weeks_along(theirs) {
       if a.from < b.to and b.from < a.to {
@@ -127,4 +130,37 @@ pub proof fn ignores_joins(ours: Street, theirs: Street) {
   }
 
   runs.are_unique(weeks_along(ours), weeks_along(theirs), ours.length)
+}
+
+proof fn weeks_are_equal(ours: Street, theirs: Street, place: Distance) {
+  require place < ours.length
+  require kerb.say_the_same(ours.orders, theirs.orders)
+  require kerb.say_the_same(ours.signs, theirs.signs)
+  claim week_at(ours, place) == week_at(theirs, place)
+
+  prove every minute in 0..week_minutes {
+    ours.reading_at(place, minute) == theirs.reading_at(place, minute)
+  } by {
+    restriction.ignores_order(
+      restrictions_at(ours.orders, place),
+      restrictions_at(theirs.orders, place),
+      minute,
+    )
+    restriction.ignores_order(
+      restrictions_at(ours.signs, place),
+      restrictions_at(theirs.signs, place),
+      minute,
+    )
+  }
+
+  prove every a in week_at(ours, place) {
+    every b in week_at(theirs, place) {
+      if a.from < b.to and b.from < a.to {
+        a.value == ours.reading_at(place, max(a.from, b.from))
+          and b.value == theirs.reading_at(place, max(a.from, b.from))
+      }
+    }
+  }
+
+  runs.are_unique(week_at(ours, place), week_at(theirs, place), week_minutes)
 }

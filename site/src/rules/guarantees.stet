@@ -45,26 +45,28 @@ pub proof fn bays_are_true(
   }
 }
 
-// The same stretches, with one of them entered as two that meet at `place`.
-spec fn halved(stretches: [Stretch], index: Size, place: Distance) -> [Stretch] {
-  require index < stretches.size and stretches[index].span.from < place < stretches[index].span.to
-
-  whole = stretches[index]
-  first = Stretch { ..whole, span: Span { ..whole.span, to: place } }
-  second = Stretch { ..whole, span: Span { ..whole.span, from: place } }
-  stretches[..index] + [first, second] + stretches[index + 1..]
-}
-
-// Two adjoining stretches with the same restriction say the same as one long stretch.
+// Two adjoining stretches with the same restriction say the same as one long stretch, wherever they
+// and the others come in their lists.
 pub proof fn halves_say_the_same(
   stretches: [Stretch],
   parts: [Stretch],
-  index: Size,
-  place: Distance,
+  whole: Stretch,
+  first: Stretch,
+  second: Stretch,
 ) {
-  require index < stretches.size and stretches[index].span.from < place < stretches[index].span.to
-  require parts == halved(stretches, index, place)
+  require first.restriction == whole.restriction and second.restriction == whole.restriction
+  require first.span.to == second.span.from
+  require first.span.from == whole.span.from and second.span.to == whole.span.to
+  require stretches.has(whole) and parts.has(first) and parts.has(second)
+  require every other in stretches { other == whole or parts.has(other) }
+  require every other in parts { other == first or other == second or stretches.has(other) }
   claim kerb.say_the_same(stretches, parts)
+}
+
+// So do the same stretches in another order, or with some entered twice.
+pub proof fn any_order_says_the_same(ours: [Stretch], theirs: [Stretch]) {
+  require every stretch: Stretch { ours.has(stretch) == theirs.has(stretch) }
+  claim kerb.say_the_same(ours, theirs)
 }
 
 // Whether it's one job or all of them, work leaves its kerb agreeing and other kerb as it was. It

@@ -1,5 +1,5 @@
 // Stretches of kerb. A place is its distance from the start of the street.
-import ./restriction { Restriction }
+import ./restriction { Restriction, are_the_same }
 
 // Distances are whole tenths of a metre, which is as fine as a surveyor's wheel measures.
 pub const metre = 10
@@ -84,10 +84,11 @@ pub fn outside(stretches: [Stretch], span: Span) -> List<Stretch> {
   )
 }
 
-// The two lists put the same restrictions in the same places, wherever their stretches are divided.
+// The two lists put the same restrictions in the same places, however their stretches are divided
+// or ordered.
 pub spec fn say_the_same(ours: [Stretch], theirs: [Stretch]) -> Bool {
   every place in 0..longest_street {
-    restrictions_at(ours, place) == restrictions_at(theirs, place)
+    are_the_same(restrictions_at(ours, place), restrictions_at(theirs, place))
       and is_covered(ours, place) == is_covered(theirs, place)
   }
 }

@@ -57,3 +57,22 @@ pub fn next_change(restrictions: [Restriction], minute: WeekMinute) -> Int {
 
   edge
 }
+
+pub spec fn are_the_same(ours: [Restriction], theirs: [Restriction]) -> Bool {
+  every rule: Restriction { ours.has(rule) == theirs.has(rule) }
+}
+
+// Who may park doesn't depend on the order of the restrictions, or on one being there twice.
+pub proof fn ignores_order(ours: [Restriction], theirs: [Restriction], minute: WeekMinute) {
+  require are_the_same(ours, theirs)
+  claim access_at(ours, minute) == access_at(theirs, minute)
+
+  (our_rules, their_rules) = (in_force(ours, minute), in_force(theirs, minute))
+  prove are_the_same(our_rules, their_rules)
+  prove our_rules.is_empty() == their_rules.is_empty()
+  filter_same(
+    Group.all,
+    group => our_rules.all(rule => rule.users.has(group)),
+    group => their_rules.all(rule => rule.users.has(group)),
+  )
+}

@@ -1,5 +1,5 @@
-// What the orders or the signs say along a span. A difference means the same all along its kerb, but
-// may not be worded the same: there may be a bay under part of a yellow line.
+// What the orders or the signs say along a span. A difference means the same all along its kerb,
+// but may not be worded the same: there may be a bay under part of a yellow line.
 import ./decisions { Decision }
 import ./kerb { Span, Stretch, inside, restrictions_at }
 import ./restriction { Restriction }
@@ -11,8 +11,7 @@ pub data Term { restriction: Restriction, span: Span }
 pub spec fn spell_out(terms: [Term], stretches: [Stretch], span: Span) -> Bool {
   every place: Int {
     every rule: Restriction {
-      give(terms, place, rule)
-        == (span.has(place) and restrictions_at(stretches, place).has(rule))
+      give(terms, place, rule) == (span.has(place) and restrictions_at(stretches, place).has(rule))
     }
   }
 }
@@ -35,7 +34,9 @@ pub fn terms_along(stretches: [Stretch], span: Span) -> List<Term> {
       }
     }
 
-    if part.restriction is some(restriction) { join_in(edit terms, Term { restriction, span: part.span }) }
+    if part.restriction is some(restriction) {
+      join_in(edit terms, Term { restriction, span: part.span })
+    }
   }
 
   terms
@@ -49,9 +50,15 @@ fn join_in(edit terms: List<Term>, next: Term) {
     }
   }
 
-  met = terms.find_where(term => term.restriction == next.restriction and term.span.from <= next.span.from <= term.span.to)
+  met = terms.find_where(
+    term => term.restriction == next.restriction
+      and term.span.from <= next.span.from <= term.span.to
+  )
   if met is some(index) {
-    terms[index].span = Span { from: terms[index].span.from, to: max(terms[index].span.to, next.span.to) }
+    terms[index].span = Span {
+      from: terms[index].span.from,
+      to: max(terms[index].span.to, next.span.to),
+    }
   } else {
     terms.push(next)
   }
