@@ -1,14 +1,21 @@
 // The bays along one kerb, and how many residents' cars they hold.
 import ./hours { WeekMinute, week_minutes }
-import ./kerb { Span, Stretch, next_end, restrictions_at }
-import ./restriction { Access, Restriction, access_at, next_change }
+import ./kerb { Distance, Span, Stretch, next_end, restrictions_at }
+import ./parking {
+  Measure, are_alike, is_controlled, is_for_residents, is_free_all_week, is_unbroken, minutes_kept,
+  tally, turns_away, worth,
+}
+import ./restriction { Access, Group, Restriction, access_at, next_change }
 import ./runs { Run }
 import ./street { CarLength, Source, Street, StreetLength }
+
+part proofs/bays
 
 pub type Timetable = List<Run<Access>>
 
 // An unbroken length of kerb with one timetable. A yellow line is a bay that's kept for nobody.
-pub data Bay { span: Span, timetable: Timetable, cars: Int }
+pub type Bay { pub readonly span: Span, pub readonly timetable: Timetable, pub readonly cars: Int }
+  claim runs.tiles(@timetable, week_minutes)
 
 fn timetable_of(restrictions: [Restriction]) -> Timetable {
   claim runs.tiles(result, week_minutes)
@@ -67,6 +74,8 @@ pub fn find_bays(stretches: [Stretch], length: StreetLength, car: CarLength) -> 
   }
 
   lengths = timetables_along(stretches, length)
+  prove every run in lengths { run.value == timetable_at(stretches, run.from) }
+  prove every run in lengths { runs.tiles(run.value, week_minutes) }
   prove every place in 0..length {
     any run in lengths { run.has(place) }
   }
@@ -87,16 +96,22 @@ pub fn bays_of(street: Street, source: Source) -> List<Bay> {
 }
 
 pub fn Bay.access_at(self, minute: WeekMinute) -> Access {
+  claim never panics
+
   period = @timetable.first_where(it => it.has(minute)) else panic("a timetable fills the week")
   period.value
 }
 
 // How much of the week the bay is kept for residents, alone or with others.
 pub fn Bay.resident_minutes(self) -> Int {
+  claim result == kept_in(@timetable)
+
   @timetable.filter(period => period.value.is_kept_for(:residents)).sum(period => period.size())
 }
 
 pub fn resident_spaces_at(bays: [Bay], minute: WeekMinute) -> Int {
+  claim result == total_of(bays, :spaces_at(minute))
+
   bays.sum(bay => if bay.access_at(minute).is_kept_for(:residents) { bay.cars } else { 0 })
 }
 
@@ -105,6 +120,9 @@ pub fn resident_spaces_at(bays: [Bay], minute: WeekMinute) -> Int {
 pub data Supply { spaces: Int, space_minutes: Int }
 
 pub fn resident_supply(bays: [Bay]) -> Supply {
+  claim result.spaces == total_of(bays, :spaces)
+  claim result.space_minutes == total_of(bays, :space_minutes)
+
   Supply {
     spaces: bays.sum(bay => if bay.resident_minutes() > 0 { bay.cars } else { 0 }),
     space_minutes: bays.sum(bay => bay.cars * bay.resident_minutes()),
@@ -152,18 +170,19 @@ pub proof fn ignores_joins(
   runs.are_unique(timetables_along(ours, length), timetables_along(theirs, length), length)
 }
 
-proof fn timetables_are_equal(ours: [Restriction], theirs: [Restriction]) {
-  require every minute in 0..week_minutes { access_at(ours, minute) == access_at(theirs, minute) }
-  claim timetable_of(ours) == timetable_of(theirs)
+// Each figure that the officer reads is what a walk along the kerb would count.
+pub proof fn counts_are_true(
+  stretches: [Stretch],
+  length: StreetLength,
+  car: CarLength,
+  minute: WeekMinute,
+) {
+  spec bays = find_bays(stretches, length, car)
+  claim resident_supply(bays).spaces == tally(stretches, car, length, :spaces)
+  claim resident_supply(bays).space_minutes == tally(stretches, car, length, :space_minutes)
+  claim resident_spaces_at(bays, minute) == tally(stretches, car, length, :spaces_at(minute))
 
-  prove every a in timetable_of(ours) {
-    every b in timetable_of(theirs) {
-      if a.from < b.to and b.from < a.to {
-        a.value == access_at(ours, max(a.from, b.from))
-          and b.value == access_at(theirs, max(a.from, b.from))
-      }
-    }
-  }
-
-  runs.are_unique(timetable_of(ours), timetable_of(theirs), week_minutes)
+  bays_add_up(stretches, length, car, :spaces)
+  bays_add_up(stretches, length, car, :space_minutes)
+  bays_add_up(stretches, length, car, :spaces_at(minute))
 }

@@ -67,8 +67,19 @@ pub proof fn ignores_order(ours: [Restriction], theirs: [Restriction], minute: W
   require are_the_same(ours, theirs)
   claim access_at(ours, minute) == access_at(theirs, minute)
 
+  has_one_form(ours, theirs, minute)
+}
+
+// Two answers that let the same drivers park are equal, so they're never taken for a difference.
+pub proof fn has_one_form(ours: [Restriction], theirs: [Restriction], minute: WeekMinute) {
+  require (access_at(ours, minute) is :anyone) == (access_at(theirs, minute) is :anyone)
+  require every group: Group {
+    access_at(ours, minute).is_kept_for(group) == access_at(theirs, minute).is_kept_for(group)
+  }
+
+  claim access_at(ours, minute) == access_at(theirs, minute)
+
   (our_rules, their_rules) = (in_force(ours, minute), in_force(theirs, minute))
-  prove are_the_same(our_rules, their_rules)
   prove our_rules.is_empty() == their_rules.is_empty()
   filter_same(
     Group.all,

@@ -87,3 +87,32 @@ proof fn begin_alike<T: Equal>(ours: [Run<T>], theirs: [Run<T>], end: Int, count
   // The same goes for theirs.
   if count < theirs.size { prove theirs[count].from >= ours[last].to }
 }
+
+// Adding up the sizes of some of the runs counts their points.
+pub proof fn add_up<T>(
+  runs: [Run<T>],
+  end: Int,
+  has_value: fn(T) -> Bool,
+  has_point: fn(Int) -> Bool,
+) {
+  require tiles(runs, end)
+  require every run in runs {
+    every point in run.from..run.to { has_point(point) == has_value(run.value) }
+  }
+
+  decreases runs.size
+  claim runs.sum(run => if has_value(run.value) { run.to - run.from } else { 0 })
+    == range_list(0, end).count(has_point)
+
+  last = runs.last() else return
+  prove every later in 0..runs.size {
+    every earlier in 0..later { runs[earlier].to <= runs[later].from }
+  }
+
+  add_up(runs[..runs.size - 1], last.from, has_value, has_point)
+  range_list_join(0, last.from, end)
+  count_join(range_list(0, last.from), range_list(last.from, end), has_point)
+  prove every point in range_list(last.from, end) { has_point(point) == has_value(last.value) }
+  prove range_list(last.from, end).count(has_point)
+    == if has_value(last.value) { end - last.from } else { 0 }
+}
