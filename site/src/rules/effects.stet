@@ -1,10 +1,18 @@
 // What the officer's decisions do to resident spaces.
 import ./bays { Bay, Supply, bays_of, find_bays, resident_supply }
-import ./decisions { Remedy, after_work }
-import ./kerb { Span, Stretch, inside, outside }
+import ./decisions { Remedy, after_work, is_carried_out, remedy_at }
+import ./kerb { Span, Stretch, inside, outside, restrictions_at }
+import ./parking { are_alike, is_fenced, is_free_all_week, tally }
 import ./street { Source, Street }
 
+part proofs/effects
+
 pub fn supply_in(street: Street, source: Source) -> Supply {
+  claim result.spaces == tally(street.stretches(source), street.car_length, street.length, :spaces)
+  claim result.space_minutes
+    == tally(street.stretches(source), street.car_length, street.length, :space_minutes)
+
+  proof bays.counts_are_true(street.stretches(source), street.length, street.car_length, 0)
   resident_supply(bays_of(street, source))
 }
 
@@ -12,6 +20,9 @@ pub fn supply_in(street: Street, source: Source) -> Supply {
 pub type Plan { pub readonly street: Street, ordered_bays: List<Bay>, signed_bays: List<Bay> }
 
 pub fn Plan.new(now: Street) -> Plan {
+  claim is_carried_out(now, now.decisions, result.street)
+  claim every source: Source { result.bays(source) == bays_of(result.street, source) }
+
   street = after_work(now)
   Plan { ordered_bays: bays_of(street, :orders), signed_bays: bays_of(street, :signs), street }
 }
@@ -27,9 +38,9 @@ pub fn Plan.bays(self, source: Source) -> read List<Bay> {
 // remedies together to make room for one car.
 pub fn Plan.effect_of(self, now: Street, span: Span, remedy: Remedy) -> Supply {
   reach = with_neighbours(span, @bays(remedy.changes))
-  beside = outside(inside(@street.stretches(remedy.changes), reach), span)
-  as_ordered = supply_of(beside + inside(now.orders, span), now)
-  as_signed = supply_of(beside + inside(now.signs, span), now)
+  planned = @street.stretches(remedy.changes)
+  as_ordered = supply_of(nearby(planned, reach, span, now.orders), now)
+  as_signed = supply_of(nearby(planned, reach, span, now.signs), now)
   match remedy {
     :change_sign => as_ordered.minus(as_signed)
     :amend_order => as_signed.minus(as_ordered)
@@ -45,6 +56,66 @@ fn with_neighbours(span: Span, all: [Bay]) -> Span {
   }
 }
 
+// The stretches within reach, with `filling` in their place along the span.
+fn nearby(stretches: [Stretch], reach: Span, span: Span, filling: [Stretch]) -> List<Stretch> {
+  claim every place: kerb.Distance {
+    restrictions_at(result, place)
+      == if span.has(place) {
+        restrictions_at(filling, place)
+      } else if reach.has(place) {
+        restrictions_at(stretches, place)
+      } else {
+        []
+      }
+  }
+
+  outside(inside(stretches, reach), span) + inside(filling, span)
+}
+
 fn supply_of(stretches: [Stretch], street: Street) -> Supply {
+  claim result.spaces == tally(stretches, street.car_length, street.length, :spaces)
+  claim result.space_minutes == tally(stretches, street.car_length, street.length, :space_minutes)
+
+  proof bays.counts_are_true(stretches, street.length, street.car_length, 0)
   resident_supply(find_bays(stretches, street.length, street.car_length))
+}
+
+// The same street and decisions, except that she has chosen `remedy` for this span.
+pub spec fn is_redecided(now: Street, other: Street, span: Span, remedy: Remedy?) -> Bool {
+  other == Street { ..now, decisions: other.decisions } and every place in 0..now.length {
+    remedy_at(other.decisions, place)
+      == if span.has(place) { remedy } else { remedy_at(now.decisions, place) }
+  }
+}
+
+// A remedy's effect is what she'd find by counting the whole street after the work, with that
+// remedy and without it.
+pub proof fn effects_are_true(
+  now: Street,
+  span: Span,
+  remedy: Remedy,
+  undecided: Street,
+  decided: Street,
+) {
+  require span.to <= now.length
+  require is_redecided(now, undecided, span, none) and is_redecided(now, decided, span, remedy)
+
+  spec source = remedy.changes
+  claim if Plan(now) returns plan
+      and plan.effect_of(now, span, remedy) returns effect
+      and after_work(undecided) returns left
+      and supply_in(left, source) returns before
+      and after_work(decided) returns mended
+      and supply_in(mended, source) returns after {
+    effect.spaces == after.spaces - before.spaces
+      and effect.space_minutes == after.space_minutes - before.space_minutes
+  }
+
+  right: Source = if remedy is :change_sign { :orders } else { :signs }
+  if Plan(now) returns plan
+      and after_work(undecided) returns left
+      and after_work(decided) returns mended {
+    recounts_nearby(plan.street, left, source, span, now.stretches(source))
+    recounts_nearby(plan.street, mended, source, span, now.stretches(right))
+  }
 }

@@ -1,7 +1,7 @@
 // What a count of resident spaces means: someone walks the kerb, and parks cars nose to tail. It's
 // said of the stretches alone, with no bays or timetables. Nothing here runs.
 import ./hours { WeekMinute, week_minutes }
-import ./kerb { Stretch }
+import ./kerb { Span, Stretch, restrictions_at }
 import ./restriction { Group }
 import ./street { CarLength }
 
@@ -87,4 +87,24 @@ pub spec fn tally(stretches: [Stretch], car: CarLength, end: Int, measure: Measu
   last = end - 1
   tally(stretches, car, last, measure)
     + (if room(stretches, car, last) == car { worth(stretches, last, measure) } else { 0 })
+}
+
+// Whatever is put along the span, no car can stand across either end of `reach`.
+pub spec fn is_fenced(stretches: [Stretch], length: Int, span: Span, reach: Span) -> Bool {
+  starts_at_break = if reach.from < span.from {
+    not is_unbroken(stretches, reach.from)
+  } else {
+    is_free_all_week(stretches, span.from - 1)
+  }
+
+  ends_at_break = if reach.to > span.to {
+    not is_unbroken(stretches, reach.to)
+  } else {
+    is_free_all_week(stretches, span.to)
+  }
+
+  reach.from <= span.from
+    and span.to <= reach.to <= length
+    and (reach.from == 0 or starts_at_break)
+    and (reach.to == length or ends_at_break)
 }

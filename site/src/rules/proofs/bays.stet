@@ -129,6 +129,26 @@ proof fn timetables_give_the_worth(stretches: [Stretch], place: Distance, measur
   prove kept_in(timetable) == minutes_kept(stretches, place)
 }
 
+pub proof fn bays_end_at_breaks(stretches: [Stretch], length: StreetLength, car: CarLength) {
+  spec bays = find_bays(stretches, length, car)
+  claim every bay in bays {
+    not is_unbroken(stretches, bay.span.from)
+      and (bay.span.to == length or not is_unbroken(stretches, bay.span.to))
+  } by {
+    if bay.span.from > 0 {
+      one_timetable_means_alike(stretches, bay.span.from - 1, bay.span.from)
+    }
+
+    one_timetable_means_alike(stretches, bay.span.to - 1, bay.span.to)
+  }
+
+  claim every place in 0..length {
+    is_free_all_week(stretches, place) or any bay in bays { bay.span.from <= place < bay.span.to }
+  } by {
+    restricted_means_not_free(stretches, place)
+  }
+}
+
 proof fn each_bay_adds_its_cars(
   stretches: [Stretch],
   length: StreetLength,
@@ -171,12 +191,7 @@ proof fn bays_add_up(stretches: [Stretch], length: StreetLength, car: CarLength,
     each_bay_adds_its_cars(stretches, length, car, bay, measure)
   }
 
-  prove every place in 0..length {
-    is_free_all_week(stretches, place) or any bay in bays { bay.span.from <= place < bay.span.to }
-  } by {
-    restricted_means_not_free(stretches, place)
-  }
-
+  bays_end_at_breaks(stretches, length, car)
   prove every later in 0..bays.size {
     every earlier in 0..later { bays[earlier].span.to <= bays[later].span.from }
   }

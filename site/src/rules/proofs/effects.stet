@@ -1,0 +1,68 @@
+part of effects
+
+proof fn neighbours_are_fenced(street: Street, source: Source, span: Span) {
+  require span.to <= street.length
+  claim is_fenced(
+    street.stretches(source),
+    street.length,
+    span,
+    with_neighbours(span, bays_of(street, source)),
+  )
+
+  bays.bays_end_at_breaks(street.stretches(source), street.length, street.car_length)
+}
+
+// `changed` is `planned`, with `filling` along the span. Its figures are those of the bays nearby,
+// plus an amount that doesn't depend on the filling.
+proof fn recounts_nearby(
+  planned: Street,
+  changed: Street,
+  source: Source,
+  span: Span,
+  filling: [Stretch],
+) {
+  require span.to <= planned.length
+  require every place in 0..planned.length {
+    restrictions_at(changed.stretches(source), place)
+      == if span.has(place) {
+        restrictions_at(filling, place)
+      } else {
+        restrictions_at(planned.stretches(source), place)
+      }
+  }
+
+  spec base = planned.stretches(source)
+  spec whole = changed.stretches(source)
+  spec car = planned.car_length
+  spec length = planned.length
+  spec reach = with_neighbours(span, bays_of(planned, source))
+  spec local = nearby(base, reach, span, filling)
+  claim every measure: parking.Measure {
+    tally(whole, car, length, measure)
+      == tally(base, car, reach.from, measure)
+        + tally(local, car, length, measure)
+        + tally(base, car, length, measure)
+        - tally(base, car, reach.to, measure)
+  } by {
+    parking.a_change_stays_within_reach(base, whole, local, car, length, span, reach, measure)
+  }
+
+  neighbours_are_fenced(planned, source, span)
+  prove every place in 0..length { span.has(place) or are_alike(whole, place, base, place) } by {
+    if not span.has(place) { parking.same_restrictions_are_alike(whole, base, place) }
+  }
+
+  prove every place in 0..length {
+    if reach.has(place) {
+      are_alike(whole, place, local, place)
+    } else {
+      is_free_all_week(local, place)
+    }
+  } by {
+    if reach.has(place) {
+      parking.same_restrictions_are_alike(whole, local, place)
+    } else {
+      parking.bare_kerb_is_free(local, place)
+    }
+  }
+}
