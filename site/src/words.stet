@@ -1,6 +1,6 @@
 // How distances, times and restrictions are written for the officer, and read from what she types.
 import ./rules/bays { Supply }
-import ./rules/clashes { Spell }
+import ./rules/clashes { Spell, times_of }
 import ./rules/hours { Day, Hours, clock_of, day_minutes, day_of }
 import ./rules/kerb { Distance, Span, metre }
 import ./rules/restriction { Access, Group, Restriction }
@@ -67,23 +67,14 @@ pub fn times(during: Hours) -> Text {
   "{days(during.days)} {clock(during.start)}–{end}{next_day}"
 }
 
-// Spells at the same time on different days are written together, as they would be on a sign.
 pub fn spells(all: [Spell]) -> Text {
-  var daily = Map<(Int, Int), List<Day>>(), long = List<Text>()
-  for spell in all {
-    (start, end) = (spell.start, spell.start + spell.minutes)
-    clocks: (Int, Int) = (clock_of(start), clock_of(end))
-    if spell.minutes <= day_minutes or clocks == (0, 0) {
-      for minute in start..end by day_minutes {
-        daily.get_or_insert(clocks, []).push(day_of(minute))
-      }
-    } else {
-      long.push("{day_of(start).short} {clock(start)} to {day_of(end).short} {clock(end)}")
-    }
-  }
+  grouped = times_of(all)
+  (grouped.daily.map(times) + grouped.long.map(long_spell)).join("; ")
+}
 
-  short = daily.map((clocks, on) => times(Hours { days: on, start: clocks.0, end: clocks.1 }))
-  (short + long).join("; ")
+fn long_spell(spell: Spell) -> Text {
+  (start, end) = (spell.start, spell.start + spell.minutes)
+  "{day_of(start).short} {clock(start)} to {day_of(end).short} {clock(end)}"
 }
 
 pub fn users(groups: [Group]) -> Text {

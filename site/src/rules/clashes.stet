@@ -1,22 +1,45 @@
 // The ways in which one section's signs differ from its orders, each with all its times.
-import ./comparison { Section }
-import ./hours { WeekMinute, week_minutes }
+import ./comparison { Period, Section }
+import ./hours { Day, DayMinute, Hours, WeekMinute, clock_of, day_minutes, day_of, week_minutes }
 import ./restriction { Access }
+import ./runs
 
 // A spell may run on past the end of the week, into Monday.
-pub data Spell { start: WeekMinute, minutes: Int }
+pub data Spell { start: WeekMinute, minutes: Int } where 0 < minutes <= week_minutes
+
+pub spec fn Spell.has(self, minute: Int) -> Bool {
+  @start <= minute < @start + @minutes or minute + week_minutes < @start + @minutes
+}
+
+pub spec fn is_during(spells: [Spell], minute: Int) -> Bool {
+  any spell in spells { spell.has(minute) }
+}
 
 pub data Clash { ordered: Access, signed: Access, spells: List<Spell> }
 
+// The clashes say that at this minute the orders allow one thing, and the signs the other.
+pub spec fn report(clashes: [Clash], minute: Int, ordered: Access, signed: Access) -> Bool {
+  any clash in clashes {
+    clash.ordered == ordered and clash.signed == signed and is_during(clash.spells, minute)
+  }
+}
+
+pub spec fn clash_at(periods: [Period], minute: Int, ordered: Access, signed: Access) -> Bool {
+  ordered != signed and any period in periods {
+    period.has(minute) and period.value.ordered == ordered and period.value.signed == signed
+  }
+}
+
 pub fn clashes_in(section: Section) -> List<Clash> {
-  var found = Map<(Access, Access), List<Spell>>()
-  for period in section.periods {
-    if period.value.differs() and period.value.signed is some(signed) {
-      spell = Spell { start: period.from, minutes: period.size() }
-      found.get_or_insert((copy period.value.ordered, copy signed), []).push(spell)
+  require section.periods.all(period => period.to <= week_minutes)
+  claim every minute in 0..week_minutes {
+    every sides: (Access, Access) {
+      report(result, minute, sides.0, sides.1)
+        == clash_at(section.periods, minute, sides.0, sides.1)
     }
   }
 
+  found = spells_by_sides(section.periods)
   clashes = found.map((sides, spells) => Clash {
     ordered: sides.0,
     signed: sides.1,
@@ -26,8 +49,37 @@ pub fn clashes_in(section: Section) -> List<Clash> {
   clashes.sorted_by(clash => clash.spells[0].start)
 }
 
+fn spells_by_sides(periods: [Period]) -> Map<(Access, Access), List<Spell>> {
+  proved require every period in periods { period.to <= week_minutes }
+  claim every minute in 0..week_minutes {
+    every sides: (Access, Access) {
+      (result.get(sides) is some(spells) and is_during(spells, minute))
+        == clash_at(periods, minute, sides.0, sides.1)
+    }
+  }
+
+  var found = Map<(Access, Access), List<Spell>>()
+  for i, period in periods {
+    invariant every minute in 0..week_minutes {
+      every sides: (Access, Access) {
+        (found.get(sides) is some(spells) and is_during(spells, minute))
+          == clash_at(periods[..i], minute, sides.0, sides.1)
+      }
+    }
+
+    if period.value.differs() and period.value.signed is some(signed) {
+      spell = Spell { start: period.from, minutes: period.size() }
+      found.get_or_insert((copy period.value.ordered, copy signed), []).push(spell)
+    }
+  }
+
+  found
+}
+
 // Sunday night and Monday morning are one spell, though they're at opposite ends of the week.
 fn join_round_week(take spells: List<Spell>) -> List<Spell> {
+  claim every minute in 0..week_minutes { is_during(result, minute) == is_during(spells, minute) }
+
   last = spells.size - 1
   if last > 0
       and spells[0].start == 0
@@ -39,6 +91,79 @@ fn join_round_week(take spells: List<Spell>) -> List<Spell> {
   spells
 }
 
+pub spec fn differ_at(periods: [Period], minute: Int) -> Bool {
+  any period in periods {
+    period.has(minute) and period.value.signed is some(signed) and signed != period.value.ordered
+  }
+}
+
 pub fn minutes_differing(section: Section) -> Int {
+  claim if runs.tiles(section.periods, week_minutes) {
+    result == range_list(0, week_minutes).count(minute => differ_at(section.periods, minute))
+  } by {
+    prove every later in 0..section.periods.size {
+      every earlier in 0..later { section.periods[earlier].to <= section.periods[later].from }
+    }
+
+    runs.add_up(
+      section.periods,
+      week_minutes,
+      reading => reading.differs(),
+      minute => differ_at(section.periods, minute),
+    )
+  }
+
   section.periods.filter(period => period.value.differs()).sum(period => period.size())
+}
+
+// Spells at the same time on different days go together, as they would on a sign. `long` has those
+// that no sign could word.
+pub data Times { daily: List<Hours>, long: List<Spell> }
+
+pub fn times_of(spells: [Spell]) -> Times {
+  claim every minute in 0..week_minutes {
+    (is_within(result.daily, minute) or is_during(result.long, minute)) == is_during(spells, minute)
+  }
+
+  var daily = List<Hours>(), long = List<Spell>()
+  for i, spell in spells {
+    invariant every minute in 0..week_minutes {
+      (is_within(daily, minute) or is_during(long, minute)) == is_during(spells[..i], minute)
+    }
+
+    if spell.as_hours() is some(hours) { add_days(edit daily, hours) } else { long.push(spell) }
+  }
+
+  Times { daily, long }
+}
+
+pub spec fn is_within(all: [Hours], minute: WeekMinute) -> Bool {
+  any hours in all { hours.has(minute) }
+}
+
+fn Spell.as_hours(self) -> Hours? {
+  claim if result is some(hours) {
+    every minute in 0..week_minutes { hours.has(minute) == @has(minute) }
+  }
+
+  (start, end) = (clock_of(@start), clock_of(@start + @minutes))
+  if @minutes <= day_minutes { return Hours { days: [day_of(@start)], start, end } }
+  if start != 0 or end != 0 { return none }
+  Hours {
+    days: Day.all.filter(day => (day.at(0) - @start).floor_mod(week_minutes) < @minutes),
+    start,
+    end,
+  }
+}
+
+fn add_days(edit all: List<Hours>, more: Hours) {
+  claim every minute in 0..week_minutes {
+    is_within(all, minute) == (is_within(old all, minute) or more.has(minute))
+  }
+
+  if all.find_where(hours => hours.start == more.start and hours.end == more.end) is some(index) {
+    all[index].days.extend(more.days)
+  } else {
+    all.push(more)
+  }
 }

@@ -1,12 +1,13 @@
 // What an officer can rely on, stated from her side. Nothing here runs.
 import ./bays { Bay, bays_of }
+import ./clashes { clashes_in, minutes_differing, report }
 import ./comparison { Section, compare, describes }
 import ./decisions {
   Decision, after_work, are_decided_once, is_carried_out, is_difference, is_up_to_date, remedy_at,
 }
 import ./hours { WeekMinute, week_minutes }
 import ./kerb { Distance, Span, Stretch, is_covered, restrictions_at }
-import ./restriction { access_at }
+import ./restriction { Access, access_at }
 import ./runs
 import ./street { Source, Street }
 import ./terms { change_for, spell_out }
@@ -26,6 +27,33 @@ pub proof fn verdicts_are_true(street: Street, section: Section, place: Distance
   prove every period in section.periods { period.value == street.reading_at(place, period.from) }
   prove every minute in 0..week_minutes {
     any period in section.periods { period.has(minute) }
+  }
+}
+
+// A card gives a minute just when the signs differ from the orders then, and says what each allows.
+pub proof fn cards_are_true(
+  street: Street,
+  section: Section,
+  place: Distance,
+  minute: WeekMinute,
+  ordered: Access,
+  signed: Access,
+) {
+  require compare(street).has(section) and section.span.has(place)
+
+  spec reading = street.reading_at(place, minute)
+  claim if clashes_in(section) returns card {
+    report(card, minute, ordered, signed) == (reading.ordered == ordered and reading.signed == signed and ordered != signed)
+  }
+
+  claim section.differs_at(minute)
+    == (reading.signed is not none and reading.signed != reading.ordered)
+
+  prove describes(section.periods, street, place)
+  prove any period in section.periods { period.has(minute) }
+  spec sides = (ordered, signed)
+  if clashes_in(section) returns card {
+    prove report(card, minute, sides.0, sides.1) == clashes.clash_at(section.periods, minute, sides.0, sides.1)
   }
 }
 
