@@ -116,6 +116,11 @@ pub fn StretchDraft.overlaps(self, street: Street) -> List<Stretch> {
 pub fn StretchDraft.enter(self, take street: Street) -> Street {
   claim if succeeds and is_sound(street) { is_sound(result) }
 
+  // Entering an order never passes for a survey, nor a sign for an order.
+  claim if succeeds {
+    if @source is :orders { result.signs == street.signs } else { result.orders == street.orders }
+  }
+
   if street.id != @street_id {
     fail Mistake { message: "This street has been deleted in another tab." }
   }

@@ -38,6 +38,11 @@ pub fn Casebook.remove(edit self, id: Int) {
 pub fn Casebook.adopt(edit self, take street: Street, new_id: Int) {
   proved require is_sound(street)
   claim @streets.starts_with(old @streets)
+  claim any kept in @streets {
+    kept.orders == street.orders
+      and kept.signs == street.signs
+      and (kept.length, kept.car_length) == (street.length, street.car_length)
+  }
 
   _ = drop_lapsed(edit street)
   renamed = Street { ..street, name: "{street.name} (from backup)" }

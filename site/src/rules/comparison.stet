@@ -23,6 +23,7 @@ pub fn Section.verdict(self) -> Verdict {
 
 pub fn verdict_of(reading: Reading) -> Verdict {
   claim (result == :agrees) == (reading.signed == reading.ordered)
+  claim (result == :unsurveyed) == (reading.signed is none)
 
   if reading.signed is none { :unsurveyed } else if reading.differs() { :differs } else { :agrees }
 }

@@ -43,7 +43,8 @@ pub proof fn cards_are_true(
 
   spec reading = street.reading_at(place, minute)
   claim if clashes_in(section) returns card {
-    report(card, minute, ordered, signed) == (reading.ordered == ordered and reading.signed == signed and ordered != signed)
+    report(card, minute, ordered, signed)
+      == (reading.ordered == ordered and reading.signed == signed and ordered != signed)
   }
 
   claim section.differs_at(minute)
@@ -53,7 +54,8 @@ pub proof fn cards_are_true(
   prove any period in section.periods { period.has(minute) }
   spec sides = (ordered, signed)
   if clashes_in(section) returns card {
-    prove report(card, minute, sides.0, sides.1) == clashes.clash_at(section.periods, minute, sides.0, sides.1)
+    prove report(card, minute, sides.0, sides.1)
+      == clashes.clash_at(section.periods, minute, sides.0, sides.1)
   }
 }
 
