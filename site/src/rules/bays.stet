@@ -74,7 +74,6 @@ pub fn find_bays(stretches: [Stretch], length: StreetLength, car: CarLength) -> 
   }
 
   lengths = timetables_along(stretches, length)
-  prove every run in lengths { run.value == timetable_at(stretches, run.from) }
   prove every run in lengths { runs.tiles(run.value, week_minutes) }
   prove every place in 0..length {
     any run in lengths { run.has(place) }
@@ -182,7 +181,10 @@ pub proof fn counts_are_true(
   claim resident_supply(bays).space_minutes == tally(stretches, car, length, :space_minutes)
   claim resident_spaces_at(bays, minute) == tally(stretches, car, length, :spaces_at(minute))
 
-  bays_add_up(stretches, length, car, :spaces)
-  bays_add_up(stretches, length, car, :space_minutes)
-  bays_add_up(stretches, length, car, :spaces_at(minute))
+  // One argument serves for all three figures, and only what a car is worth differs.
+  prove every measure: Measure {
+    total_of(bays, measure) == tally(stretches, car, length, measure)
+  } by {
+    bays_add_up(stretches, length, car, measure)
+  }
 }

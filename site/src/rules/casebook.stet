@@ -12,7 +12,7 @@ pub fn Casebook.street_or_first(self, id: Int) -> read Street {
   @streets.first_where(street => street.id == id) else @streets[0]
 }
 
-// Replaces the street that has this one's id, or else adds it.
+// Replaces the street that has this one's id, or else adds it. Lapsed decisions have to go first.
 pub fn Casebook.put(edit self, take street: Street) {
   proved require is_up_to_date(street)
   claim @street_or_first(street.id) == street

@@ -126,11 +126,7 @@ pub fn times_of(spells: [Spell]) -> Times {
   }
 
   var daily = List<Hours>(), long = List<Spell>()
-  for i, spell in spells {
-    invariant every minute in 0..week_minutes {
-      (is_within(daily, minute) or is_during(long, minute)) == is_during(spells[..i], minute)
-    }
-
+  for spell in spells {
     if spell.as_hours() is some(hours) { add_days(edit daily, hours) } else { long.push(spell) }
   }
 
@@ -141,6 +137,7 @@ pub spec fn is_within(all: [Hours], minute: WeekMinute) -> Bool {
   any hours in all { hours.has(minute) }
 }
 
+// A sign can word up to 24 hours, or a row of whole days.
 fn Spell.as_hours(self) -> Hours? {
   claim if result is some(hours) {
     every minute in 0..week_minutes { hours.has(minute) == @has(minute) }

@@ -139,6 +139,7 @@ proof fn weeks_are_equal(ours: Street, theirs: Street, place: Distance) {
   require kerb.say_the_same(ours.signs, theirs.signs)
   claim week_at(ours, place) == week_at(theirs, place)
 
+  // Each side reads the same at every minute, and a week has only one set of longest periods.
   prove every minute in 0..week_minutes {
     ours.reading_at(place, minute) == theirs.reading_at(place, minute)
   } by {

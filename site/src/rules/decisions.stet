@@ -65,6 +65,8 @@ pub fn drop_lapsed(edit street: Street) -> Int {
   differences = compare(street).filter(section => section.verdict() == :differs)
   count = street.decisions.size
   street.decisions.retain(decision => differences.has(decision.difference))
+
+  // Forgetting a decision changes no difference.
   proof comparison.ignores_joins(street, old street)
   count - street.decisions.size
 }

@@ -51,7 +51,6 @@ pub proof fn cards_are_true(
     == (reading.signed is not none and reading.signed != reading.ordered)
 
   prove describes(section.periods, street, place)
-  prove any period in section.periods { period.has(minute) }
   spec sides = (ordered, signed)
   if clashes_in(section) returns card {
     prove report(card, minute, sides.0, sides.1)

@@ -105,14 +105,7 @@ pub proof fn add_up<T>(
     == range_list(0, end).count(has_point)
 
   last = runs.last() else return
-  prove every later in 0..runs.size {
-    every earlier in 0..later { runs[earlier].to <= runs[later].from }
-  }
 
   add_up(runs[..runs.size - 1], last.from, has_value, has_point)
   range_list_join(0, last.from, end)
-  count_join(range_list(0, last.from), range_list(last.from, end), has_point)
-  prove every point in range_list(last.from, end) { has_point(point) == has_value(last.value) }
-  prove range_list(last.from, end).count(has_point)
-    == if has_value(last.value) { end - last.from } else { 0 }
 }

@@ -1,3 +1,4 @@
+// Ties the bays and their timetables to the walk in parking.stet.
 part of bays
 
 spec fn kept_in(timetable: [Run<Access>]) -> Int {
@@ -59,16 +60,10 @@ proof fn restricted_means_not_free(stretches: [Stretch], place: Distance) {
   prove every minute in 0..week_minutes {
     (access_at(restrictions_at(stretches, place), minute) is :only(_))
       == is_controlled(stretches, place, minute)
-  } by {
-    access_is_true(stretches, place, minute)
   }
 
   prove every period in timetable {
     (period.value is :only(_)) == is_controlled(stretches, place, period.from)
-  }
-
-  prove every minute in 0..week_minutes {
-    any period in timetable { period.has(minute) }
   }
 }
 
@@ -116,17 +111,12 @@ proof fn timetables_give_the_worth(stretches: [Stretch], place: Distance, measur
     access_is_true(stretches, place, minute)
   }
 
-  prove every minute in 0..week_minutes {
-    any period in timetable { period.has(minute) }
-  }
-
   runs.add_up(
     timetable,
     week_minutes,
     access => access.is_kept_for(:residents),
     minute => is_for_residents(stretches, place, minute),
   )
-  prove kept_in(timetable) == minutes_kept(stretches, place)
 }
 
 pub proof fn bays_end_at_breaks(stretches: [Stretch], length: StreetLength, car: CarLength) {
@@ -138,8 +128,6 @@ pub proof fn bays_end_at_breaks(stretches: [Stretch], length: StreetLength, car:
     if bay.span.from > 0 {
       one_timetable_means_alike(stretches, bay.span.from - 1, bay.span.from)
     }
-
-    one_timetable_means_alike(stretches, bay.span.to - 1, bay.span.to)
   }
 
   claim every place in 0..length {
@@ -161,10 +149,8 @@ proof fn each_bay_adds_its_cars(
     == tally(stretches, car, bay.span.from, measure) + bay.cars * worth_of(bay.timetable, measure)
 
   (from, to) = (bay.span.from, bay.span.to)
-  prove timetable_at(stretches, from) == bay.timetable
   if from > 0 { one_timetable_means_alike(stretches, from - 1, from) }
   prove every place in from + 1..to { is_unbroken(stretches, place) } by {
-    one_timetable_means_alike(stretches, place - 1, place)
     restricted_means_not_free(stretches, place)
   }
 
@@ -189,11 +175,6 @@ proof fn bays_add_up(stretches: [Stretch], length: StreetLength, car: CarLength,
       == tally(stretches, car, bay.span.from, measure) + bay.cars * worth_of(bay.timetable, measure)
   } by {
     each_bay_adds_its_cars(stretches, length, car, bay, measure)
-  }
-
-  bays_end_at_breaks(stretches, length, car)
-  prove every later in 0..bays.size {
-    every earlier in 0..later { bays[earlier].span.to <= bays[later].span.from }
   }
 
   add_up_to(stretches, car, bays, length, measure)
@@ -228,7 +209,5 @@ proof fn add_up_to(
   if bays.last() is some(last) {
     add_up_to(stretches, car, bays[..bays.size - 1], last.span.from, measure)
     parking.free_kerb_adds_nothing(stretches, car, last.span.to, end, measure)
-  } else {
-    parking.free_kerb_adds_nothing(stretches, car, 0, end, measure)
   }
 }

@@ -1,3 +1,4 @@
+// Why recounting only the bays beside a span is enough.
 part of effects
 
 proof fn neighbours_are_fenced(street: Street, source: Source, span: Span) {
@@ -52,6 +53,7 @@ proof fn recounts_nearby(
     if not span.has(place) { parking.same_restrictions_are_alike(whole, base, place) }
   }
 
+  // The short list has all that's within reach, and nothing beyond it.
   prove every place in 0..length {
     if reach.has(place) {
       are_alike(whole, place, local, place)

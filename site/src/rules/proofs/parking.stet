@@ -1,3 +1,4 @@
+// What the walk counts along free kerb, along one bay, and after a change.
 part of parking
 
 pub proof fn alike_kerb_is_worth_the_same(
@@ -9,12 +10,6 @@ pub proof fn alike_kerb_is_worth_the_same(
 ) {
   require are_alike(ours, here, theirs, there)
   claim worth(ours, here, measure) == worth(theirs, there, measure)
-
-  count_same(
-    range_list(0, week_minutes),
-    minute => is_for_residents(ours, here, minute),
-    minute => is_for_residents(theirs, there, minute),
-  )
 }
 
 pub proof fn free_kerb_adds_nothing(
@@ -31,9 +26,6 @@ pub proof fn free_kerb_adds_nothing(
 
   if from == to { return }
   free_kerb_adds_nothing(stretches, car, from, to - 1, measure)
-  prove is_free_all_week(stretches, to - 1)
-  prove every minute in 0..week_minutes { not is_for_residents(stretches, to - 1, minute) }
-  prove minutes_kept(stretches, to - 1) == 0
 }
 
 // Between one break and the next, the walk parks as many cars as fit.
@@ -55,10 +47,7 @@ pub proof fn a_bay_adds_its_cars(
   claim tally(stretches, car, to, measure)
     == tally(stretches, car, from, measure) + cars * worth(stretches, from, measure)
 
-  if to == from + 1 {
-    prove cars == 0
-    return
-  }
+  if to == from + 1 { return }
 
   alike_kerb_is_worth_the_same(stretches, to - 2, stretches, to - 1, measure)
   if spare == 0 {
@@ -76,10 +65,6 @@ pub proof fn same_restrictions_are_alike(ours: [Stretch], theirs: [Stretch], pla
 pub proof fn bare_kerb_is_free(stretches: [Stretch], place: Int) {
   require restrictions_at(stretches, place).is_empty()
   claim is_free_all_week(stretches, place)
-}
-
-proof fn free_kerb_breaks_a_bay(stretches: [Stretch], place: Size) {
-  claim if is_free_all_week(stretches, place - 1) { not is_unbroken(stretches, place) }
 }
 
 proof fn alike_kerb_breaks_alike(ours: [Stretch], theirs: [Stretch], place: Size) {
@@ -141,9 +126,6 @@ pub proof fn a_change_stays_within_reach(
 
   (from, to) = (reach.from, reach.to)
   prove not is_unbroken(changed, from) and not is_unbroken(local, from) by {
-    free_kerb_breaks_a_bay(local, from)
-    free_kerb_breaks_a_bay(changed, from)
-    if from > 0 { alike_kerb_breaks_alike(changed, base, from - 1) }
     if from < span.from { alike_kerb_breaks_alike(changed, base, from) }
   }
 
