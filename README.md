@@ -42,13 +42,21 @@ The first four are the ones that a borough might want decided differently.
 - A restriction's days are those on which its hours begin. Hours that end at the time they start
   last for 24 hours. Bank holidays, clock changes and maximum stays aren't modelled.
 - A street is one side of a road, from 1 m to 2 km long, measured to 0.1 m.
+- A card and a job name every restriction along their kerb, and say where one covers only part of
+  it. That includes one that another overrules, such as a bay under a yellow line.
+- A backup's street is left out, and the page says why, if it has no name, a restriction with no
+  days, an order with no restriction, or a difference that's decided twice. Its other streets are
+  added. Such a street that's already in the browser still opens, so that it can be put right.
 - Opening a backup adds its streets, and never replaces one. Undo goes back 100 changes, and is
   cleared by a reload or by a change in another tab. The last street can't be deleted.
 
 ## The rules, and how they're checked
 
-The rules are in site/src/rules. `Street.reading_at` says what the orders and the signs mean at one
-place and minute, and the comparison is proved against that. These are **proved** for every street:
+The rules are in site/src/rules, and their longer proofs are in its proofs/. They're proved against
+two plain definitions. `Street.reading_at` says what the orders and the signs mean at one place and
+minute, and parking.stet says what someone would count who walked the kerb and parked cars.
+
+These are **proved** for every street:
 
 | Rule | Where |
 |-|-|
@@ -57,18 +65,35 @@ place and minute, and the comparison is proved against that. These are **proved*
 | The comparison covers every place and minute, and is right about each. | `compare` |
 | Kerb agrees just when it has been surveyed and its signs match its orders all week. So unsurveyed kerb never agrees. | `verdicts_are_true` |
 | The gaps listed for survey are just the kerb that has no survey entry. | `unsurveyed` |
-| Two adjoining stretches with the same restriction give the same comparison as one long stretch in their place. | `halves_say_the_same`, `ignores_joins` |
+| Two adjoining stretches with the same restriction give the same comparison, bays and counts as one long stretch, in whatever order the stretches were entered. | `halves_say_the_same`, `any_order_says_the_same`, both `ignores_joins` |
+| A card's times are just the minutes that differ, with what each side allows then. Grouping them by day, or adding them up, neither adds nor loses a minute. | `cards_are_true`, `times_of`, `minutes_differing` |
 | A bay is unbroken, overlaps no other, and holds all the whole cars that fit and no part of one. | `find_bays`, `bays_are_true` |
-| Doing a job gives both sides the same restrictions along its kerb, and changes no other kerb. | `carry_out` |
+| Resident spaces, the time that they're kept for, and the spaces at the slider's time are what the walk would count. | `counts_are_true` |
+| A remedy's effect is what counting the whole street after the work would find, with that remedy and without it. | `effects_are_true` |
+| Marking a job done, or previewing them all, gives both sides the restrictions of the side that she judged right, and changes no other kerb. | `finish`, `after_work` |
+| A job's kerb then agrees all week. Work never passes for a survey, and never loses one. | `work_settles_its_kerb` |
+| If each difference is decided once, no decision overrules another. | `each_decision_counts` |
+| The restrictions in a job's "Now" are those that are there, all along its kerb. Those in "Should be" are what marking it done records. | `jobs_are_true`, `terms_along` |
+| An edit withdraws just the decisions whose differences have changed or gone. | `drop_lapsed`, `Casebook.put` |
+| A backup's street is found flawed just when it has one of the four flaws above, and a flawed one can't be added. Adding a street replaces none, and the forms put no flaw in a street that had none. | `flaw_in`, `Casebook.adopt`, `enter`, `apply_to` |
 
-These are **only tested**:
+**The proofs stop** at the rules' values, before they're put into words or drawn. Most say nothing of
+a call that panics. These are **only tested**:
 
-- Adding bays up into resident spaces and space-hours, and each remedy's effect on them. Both are
-  compared with slower counts on generated streets.
-- That the order in which stretches are entered, or users ticked, makes no difference.
-- That the decided work settles just the decided differences, and when a decision is withdrawn.
-- Grouping a difference's times, all wording, the work lists, the forms, saving, undo and backups.
-- All that the page draws. Page tests read back its figures, lists and drawings.
+- All wording. The times on cards and signs are read back from their text on generated streets. The
+  rest has examples, as does wording stretches that meet as one.
+- That each view and button gives its rule the right street, side and difference, and all that the
+  page draws. Page tests read back its figures, lists and drawings.
+- The summary's lengths of kerb, the team and order of each job, and the CSV.
+- That marking one job done withdraws no other.
+- That a form enters what was typed, and saving, undo, several tabs, and a backup's round trip.
+
+Generated streets have ends at any 0.1 m, times at any minute, and any of the six kinds of user. Their
+verdicts, counts and card times are also compared with a slow model, in rules/model.tests.
+
+These are **checked at run time**, whenever a backup or the saved streets are read: distances and
+times are in range, each stretch ends after it starts and lies within its street, and there's at least
+one street. If one fails, none of that file is used.
 
 ## Stet's parts
 
