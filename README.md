@@ -74,7 +74,7 @@ These are **proved** for every street:
 | A job's kerb then agrees all week. Work never passes for a survey, and never loses one. | `work_settles_its_kerb` |
 | If each difference is decided once, no decision overrules another. | `each_decision_counts` |
 | The restrictions in a job's "Now" are those that are there, all along its kerb. Those in "Should be" are what marking it done records. | `jobs_are_true`, `terms_along` |
-| An edit withdraws just the decisions whose differences have changed or gone. | `drop_lapsed`, `Casebook.put` |
+| A decision lapses just when its difference has changed or gone, and an edit can't be saved with one that has. | `drop_lapsed`, `Casebook.put` |
 | A backup's street is found flawed just when it has one of the four flaws above, and a flawed one can't be added. Adding a street replaces none, and the forms put no flaw in a street that had none. | `flaw_in`, `Casebook.adopt`, `enter`, `apply_to` |
 
 **The proofs stop** at the rules' values, before they're put into words or drawn. Most say nothing of
