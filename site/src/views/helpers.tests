@@ -1,6 +1,16 @@
 // Steps that several page tests take.
-import test_tabs { BrowserTab, css }
+import json
+import test_tabs { BrowserTab, css, open_tab }
+import ../rules/casebook { Casebook }
 import ../rules/decisions { Remedy }
+import ../rules/street { Street }
+
+pub fn open_with_saved(streets: List<Street>) -> BrowserTab {
+  tab = open_tab("/")
+  tab.store(:unsent, "casebook", json.encode(Casebook { streets }))
+  tab.reload()
+  tab
+}
 
 pub fn choose(tab: BrowserTab, number: Int, remedy: Remedy) {
   tab.click(css(".difference:nth-child({number}) .{remedy.name}"))
