@@ -9,11 +9,15 @@ import ../rules/street { Source }
 import ../words
 import ./stretch_form
 
-data Row { index: Int, from: Int, place: Text, length: Int, users: Text, hours: Text }
+data Row { id: Text, index: Int, from: Int, place: Text, length: Int, users: Text, hours: Text }
 Row is fields.Fields
 
-fn row_for(index: Int, stretch: Stretch) -> Row {
+// A delete changes every row's id. If the next stretch took over the deleted one's buttons, the
+// second half of a double click would delete that too.
+fn row_for(stretches: [Stretch], index: Int) -> Row {
+  stretch = stretches[index]
   Row {
+    id: "{index} of {stretches.size}",
     index,
     from: stretch.span.from,
     place: words.span(stretch.span),
@@ -38,14 +42,9 @@ table advice(source: Source) -> Str {
 
 pub view StretchTable(source: Source) {
   live stretches = desk.street.stretches(source)
-  live rows = List.filled_by(@stretches.size, index => row_for(index, @stretches[index]))
-  live table = data_table.table(
-    @rows,
-    row => "{row.index} {row.place}",
-    columns,
-    default_sort: "from",
-    is_paged: false,
-  )
+  live rows = List.filled_by(@stretches.size, index => row_for(@stretches, index))
+  live table =
+    data_table.table(@rows, row => row.id, columns, default_sort: "from", is_paged: false)
 
   fn edit_row(index: Int) {
     stretch_form.open(StretchDraft.editing(desk.street, source, @stretches[index]))
