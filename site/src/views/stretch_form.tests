@@ -92,3 +92,14 @@ test "a stretch that another tab has deleted isn't brought back by saving its fo
   first.click("Save")
   expect first.is_visible("This stretch has been changed in another tab.")
 }
+
+test "saving a stretch as it was keeps what Redo would bring back, and her place in the table" {
+  tab = open_tab("/")
+  choose(tab, 1, :change_sign)
+  tab.click("Undo")
+  open_panel(tab, "Orders")
+  tab.press_in("Edit 6–19 m, Residents only", "enter")
+  tab.press("enter")
+  expect tab.is_disabled("Undo") and tab.is_enabled("Redo")
+  expect tab.is_focused("Edit 6–19 m, Residents only")
+}
