@@ -9,6 +9,13 @@ test "opening a stretch and saving it changes nothing" (sketch: Sketch, day: Day
   expect StretchDraft.editing(street, :signs, stretch).enter(street) == street
 }
 
+test "nor does it among other stretches" (fine: FineStreet, source: Source) {
+  street = fine.decided()
+  for stretch in street.stretches(source) {
+    expect StretchDraft.editing(street, source, stretch).enter(street) == street
+  }
+}
+
 test "a stretch is added to what's there, unless it's to replace it" {
   street = street_of([kept(0, 300, [:residents])], [])
   var draft = StretchDraft.along(street, :orders, Span { from: 100, to: 166 })
