@@ -91,14 +91,16 @@ fn StretchDraft.restriction(self) -> Restriction? {
   Restriction { users: if @kind is :bay { @users } else { [] }, hours }
 }
 
+// An edited stretch keeps its place in the list, and a new one goes last.
+fn StretchDraft.position(self, street: Street) -> Int {
+  original = @original else return street.stretches(@source).size
+  street.stretches(@source).find(original)
+    else fail Mistake { message: "This stretch has been changed in another tab." }
+}
+
 fn StretchDraft.others(self, street: Street) -> List<Stretch> {
   var others = copy street.stretches(@source)
-  if @original is some(original) {
-    index = others.find(original)
-      else fail Mistake { message: "This stretch has been changed in another tab." }
-    others.remove(index)
-  }
-
+  if @original is not none { others.remove(@position(street)) }
   others
 }
 
@@ -126,6 +128,12 @@ pub fn StretchDraft.enter(self, take street: Street) -> Street {
   }
 
   stretch = Stretch { span: @span(street), restriction: @restriction() }
-  others = if @replaces { outside(@others(street), stretch.span) } else { @others(street) }
-  street.with_stretches(@source, others + [stretch])
+  var stretches = @others(street)
+  if @replaces {
+    stretches = outside(stretches, stretch.span) + [stretch]
+  } else {
+    stretches.insert(@position(street), stretch)
+  }
+
+  street.with_stretches(@source, stretches)
 }
