@@ -64,3 +64,16 @@ test "two tabs that delete the same street don't delete another" {
   second.click("Delete")
   expect second.count(css(".tools option")) == 2
 }
+
+test "renaming a street keeps the lengths that another tab has saved meanwhile" {
+  (first, second) = (open_tab("/"), open_tab("/"))
+  pick_from_menu(first, "Edit street details")
+  pick_from_menu(second, "Edit street details")
+  second.type("Length of kerb (m)", "150")
+  second.type("Space for one car (m)", "6")
+  second.click("Save")
+  first.type("Name", "Tanner’s Row")
+  first.click("Save")
+  expect second.texts(css("h1")) == ["Tanner’s Row"]
+  expect second.texts(css(".summary dd")) == ["58.4 m", "43.6 m", "48 m", "15", "11"]
+}
