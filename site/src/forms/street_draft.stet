@@ -5,7 +5,9 @@ import ../rules/street { CarLength, Street, StreetLength, fit_within, usual_car_
 import ../words
 import ./stretch_draft { Mistake }
 
+// `original` is the street as it was when the form was opened, if this isn't a new one.
 pub data StreetDraft {
+  original: Street? = none,
   name: Text = "",
   side: Text = "",
   length: Text = "",
@@ -14,6 +16,7 @@ pub data StreetDraft {
 
 pub fn StreetDraft.editing(street: Street) -> StreetDraft {
   StreetDraft {
+    original: street,
     name: street.name,
     side: street.side,
     length: words.in_metres(street.length),
@@ -25,6 +28,18 @@ pub fn StreetDraft.editing(street: Street) -> StreetDraft {
 pub fn StreetDraft.apply_to(self, take street: Street) -> Street {
   claim if succeeds { not result.name.is_blank() }
   claim if succeeds and is_sound(street) { is_sound(result) }
+  claim if succeeds {
+    (result.id, result.decisions) == (street.id, street.decisions)
+      and (result.orders, result.signs) == (street.orders, street.signs)
+  }
+
+  // A detail that has changed since the form was opened is never put back as it was.
+  claim if succeeds and @original is some(was) {
+    (result.name != was.name or street.name == was.name)
+      and (result.side != was.side or street.side == was.side)
+      and (result.length != was.length or street.length == was.length)
+      and (result.car_length != was.car_length or street.car_length == was.car_length)
+  }
 
   if @name.is_blank() { fail Mistake { message: "Give the street a name." } }
   length = read_length(@length) else fail Mistake {
