@@ -24,7 +24,7 @@ pub fn StreetDraft.editing(street: Street) -> StreetDraft {
   }
 }
 
-// Returns the street with these details, and with all its stretches.
+// Returns the street with the details that she has changed, and with all its stretches.
 pub fn StreetDraft.apply_to(self, take street: Street) -> Street {
   claim if succeeds { not result.name.is_blank() }
   claim if succeeds and is_sound(street) { is_sound(result) }
@@ -41,20 +41,38 @@ pub fn StreetDraft.apply_to(self, take street: Street) -> Street {
       and (result.car_length != was.car_length or street.car_length == was.car_length)
   }
 
-  if @name.is_blank() { fail Mistake { message: "Give the street a name." } }
-  length = read_length(@length) else fail Mistake {
+  // Each detail that she has changed is saved as she typed it.
+  claim if succeeds {
+    (result.name == @name.trim() or @original?.name == @name.trim())
+      and (result.side == @side.trim() or @original?.side == @side.trim())
+      and (read_length(@length) == result.length or read_length(@length) == @original?.length)
+      and (read_car_length(@car_length) == result.car_length
+        or read_car_length(@car_length) == @original?.car_length)
+  }
+
+  name = latest<Text>(@name.trim(), @original?.name, street.name)
+  if name.is_blank() { fail Mistake { message: "Give the street a name." } }
+  typed_length = read_length(@length) else fail Mistake {
     message: "The kerb’s length must be from 1 to {words.distance(longest_street)}, to the nearest 0.1 m.",
   }
 
-  car_length = read_car_length(@car_length)
+  typed_car_length = read_car_length(@car_length)
     else fail Mistake { message: "A car’s space must be from 2 to 10 m, to the nearest 0.1 m." }
+  length = latest(typed_length, @original?.length, street.length)
   if not fit_within(street.orders, length) or not fit_within(street.signs, length) {
     fail Mistake {
       message: "Some stretches go past {words.distance(length)}. Shorten or delete those first.",
     }
   }
 
-  Street { ..street, name: @name.trim(), side: @side.trim(), length, car_length }
+  side = latest<Text>(@side.trim(), @original?.side, street.side)
+  car_length = latest(typed_car_length, @original?.car_length, street.car_length)
+  Street { ..street, name, side, length, car_length }
+}
+
+// Another tab may have changed a detail that she has left alone.
+fn latest<T: Equal + Owned>(take typed: T, when_opened: T?, take saved: T) -> T {
+  if when_opened == typed { saved } else { typed }
 }
 
 fn read_length(typed: Str) -> StreetLength? { StreetLength.of(try words.read_distance(typed)) }
