@@ -1,9 +1,13 @@
 import json
 import test_tabs { BrowserTab, css, open_tab }
-import ./views/helpers { choose }
+import ./rules/helpers as streets { no_sign, street_of }
+import ./views/helpers {
+  add_street, choose, open_backup, open_panel, open_with_saved, pick_from_menu,
+}
 
 with test_tabs
 
+const mill_lane = Street { id: 1, name: "Mill Lane", length: 400 }
 const well_walk = Street { id: 2, name: "Well Walk", length: 400 }
 
 fn stored_streets(tab: BrowserTab) -> List<Street> {
@@ -21,4 +25,83 @@ test "Undo in a tab that has been asleep keeps a street that was added meanwhile
   save_unheard(tab, stored_streets(tab) + [well_walk])
   tab.click("Undo")
   expect stored_streets(tab).has(well_walk) and tab.count(css(".tools option")) == 2
+}
+
+type Change =
+  | decision
+  | job_done
+  | new_stretch
+  | deleted_stretch
+  | details
+  | new_street
+  | deleted_street
+  | backup
+  | undo
+  | redo
+
+// The example is open, with a job to do, and with a step to undo and one to redo.
+fn ready_for_any_change() -> BrowserTab {
+  tab = open_with_saved([example_street(), mill_lane])
+  choose(tab, 1, :change_sign)
+  choose(tab, 2, :change_sign)
+  tab.click("Undo")
+  tab
+}
+
+fn make(tab: BrowserTab, change: Change) {
+  match change {
+    :decision => choose(tab, 3, :amend_order)
+    :job_done => {
+      open_panel(tab, "Work lists")
+      tab.click("Mark done: 6–9 m")
+    }
+    :new_stretch => {
+      tab.click(css(".gap button"))
+      tab.click("Save")
+    }
+    :deleted_stretch => {
+      open_panel(tab, "Orders")
+      tab.click("Delete 0–6 m, No waiting")
+    }
+    :details => {
+      pick_from_menu(tab, "Edit street details")
+      tab.type("Space for one car (m)", "6")
+      tab.click("Save")
+    }
+    :new_street => add_street(tab, "New Road", "40")
+    :deleted_street => {
+      pick_from_menu(tab, "Delete this street")
+      tab.click("Delete")
+    }
+    :backup => open_backup(tab, json.encode(Casebook { streets: [street_of([], [])] }))
+    :undo => tab.click("Undo")
+    :redo => tab.click("Redo")
+  }
+}
+
+test "no change is saved over work that this tab hasn't seen, and a form can be sent again" {
+  set_time_limit(180s)
+  change = each(Change.all)
+  tab = ready_for_any_change()
+  known = stored_streets(tab)[0]
+  newer = [Street { ..known, signs: known.signs + [no_sign(1020, 1100)] }, mill_lane, well_walk]
+  save_unheard(tab, newer)
+
+  make(tab, change)
+  expect stored_streets(tab) == newer and tab.count(css(".tools option")) == 3
+  expect tab.count(css(".toast")) == 1 and tab.has_text(css(".toast"), "Another tab")
+  expect tab.count(css("[aria-label=Undo]:disabled, [aria-label=Redo]:disabled")) == 2
+
+  if change is :new_stretch | :details | :new_street {
+    tab.click("Save")
+    after = stored_streets(tab)
+    expect after != newer and after.has(well_walk) and after[0].signs.has(no_sign(1020, 1100))
+  }
+}
+
+test "a backup has the streets that this tab hasn't seen" {
+  tab = open_tab("/")
+  save_unheard(tab, [mill_lane, well_walk])
+  tab.click("Download a backup")
+  expect json.decode<Casebook>(tab.downloads()[0].text()).streets == [mill_lane, well_walk]
 }
