@@ -8,7 +8,7 @@ import ./rules/flaws { flaw_in }
 import ./rules/street { Street }
 
 pub fn download() {
-  Files.download(File([json.encode(Casebook { streets: desk.streets })], "parking-streets.json"))
+  Files.download(File([json.encode(desk.newest_casebook())], "parking-streets.json"))
 }
 
 pub action load(file: File) {
@@ -23,7 +23,7 @@ pub action load(file: File) {
   refusals = found.streets.filter_map(refusal_of)
   if not refusals.is_empty() { toasts.show(refusals.join(" "), kind: :error) }
 
-  count = desk.adopt(found.streets)
+  count = desk.adopt(found.streets) else return
   if count > 0 {
     toasts.show("Added {count.with_noun("street", "streets")}.", kind: :success)
   } else if refusals.is_empty() {

@@ -1,5 +1,5 @@
 // The saved streets, the one that's open, and all that follows from it. Every change goes through
-// `save`, so each is kept at once and can be undone.
+// `commit`, so each is kept at once and can be undone.
 import storage
 import extra/undo
 import widgets/toasts
@@ -49,18 +49,21 @@ fn new_id() -> Int { Random.below(1 << 50) }
 
 pub fn blank_street() -> Street { Street { id: new_id(), name: "", length: longest_street } }
 
-pub fn save(take changed: Street) {
+// Returns false if another tab got there first.
+pub fn save(take changed: Street) -> ignorable Bool {
   lapsed = decisions.drop_lapsed(edit changed)
+  var casebook = copy @saved.value
+  casebook.put(changed)
+  if not commit(casebook) { return false }
+
+  open(changed.id)
   if lapsed > 0 {
     toasts.show(
       "That changed {lapsed.with_noun("difference", "differences")} that you had decided, so the work for that kerb was withdrawn."
     )
   }
 
-  if changed == @street { return }
-  @history.record(snapshot())
-  @saved.change(casebook => casebook.put(copy changed))
-  open(changed.id)
+  true
 }
 
 pub fn decide(difference: Section, remedy: Remedy?) {
@@ -83,26 +86,30 @@ pub fn delete_stretch(source: Source, index: Int) {
 }
 
 pub fn delete_street() {
-  (id, name) = (@street.id, copy @street.name)
-  @history.record(snapshot())
-  @saved.change(casebook => casebook.remove(id))
-  toasts.show("Deleted {name}. Undo brings it back.")
+  name = copy @street.name
+  var casebook = copy @saved.value
+  casebook.remove(@street.id)
+  if commit(casebook) { toasts.show("Deleted {name}. Undo brings it back.") }
 }
 
-// Adds the sound streets of a backup as one change, and returns how many of them were new.
-pub fn adopt(found: [Street]) -> Int {
+// Adds the sound streets of a backup as one change, and returns how many of them were new. That's
+// none if another tab got there first.
+pub fn adopt(found: [Street]) -> Int? {
   var casebook = copy @saved.value
   for one in found {
     if flaw_in(one) is none { casebook.adopt(copy one, new_id()) }
   }
 
-  count = casebook.streets.size - @streets.size
-  if count > 0 {
-    @history.record(snapshot())
-    restore(Snapshot { open_id: casebook.streets[@streets.size].id, casebook })
-  }
+  added = casebook.streets[@streets.size..]
+  if not commit(casebook) { return none }
 
-  count
+  if added.first() is some(first) { open(first.id) }
+  added.size
+}
+
+pub fn newest_casebook() -> Casebook {
+  @saved.read_again()
+  @saved.value
 }
 
 pub fn undo_change() {
@@ -118,6 +125,29 @@ pub fn redo_change() {
 fn snapshot() -> Snapshot { Snapshot { casebook: @saved.value, open_id: @open_id } }
 
 fn restore(state: Snapshot) {
-  @saved.set(state.casebook)
-  open(state.open_id)
+  if store(state.casebook) { open(state.open_id) }
+}
+
+fn commit(casebook: Casebook) -> Bool {
+  before = snapshot()
+  if not store(casebook) { return false }
+
+  if casebook != before.casebook { @history.record(before) }
+  true
+}
+
+// A tab that has been asleep may have missed another's saves. Then it takes those, and saves
+// nothing.
+fn store(casebook: Casebook) -> Bool {
+  seen = copy @saved.value
+  is_stored = @saved.change(newest => newest.replace_if_still(seen, casebook))
+  if not is_stored {
+    toasts.show(
+      "Another tab had changed your streets, so that wasn’t done. They’re up to date now, and you can try again.",
+      kind: :warning,
+      duration: 0s,
+    )
+  }
+
+  is_stored
 }

@@ -12,6 +12,12 @@ pub fn Casebook.street_or_first(self, id: Int) -> read Street {
   @streets.first_where(street => street.id == id) else @streets[0]
 }
 
+pub fn Casebook.replace_if_still(edit self, seen: Casebook, next: Casebook) -> Bool {
+  if self != seen { return false }
+  self = next
+  true
+}
+
 // Replaces the street that has this one's id, or else adds it. Lapsed decisions have to go first.
 pub fn Casebook.put(edit self, take street: Street) {
   proved require is_up_to_date(street)

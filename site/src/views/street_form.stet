@@ -24,8 +24,7 @@ pub view StreetDialog(purpose: Purpose, on.close) {
       return
     }
 
-    desk.save(street)
-    on.close()
+    if desk.save(street) { on.close() }
   }
 
   <dialog.AlertDialog aria-label={purpose.title} on.close={on.close()}>

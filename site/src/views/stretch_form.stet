@@ -34,8 +34,7 @@ view StretchForm(first: StretchDraft, on.close) {
       return
     }
 
-    desk.save(entered)
-    on.close()
+    if desk.save(entered) { on.close() }
   }
 
   <form novalidate on.submit={submit()} on.input={@mistake = ""}>
