@@ -105,3 +105,11 @@ test "a backup has the streets that this tab hasn't seen" {
   tab.click("Download a backup")
   expect json.decode<Casebook>(tab.downloads()[0].text()).streets == [mill_lane, well_walk]
 }
+
+test "the browser asks before a street that it couldn't save is lost" {
+  tab = open_tab("/")
+  tab.set_storage_full(true)
+  add_street(tab, "New Road", "40")
+  tab.reload()
+  expect tab.browser_messages() == ["Leave site?"]
+}
