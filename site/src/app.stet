@@ -39,6 +39,11 @@ view Page() {
           "The streets saved in this browser could not be read, so this is the example."
         </p>
       }
+      if desk.is_unsaved {
+        <p class="alert danger screen-only">
+          "This browser could not save your latest changes, and may be full. Download a backup before you close this tab."
+        </p>
+      }
       <Summary/>
       <Board/>
       <Panels/>

@@ -1,5 +1,6 @@
 // The saved streets, the one that's open, and all that follows from it. Every change goes through
 // `commit`, so each is kept at once and can be undone.
+import router
 import storage
 import extra/undo
 import widgets/toasts
@@ -36,8 +37,15 @@ pub live unsurveyed = comparison.unsurveyed(@street)
 pub live plan = Plan(@street)
 
 pub live is_unreadable = @saved.is_unreadable
+pub live is_unsaved = @saved.has_failed
 pub live can_undo = @history.can_undo()
 pub live can_redo = @history.can_redo()
+
+task guard_unsaved_work {
+  run while @is_unsaved
+
+  await router.ask_before_leaving("Your latest changes have not been saved. Leave anyway?")
+}
 
 pub fn open(id: Int) {
   @open_id = id

@@ -113,3 +113,28 @@ test "the browser asks before a street that it couldn't save is lost" {
   tab.reload()
   expect tab.browser_messages() == ["Leave site?"]
 }
+
+test "she's warned until her work has been saved, and a backup has it meanwhile" {
+  tab = open_tab("/")
+  tab.set_storage_full(true)
+  choose(tab, 1, :change_sign)
+  expect tab.has_text(css(".alert.danger"), "could not save")
+  tab.click("Download a backup")
+  expect json.decode<Casebook>(tab.downloads()[0].text()).streets[0].decisions.size == 1
+
+  tab.set_storage_full(false)
+  choose(tab, 2, :change_sign)
+  expect tab.count(css(".alert.danger")) == 0 and stored_streets(tab)[0].decisions.size == 2
+  tab.reload()
+  expect tab.browser_messages().is_empty()
+}
+
+test "a tab with unsaved work doesn't erase what another has saved since" {
+  (first, second) = (open_tab("/"), open_tab("/"))
+  first.set_storage_full(true)
+  choose(first, 1, :change_sign)
+  first.set_storage_full(false)
+  choose(second, 2, :amend_order)
+  first.click("Undo")
+  expect stored_streets(second)[0].decisions.map(it => it.remedy) == [:amend_order]
+}
