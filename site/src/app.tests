@@ -60,3 +60,13 @@ test "she's told if what was saved can't be read" {
   tab.reload()
   expect tab.has_text(css(".alert.warning"), "could not be read")
 }
+
+test "streets that can't be read can still be downloaded after she has made a change" {
+  damaged = `{"streets":[{"name":"Mill Lane","length":400},{"id":2,"name":"Well Walk","length":0}]}`
+  tab = open_tab("/")
+  tab.store(:unsent, "casebook", damaged)
+  tab.reload()
+  choose(tab, 1, :change_sign)
+  tab.click("Download the unreadable streets")
+  expect tab.downloads()[0].text() == damaged
+}
