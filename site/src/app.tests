@@ -70,3 +70,19 @@ test "streets that can't be read can still be downloaded after she has made a ch
   tab.click("Download the unreadable streets")
   expect tab.downloads()[0].text() == damaged
 }
+
+test "whatever couldn't be read is offered as it was, from then on" {
+  damaged = each("Dear Sir", `{"streets":[{"name":"Mill La`, `{"roads":["Mill Lane"]}`)
+  offer = "Download the unreadable streets"
+  tab = open_tab("/")
+  choose(tab, 2, :change_sign)
+  expect not tab.is_visible(offer)
+
+  tab.store(:unsent, "casebook", damaged)
+  tab.click(offer)
+  choose(tab, 1, :change_sign)
+  choose(tab, 3, :change_sign)
+  tab.reload()
+  tab.click(offer)
+  expect tab.downloads().map(file => file.text()) == [damaged, damaged]
+}
