@@ -1,3 +1,4 @@
+import browser
 import site
 import uploads
 import widgets/shortcuts
@@ -36,7 +37,8 @@ view Page() {
     <main>
       if desk.is_unreadable {
         <p class="alert warning" role="alert">
-          "The streets saved in this browser could not be read, so this is the example."
+          "The streets saved in this browser could not be read, so this is the example. "
+          "You can download them at the foot of the page, to have them mended."
         </p>
       }
       if desk.is_unsaved {
@@ -61,6 +63,11 @@ view BackupBar() {
       "Your streets are kept in this browser, and are sent nowhere. Tanner’s Grove is a made-up example."
     </p>
     <button on.click={backup.download()}>"Download a backup"</button>
+    if desk.unreadable_text is some(text) {
+      <button on.click={Files.download(File([text], "unreadable-streets.json"))}>
+        "Download the unreadable streets"
+      </button>
+    }
     <uploads.FileButton
       accept=".json"
       multiple={false}

@@ -41,6 +41,15 @@ pub live is_unsaved = @saved.has_failed
 pub live can_undo = @history.can_undo()
 pub live can_redo = @history.can_redo()
 
+// What was saved, if it couldn't be read. The slot moves that to another key at its next save.
+pub var unreadable_text: Text? = none
+
+task find_unreadable_text {
+  restart on @is_unreadable
+
+  @unreadable_text = Storage.get(:unsent, if @is_unreadable { "casebook" } else { "casebook.unread" })
+}
+
 task guard_unsaved_work {
   run while @is_unsaved
 
