@@ -47,7 +47,8 @@ pub var unreadable_text: Text? = none
 task find_unreadable_text {
   restart on @is_unreadable
 
-  @unreadable_text = Storage.get(:unsent, if @is_unreadable { "casebook" } else { "casebook.unread" })
+  @unreadable_text =
+    Storage.get(:unsent, if @is_unreadable { "casebook" } else { "casebook.unread" })
 }
 
 task guard_unsaved_work {

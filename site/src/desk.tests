@@ -138,3 +138,12 @@ test "a tab with unsaved work doesn't erase what another has saved since" {
   first.click("Undo")
   expect stored_streets(second)[0].decisions.map(it => it.remedy) == [:amend_order]
 }
+
+test "Redo shows the street that it changes" {
+  tab = open_with_saved([example_street(), mill_lane])
+  choose(tab, 1, :change_sign)
+  tab.type("Street", "1")
+  tab.click("Undo")
+  tab.click("Redo")
+  expect tab.texts(css("h1")) == ["Tanner’s Grove"]
+}
