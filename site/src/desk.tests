@@ -147,3 +147,20 @@ test "Redo shows the street that it changes" {
   tab.click("Redo")
   expect tab.texts(css("h1")) == ["Tanner’s Grove"]
 }
+
+test "each Undo and Redo shows the street that it changes, wherever she has gone since" {
+  tab = open_with_saved([example_street(), Street { ..example_street(), id: 1 }, well_walk])
+  for id in ["0", "1"] {
+    tab.type("Street", id)
+    choose(tab, 1, :change_sign)
+  }
+
+  elsewhere = each("0", "1", "2")
+  for button in ["Undo", "Undo", "Redo", "Undo", "Redo", "Redo", "Undo"] {
+    tab.type("Street", elsewhere)
+    before = stored_streets(tab)
+    tab.click(button)
+    changed = stored_streets(tab).filter(it => not before.has(it))
+    expect changed.map(it => "{it.id}") == [tab.value("Street")]
+  }
+}
