@@ -13,7 +13,7 @@ import ./rules/flaws { flaw_in }
 import ./rules/kerb { Span, longest_street }
 import ./rules/street { Source, Street }
 
-// Undo goes back to the street that was open, so that she sees what it has undone.
+// If Undo takes a new street away, it goes back to the one that was open before.
 data Snapshot { casebook: Casebook, open_id: Int }
 
 var history = undo.History<Snapshot>.new(max_steps: 100)
@@ -74,7 +74,6 @@ pub fn save(take changed: Street) -> ignorable Bool {
   casebook.put(changed)
   if not commit(casebook) { return false }
 
-  open(changed.id)
   if lapsed > 0 {
     toasts.show(
       "That changed {lapsed.with_noun("difference", "differences")} that you had decided, so the work for that kerb was withdrawn."
@@ -118,11 +117,8 @@ pub fn adopt(found: [Street]) -> Int? {
     if flaw_in(one) is none { casebook.adopt(copy one, new_id()) }
   }
 
-  added = casebook.streets[@streets.size..]
-  if not commit(casebook) { return none }
-
-  if added.first() is some(first) { open(first.id) }
-  added.size
+  count = casebook.streets.size - @streets.size
+  if commit(casebook) { count } else { none }
 }
 
 pub fn newest_casebook() -> Casebook {
@@ -132,40 +128,38 @@ pub fn newest_casebook() -> Casebook {
 
 pub fn undo_change() {
   var state = snapshot()
-  if @history.undo(edit state) { restore(state) }
+  if @history.undo(edit state) { store(state) }
 }
 
 pub fn redo_change() {
   var state = snapshot()
-  if @history.redo(edit state) { restore(state) }
+  if @history.redo(edit state) { store(state) }
 }
 
 fn snapshot() -> Snapshot { Snapshot { casebook: @saved.value, open_id: @open_id } }
 
-fn restore(state: Snapshot) {
-  if store(state.casebook) { open(state.open_id) }
-}
-
 fn commit(casebook: Casebook) -> Bool {
   before = snapshot()
-  if not store(casebook) { return false }
+  if not store(Snapshot { casebook, open_id: @open_id }) { return false }
 
   if casebook != before.casebook { @history.record(before) }
   true
 }
 
-// A tab that has been asleep may have missed another's saves. Then it takes those, and saves
-// nothing.
-fn store(casebook: Casebook) -> Bool {
+// Saves the streets, and opens one that has changed, so that she sees what was done. A tab that has
+// been asleep may have missed another's saves. Then it takes those instead, and returns false.
+fn store(next: Snapshot) -> ignorable Bool {
   seen = copy @saved.value
-  is_stored = @saved.change(newest => newest.replace_if_still(seen, casebook))
-  if not is_stored {
+  if not @saved.change(newest => newest.replace_if_still(seen, next.casebook)) {
     toasts.show(
       "Another tab had changed your streets, so that wasn’t done. They’re up to date now, and you can try again.",
       kind: :warning,
       duration: 0s,
     )
+    return false
   }
 
-  is_stored
+  changed = next.casebook.streets.first_where(one => not seen.streets.has(one))
+  open(changed?.id else next.open_id)
+  true
 }
