@@ -1,9 +1,12 @@
 import csv
 import json
 import test_tabs { BrowserTab, css, open_tab }
+import ../example { example_street }
 import ../rules/casebook { Casebook }
-import ../rules/helpers as streets { kept, no_sign, street_of }
-import ./helpers { choose, open_backup, open_panel, verdicts }
+import ../rules/decisions { Decision, Remedy }
+import ../rules/helpers as streets { differences, kept, no_sign, street_of }
+import ../rules/street { Street }
+import ./helpers { choose, open_backup, open_panel, open_with_saved, verdicts }
 
 with test_tabs
 
@@ -94,4 +97,13 @@ test "a printout has the street's name and its jobs, and no controls" {
   tab.set_printing(true)
   expect tab.is_visible(css("h1")) and tab.is_visible("Replace signs")
   expect not tab.is_visible("Mark done: 6–9 m") and not tab.is_visible("Time of week")
+}
+
+test "a difference that was saved as decided both ways goes to one team" {
+  street = example_street()
+  decisions = Remedy.all.map(remedy => Decision { difference: differences(street)[0], remedy })
+  tab = open_with_saved([Street { ..street, decisions }])
+  open_panel(tab, "Work lists")
+  expect tab.texts(css("td:nth-child(2)")) == ["Replace signs", "Survey the kerb"]
+  expect tab.is_visible("These lists leave out 3 undecided differences.")
 }
