@@ -107,3 +107,22 @@ test "a difference that was saved as decided both ways goes to one team" {
   expect tab.texts(css("td:nth-child(2)")) == ["Replace signs", "Survey the kerb"]
   expect tab.is_visible("These lists leave out 3 undecided differences.")
 }
+
+test "whatever decisions were saved, the jobs are those of the cards that show as decided" {
+  set_time_limit(120s)
+  example = example_street()
+  street = each(
+    Street { name: "Too Short", length: 50 },
+    Street { ..example, signs: [] },
+    Street { ..example, signs: example.signs[..3] },
+    example,
+  )
+
+  decisions = differences(example)
+    .flat_map(difference => Remedy.all.map(remedy => Decision { difference, remedy }))
+  tab = open_with_saved([Street { ..street, decisions }])
+  decided = tab.texts(css(".decided + h2"))
+  expect decided.size == differences(street).size
+  open_panel(tab, "Work lists")
+  expect tab.texts(css(".sign_crew td:first-child, .order_team td:first-child")) == decided
+}
