@@ -7,7 +7,7 @@ import widgets/toasts
 import ./example { example_street }
 import ./rules/casebook { Casebook }
 import ./rules/comparison { Section, compare }
-import ./rules/decisions { Remedy }
+import ./rules/decisions { Remedy, with_standing_decisions }
 import ./rules/effects { Plan }
 import ./rules/flaws { flaw_in }
 import ./rules/kerb { Span, longest_street }
@@ -30,7 +30,7 @@ live saved = storage.slot(
 )
 
 pub live streets = @saved.value.streets
-pub live street = @saved.value.street_or_first(@open_id)
+pub live street = with_standing_decisions(@saved.value.street_or_first(@open_id))
 pub live sections = compare(@street)
 pub live differences = @sections.filter(section => section.verdict() == :differs)
 pub live unsurveyed = comparison.unsurveyed(@street)

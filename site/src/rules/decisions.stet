@@ -71,6 +71,32 @@ pub fn drop_lapsed(edit street: Street) -> Int {
   count - street.decisions.size
 }
 
+// A street that an older page saved, or that was changed by hand, may have a difference that's
+// decided twice, or a decision that has lapsed. The first decision about each real difference
+// stands.
+pub fn with_standing_decisions(street: Street) -> Street {
+  claim is_up_to_date(result) and are_decided_once(result.decisions)
+  claim identical(result, Street { ..street, decisions: result.decisions })
+  claim every section: Section {
+    if is_difference(result, section) { remedy_for(result, section) == remedy_for(street, section) }
+  }
+
+  var standing = Street { ..street, decisions: [] }
+  for i, decision in street.decisions {
+    invariant every section: Section {
+      remedy_for(standing, section)
+        == street.decisions[..i].first_where(seen => seen.difference == section)?.remedy
+    }
+
+    if remedy_for(standing, decision.difference) is none { standing.decisions.push(decision) }
+  }
+
+  spec all = standing
+  _ = drop_lapsed(edit standing)
+  proof comparison.ignores_joins(standing, all)
+  standing
+}
+
 // Makes the signs along a span say what the orders do, or the other way round.
 pub fn carry_out(edit street: Street, span: Span, remedy: Remedy) {
   // The side that she judged to be right is left alone.
