@@ -1,5 +1,7 @@
-import test_tabs { css, open_tab, wait }
-import ./helpers { choose, verdicts }
+import test_tabs { BrowserTab, css, open_tab, wait }
+import ../rules/helpers as streets { daytime, kept, street_of }
+import ../rules/hours { Hours }
+import ./helpers { choose, open_with_saved, verdicts }
 
 with test_tabs
 
@@ -104,4 +106,18 @@ test "the pin, the chart's time line and the slider's marks are where they shoul
   (week, mark) = (tab.bounding_box(css(".week")), tab.bounding_box(css(".mark")))
   expect ((mark.x - week.x) / week.width * 336.0).round() == 5.0 * 48.0 + 17.0
   expect (mark.width / week.width * 168.0).round() == 10.0
+}
+
+fn answer_at(tab: BrowserTab, target: Str, x: F64, y: F64) -> List<Text> {
+  tab.point_at(target, x, y)
+  tab.pointer_down()
+  tab.pointer_up()
+  tab.texts(css(".answer .badge"))
+}
+
+test "a click on the red line for half an hour's difference says that it differs" {
+  early = kept(0, 300, [:residents], hours: Hours { ..daytime, start: 7 * 60 + 30 })
+  tab = open_with_saved([street_of([kept(0, 300, [:residents])], [early])])
+  tab.resize(1300, 1000)
+  expect answer_at(tab, css(".clash:first-of-type"), 50.0, 0.1) == ["Differs"]
 }
