@@ -1,6 +1,7 @@
 import test_tabs { BrowserTab, css, open_tab, wait }
-import ../rules/helpers as streets { daytime, kept, street_of }
+import ../rules/helpers as streets { daytime, kept, no_sign, street_of }
 import ../rules/hours { Hours }
+import ../rules/street { Street }
 import ./helpers { choose, open_with_saved, verdicts }
 
 with test_tabs
@@ -120,4 +121,30 @@ test "a click on the red line for half an hour's difference says that it differs
   tab = open_with_saved([street_of([kept(0, 300, [:residents])], [early])])
   tab.resize(1300, 1000)
   expect answer_at(tab, css(".clash:first-of-type"), 50.0, 0.1) == ["Differs"]
+}
+
+test "a click gives the verdict that's drawn under it, right up to its corners" {
+  set_time_limit(120s)
+  one_minute = kept(2, 4, [], hours: Hours { days: [:friday], start: 607, end: 608 })
+  tab = open_with_saved([
+    Street {
+      name: "Short Cut",
+      length: 10,
+      orders: [one_minute],
+      signs: [no_sign(0, 6), no_sign(8, 10)],
+    },
+  ])
+  tab.resize(1300, 1000)
+
+  for (selector, verdict) in [
+    (".clash", "Differs"),
+    (".column:nth-of-type(3)", "Agrees"),
+    (".column.unsurveyed", "Not surveyed"),
+    (".unknown", "Not surveyed"),
+  ] {
+    box = tab.bounding_box(css(selector))
+    for x in [2.0, box.width - 2.0] {
+      for y in [0.5, box.height - 1.0] { expect answer_at(tab, css(selector), x, y) == [verdict] }
+    }
+  }
 }
