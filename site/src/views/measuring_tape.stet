@@ -6,7 +6,7 @@ import ../forms/stretch_draft { StretchDraft }
 import ../rules/kerb { Distance, Span, metre }
 import ../rules/street { Source, Street }
 import ../words
-import ./scale { Along, point_under }
+import ./scale { Along, point_under, step_under }
 import ./stretch_form
 
 const half_metre = metre / 2
@@ -52,7 +52,7 @@ pub view MeasuringTape(source: Source, children: view()) {
     if held.span() is some(span) {
       stretch_form.open(StretchDraft.along(desk.street, source, span))
     } else {
-      cursor.pin(point_under(event.x, event.width, desk.street.length))
+      cursor.pin(step_under(event.x, event.width, 0, desk.street.length))
     }
   }
 

@@ -4,9 +4,18 @@ import ../rules/street { StreetLength }
 
 pub fn percent(part: Int, whole: Int) -> F64 { F64(part * 100_000 / whole) / 1000.0 }
 
-// The point under the pointer, on a line from 0 to `last` that's drawn `pixels` long.
+// The point nearest the pointer, on a line from 0 to `last` that's drawn `pixels` long.
 pub fn point_under(offset: F64, pixels: F64, last: Size) -> Size {
   (offset / pixels * F64(last)).round().to_int_clamped(0, last)
+}
+
+// The step that's under the pointer, where those from `from` to just short of `to` are drawn
+// `pixels` long.
+pub fn step_under(offset: F64, pixels: F64, from: Int, to: Int) -> Int {
+  require from < to
+  claim from <= result < to
+
+  from + (offset / pixels * F64(to - from)).floor().to_int_clamped(0, to - from - 1)
 }
 
 // The distance between a ruler's labels.

@@ -10,4 +10,4 @@
 
 .unsurveyed { background: var(--hatching); }
 .clash { position: absolute; width: 100%; min-width: 2px; min-height: 2px; background: var(--differs); }
-.time-line { position: absolute; width: 100%; height: 2px; background: var(--primary-text); }
+.time-line { position: absolute; width: 100%; height: 2px; background: var(--primary-text); pointer-events: none; }

@@ -2,24 +2,30 @@
 import ../cursor
 import ../rules/comparison { Section }
 import ../rules/hours { week_minutes }
+import ../rules/kerb { Span }
 import ../rules/street { StreetLength }
-import ./scale { Along, percent, point_under }
+import ./scale { Along, percent, step_under }
 
 pub view WeekMap(sections: [Section], length: StreetLength) {
-  fn look_at(event: PointerEvent) {
-    minute = point_under(event.y, event.height, week_minutes - 1)
-    cursor.go_to(minute - minute % cursor.slider_step)
-    cursor.pin(point_under(event.x, event.width, length))
+  // A pixel is over an hour, and a short difference is drawn larger than it is. So each box answers
+  // for its own kerb and minutes.
+  fn look_at(event: PointerEvent, span: Span, from: Int, to: Int) {
+    event.stop_propagation()
+    minute = step_under(event.y, event.height, from, to)
+    cursor.go_to(max(from, minute - minute % cursor.slider_step))
+    cursor.pin(step_under(event.x, event.width, span.from, span.to))
   }
 
   // The slider, the spot check and the list of differences do the same for a keyboard.
-  <div class="week-map" role="presentation" on.click={look_at(event)}>
+  <div class="week-map">
     for section in sections key section.span.from {
-      <Along span={section.span} length={length} class="column {section.verdict().name}">
+      <Along span={section.span} length={length} class="column {section.verdict().name}" role="presentation" on.click={look_at(event, section.span, 0, week_minutes)}>
         for period in section.periods key period.from {
           if period.value.differs() {
             <i
               class="clash"
+              role="presentation"
+              on.click={look_at(event, section.span, period.from, period.to)}
               style.top="{percent(period.from, week_minutes)}%"
               style.height="{percent(period.size(), week_minutes)}%"
             ></i>
