@@ -1,8 +1,8 @@
 // A stretch as it stands in its form, where it may be half filled in or wrong.
 import ../rules/flaws { is_sound }
 import ../rules/hours { Day, DayMinute, Hours }
-import ../rules/kerb { Span, Stretch, outside }
-import ../rules/restriction { Group, Restriction }
+import ../rules/kerb { Span, Stretch, is_covered, outside, restrictions_at }
+import ../rules/restriction { Group, Restriction, are_the_same }
 import ../rules/street { Source, Street }
 import ../words
 
@@ -121,6 +121,17 @@ pub fn StretchDraft.enter(self, take street: Street) -> Street {
   // Entering an order never passes for a survey, nor a sign for an order.
   claim if succeeds {
     if @source is :orders { result.signs == street.signs } else { result.orders == street.orders }
+  }
+
+  // The stretch is entered, and no other kerb gains or loses a restriction or a survey.
+  claim if succeeds and @span(street) returns span and @restriction() returns restriction {
+    (before, after) = (street.stretches(@source), result.stretches(@source))
+    after.has(Stretch { span, restriction }) and every place in 0..street.length {
+      span.has(place)
+        or (@original is some(original) and original.span.has(place))
+        or (are_the_same(restrictions_at(after, place), restrictions_at(before, place))
+          and is_covered(after, place) == is_covered(before, place))
+    }
   }
 
   if street.id != @street_id {

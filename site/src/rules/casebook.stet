@@ -1,6 +1,6 @@
 // All the streets that the desk keeps.
 import json { Json }
-import ./decisions { drop_lapsed, is_up_to_date }
+import ./decisions { drop_lapsed, is_difference, is_up_to_date }
 import ./flaws { is_sound }
 import ./street { Street }
 
@@ -34,6 +34,7 @@ pub fn Casebook.put(edit self, take street: Street) {
 // The last street stays, so that there's always one to show.
 pub fn Casebook.remove(edit self, id: Int) {
   claim every other in old @streets { other.id == id or @streets.has(other) }
+  claim @streets.any(kept => kept.id == id) == (old @streets).all(other => other.id == id)
 
   rest = @streets.filter(street => street.id != id)
   if not rest.is_empty() { @streets = rest }
@@ -48,6 +49,11 @@ pub fn Casebook.adopt(edit self, take street: Street, new_id: Int) {
     kept.orders == street.orders
       and kept.signs == street.signs
       and (kept.length, kept.car_length) == (street.length, street.car_length)
+      and (kept.name == street.name or kept.name == "{street.name} (from backup)")
+      and kept.side == street.side
+      and every decision in street.decisions {
+        kept.decisions.has(decision) == is_difference(street, decision.difference)
+      }
   }
 
   _ = drop_lapsed(edit street)

@@ -19,7 +19,13 @@ pub view WeekMap(sections: [Section], length: StreetLength) {
   // The slider, the spot check and the list of differences do the same for a keyboard.
   <div class="week-map">
     for section in sections key section.span.from {
-      <Along span={section.span} length={length} class="column {section.verdict().name}" role="presentation" on.click={look_at(event, section.span, 0, week_minutes)}>
+      <Along
+        span={section.span}
+        length={length}
+        class="column {section.verdict().name}"
+        role="presentation"
+        on.click={look_at(event, section.span, 0, week_minutes)}
+      >
         for period in section.periods key period.from {
           if period.value.differs() {
             <i
