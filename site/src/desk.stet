@@ -159,7 +159,7 @@ fn store(next: Snapshot) -> ignorable Bool {
     return false
   }
 
-  changed = next.casebook.streets.first_where(one => not seen.streets.has(one))
+  changed: read Street? = next.casebook.streets.first_where(one => not seen.streets.has(one))
   open(changed?.id else next.open_id)
   true
 }
