@@ -1,6 +1,7 @@
-import test_tabs { css, open_tab }
+import test_tabs { css, open_tab, wait }
 import ../rules/helpers as streets { daytime, kept, street_of }
 import ../rules/hours { Hours }
+import ../rules/street { Street }
 import ./helpers { open_panel, open_with_saved }
 
 with test_tabs
@@ -35,4 +36,19 @@ test "a repeated press deletes one stretch, however like it the next one is" {
   }
 
   expect tab.count(css("[data-tip=Delete]")) == 1
+}
+
+test "a long table stays where it was after a delete" {
+  set_time_limit(120s)
+  orders = List.filled_by(each(80, 240), i => kept(i * 10, i * 10 + 10, []))
+  tab = open_with_saved([Street { name: "Long Road", length: 2400, orders }])
+  tab.resize(1300, 3000)
+  open_panel(tab, "Orders")
+  tab.scroll_by("Delete 0–1 m, No waiting", 0.0, 2000.0)
+  wait(1s)
+
+  before = tab.bounding_box("Delete 59–60 m, No waiting")
+  tab.click("Delete 60–61 m, No waiting")
+  wait(1s)
+  expect tab.bounding_box("Delete 59–60 m, No waiting") == before
 }
