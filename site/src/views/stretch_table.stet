@@ -9,15 +9,11 @@ import ../rules/street { Source }
 import ../words
 import ./stretch_form
 
-data Row { id: Text, index: Int, from: Int, place: Text, length: Int, users: Text, hours: Text }
+data Row { index: Int, from: Int, place: Text, length: Int, users: Text, hours: Text }
 Row is fields.Fields
 
-// A delete changes every row's id. If the next stretch took over the deleted one's buttons, the
-// second half of a double click would delete that too.
-fn row_for(stretches: [Stretch], index: Int) -> Row {
-  stretch = stretches[index]
+fn row_for(index: Int, stretch: Stretch) -> Row {
   Row {
-    id: "{index} of {stretches.size}",
     index,
     from: stretch.span.from,
     place: words.span(stretch.span),
@@ -42,9 +38,14 @@ table advice(source: Source) -> Str {
 
 pub view StretchTable(source: Source) {
   live stretches = desk.street.stretches(source)
-  live rows = List.filled_by(@stretches.size, index => row_for(@stretches, index))
-  live table =
-    data_table.table(@rows, row => row.id, columns, default_sort: "from", is_paged: false)
+  live rows = List.filled_by(@stretches.size, index => row_for(index, @stretches[index]))
+  live table = data_table.table(
+    @rows,
+    row => "{row.index} {row.place}",
+    columns,
+    default_sort: "from",
+    is_paged: false,
+  )
 
   fn edit_row(index: Int) {
     stretch_form.open(StretchDraft.editing(desk.street, source, @stretches[index]))
@@ -67,7 +68,10 @@ pub view StretchTable(source: Source) {
         match field {
           "from" => "{row.place}"
           "length" => "{words.distance(row.length)}"
+          // A delete replaces the buttons. If the next stretch took over the deleted one's, the
+          // second half of a double click would delete that too.
           "actions" => <RowButtons
+            key={@stretches.size}
             name="{row.place}, {row.users}"
             on.edit={edit_row(row.index)}
             on.delete={desk.delete_stretch(source, row.index)}

@@ -44,7 +44,7 @@ test "a long table stays where it was after a delete" {
   tab = open_with_saved([Street { name: "Long Road", length: 2400, orders }])
   tab.resize(1300, 3000)
   open_panel(tab, "Orders")
-  tab.scroll_by("Delete 0–1 m, No waiting", 0.0, 2000.0)
+  tab.scroll_by("Delete 0–1 m, No waiting", 0.0, 1000.0)
   wait(1s)
 
   before = tab.bounding_box("Delete 59–60 m, No waiting")
