@@ -3,7 +3,7 @@ import ./example { example_street }
 import ./rules/decisions { Decision, Remedy }
 import ./rules/helpers as streets { differences, kept, no_sign, street_of }
 import ./rules/hours { Hours }
-import ./views/helpers { add_street, choose, open_backup }
+import ./views/helpers { add_street, choose, open_backup, open_with_saved }
 
 with test_tabs
 
@@ -87,4 +87,12 @@ test "a flawed street that's already saved still opens, and its order isn't show
   tab.store(:unsent, "casebook", backup_of([street]))
   tab.reload()
   expect tab.texts(css(".extract p")) == ["Residents only Never in force"]
+}
+
+test "a street that was saved as decided twice is backed up as it's shown" {
+  office = open_with_saved([decided_both_ways()])
+  office.click("Download a backup")
+  home = open_tab("/", browser: "home")
+  open_backup(home, office.downloads()[0].text())
+  expect home.texts(css(".remedy[aria-pressed=true] b")) == ["Change the sign"]
 }
