@@ -121,9 +121,10 @@ pub fn adopt(found: [Street]) -> Int? {
   if commit(casebook) { count } else { none }
 }
 
+// Every street as it would be shown, with any saves that this tab has missed.
 pub fn newest_casebook() -> Casebook {
   @saved.read_again()
-  @saved.value
+  Casebook { streets: @streets.map(with_standing_decisions) }
 }
 
 pub fn undo_change() {
