@@ -37,8 +37,8 @@ view Page() {
     <main>
       if desk.is_unreadable {
         <p class="alert warning" role="alert">
-          "The streets saved in this browser could not be read, so this is the example. "
-          "You can download them at the foot of the page, to have them mended."
+          "The streets saved in this browser could not be read, so some may be missing here. "
+          "You can download what was saved at the foot of the page, to have it mended."
         </p>
       }
       if desk.is_unsaved {
