@@ -23,6 +23,23 @@ It opens on a made-up street. **New street** starts your own.
 
 Undo and Redo are at the top. **Download a backup** takes your streets to another browser.
 
+## Open questions
+
+In each of these, the page does as it was designed to, and could still mislead.
+
+1. **Should entries that contradict each other ever agree?** Kerb that has both a sign and "Surveyed,
+   with no sign" counts as signed, so a sign that has gone missing still agrees unless she ticks
+   "Replace what is there". Orders for residents only and Blue Badge only on the same kerb add up to
+   no waiting, and agree with a yellow line. The form warns of the overlap. It could refuse both.
+2. **Should a restriction at other hours break a resident bay?** A 10 m bay with a Sunday-night ban on
+   its first 3 m counts one space, even on Monday morning. Counting at each time would give two.
+3. **Should a change of wording withdraw a decision?** If a bay is entered under a yellow line after a
+   job is printed, the difference is the same, so the job stays. Marking it done records the bay too.
+4. **Should the CSV list undecided differences?** The page and the printout say how many are left out,
+   and the CSV doesn't.
+5. **Should the good streets in a damaged file be used?** One value that's out of range keeps out
+   the whole of a backup, or all the saved streets.
+
 ## Where the brief is silent
 
 The first four are the ones that a borough might want decided differently.
@@ -46,9 +63,15 @@ The first four are the ones that a borough might want decided differently.
   it. That includes one that another overrules, such as a bay under a yellow line.
 - A backup's street is left out, and the page says why, if it has no name, a restriction with no
   days, an order with no restriction, or a difference that's decided twice. Its other streets are
-  added. Such a street that's already in the browser still opens, so that it can be put right.
+  added. Such a street that's already in the browser still opens. The first of two decisions stands,
+  and the other flaws have to be put right by hand before a backup can bring it back.
 - Opening a backup adds its streets, and never replaces one. Undo goes back 100 changes, and is
   cleared by a reload or by a change in another tab. The last street can't be deleted.
+- A tab that has missed another's save refuses its next change, catches up, and says so. A form stays
+  open, to be sent again. If two tabs change the same detail of a street, the later save wins.
+- If the browser can't save, the page warns until it can, and asks before it's closed. A backup has the
+  unsaved work. If another tab saves meanwhile, this one can't save again until it's reloaded.
+- If the saved streets can't be read, their text is offered as a download from then on.
 
 ## The rules, and how they're checked
 
@@ -75,6 +98,10 @@ These are **proved** for every street:
 | If each difference is decided once, no decision overrules another. | `each_decision_counts` |
 | The restrictions in a job's "Now" are those that are there, all along its kerb. Those in "Should be" are what marking it done records. | `jobs_are_true`, `terms_along` |
 | A decision lapses just when its difference has changed or gone, and an edit can't be saved with one that has. | `drop_lapsed`, `Casebook.put` |
+| Whatever decisions were saved, a street opens with at most one for each of its differences, and with no others. | `with_standing_decisions` |
+| A stretch that its form accepts is entered. No kerb gains or loses a restriction or a survey, apart from where that stretch is or was. | `enter` |
+| Details that a street's form accepts leave its stretches and decisions alone. Each that she changed is taken, and none that has changed since the form opened is put back. | `apply_to` |
+| Deleting a street removes it, unless it's the last, and removes no other. | `Casebook.remove` |
 | A backup's street is found flawed just when it has one of the four flaws above, and a flawed one can't be added. Adding a street replaces none, and the forms put no flaw in a street that had none. | `flaw_in`, `Casebook.adopt`, `enter`, `apply_to` |
 
 **The proofs stop** at the rules' values, before they're put into words or drawn. Most say nothing of
@@ -86,7 +113,8 @@ a call that panics. These are **only tested**:
   page draws. Page tests read back its figures, lists and drawings.
 - The summary's lengths of kerb, the team and order of each job, and the CSV.
 - That marking one job done withdraws no other.
-- That a form enters what was typed, and saving, undo, several tabs, and a backup's round trip.
+- How a form reads what was typed, and that it accepts what's valid.
+- Saving, undo, several tabs, storage that's full or unreadable, and a backup's round trip.
 
 Generated streets have ends at any 0.1 m, times at any minute, and any of the six kinds of user. Their
 verdicts, counts and card times are also compared with a slow model, in rules/model.tests.
