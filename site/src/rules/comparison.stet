@@ -148,6 +148,8 @@ proof fn weeks_are_equal(ours: Street, theirs: Street, place: Distance) {
       restrictions_at(theirs.orders, place),
       minute,
     )
+
+    // The same goes for the signs.
     restriction.ignores_order(
       restrictions_at(ours.signs, place),
       restrictions_at(theirs.signs, place),

@@ -62,6 +62,7 @@ proof fn recounts_nearby(
     }
   } by {
     if reach.has(place) {
+      // Within reach, the local kerb has the same restrictions as the whole.
       parking.same_restrictions_are_alike(whole, local, place)
     } else {
       parking.bare_kerb_is_free(local, place)

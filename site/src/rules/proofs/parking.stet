@@ -126,6 +126,7 @@ pub proof fn a_change_stays_within_reach(
 
   (from, to) = (reach.from, reach.to)
   prove not is_unbroken(changed, from) and not is_unbroken(local, from) by {
+    // A break that's outside the span is still there after the change.
     if from < span.from { alike_kerb_breaks_alike(changed, base, from) }
   }
 
