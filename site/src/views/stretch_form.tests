@@ -1,4 +1,4 @@
-import test_tabs { css, open_tab }
+import test_tabs { BrowserTab, css, open_tab }
 import ./helpers { choose, open_panel, verdicts }
 
 with test_tabs
@@ -102,4 +102,38 @@ test "saving a stretch as it was keeps what Redo would bring back, and her place
   tab.press("enter")
   expect tab.is_disabled("Undo") and tab.is_enabled("Redo")
   expect tab.is_focused("Edit 6–19 m, Residents only")
+}
+
+fn begin_stretch(tab: BrowserTab, panel: Str, kind: Kind, from: Str, to: Str) {
+  open_panel(tab, panel)
+  tab.click("Add a stretch")
+  tab.type("From (m)", from)
+  tab.type("To (m)", to)
+  tab.type("What is here", kind.name)
+}
+
+// Presses Save, and returns why that was refused. Only a refusal keeps the form open.
+fn save(tab: BrowserTab) -> Text? {
+  tab.click("Save")
+  refusal = tab.texts(css("form [role=alert]")).first()
+  expect tab.is_visible("Save") == (refusal is not none)
+  refusal
+}
+
+fn still_signed(spans: Str) -> Text {
+  "The survey has signs on {spans}. If they have gone, tick “Replace what is there”."
+}
+
+test "a sign that has gone is refused until she ticks Replace, and then its kerb differs" {
+  tab = open_tab("/")
+  before = verdicts(tab)
+  begin_stretch(tab, "Sign survey", :no_sign, "10", "30")
+  expect save(tab) == still_signed("9–36 m")
+  expect ["From (m)", "To (m)", "What is here"].map(it => tab.value(it)) == ["10", "30", "no_sign"]
+  expect tab.is_disabled("Undo") and verdicts(tab) == before
+
+  tab.click("Replace what is there")
+  expect save(tab) is none
+  expect verdicts(tab)[2..5] == ["9–10 m: Agrees", "10–30 m: Differs now", "30–36 m: Agrees"]
+  expect tab.texts(css(".totals dd")) == ["18", "9"]
 }
