@@ -134,6 +134,16 @@ pub fn StretchDraft.enter(self, take street: Street) -> Street {
     }
   }
 
+  // No sign still counts on kerb that she has just entered as having none.
+  claim if succeeds and @kind is :no_sign and @span(street) returns span {
+    every place in span.from..span.to {
+      restrictions_at(result.signs, place).is_empty()
+        or (@original is some(original)
+          and original.restriction is none
+          and original.span.has(place))
+    }
+  }
+
   if street.id != @street_id {
     fail Mistake { message: "This street has been deleted in another tab." }
   }
