@@ -21,6 +21,11 @@ pub fn distance(tenths: Int) -> Text { "{in_metres(tenths)} m" }
 
 pub fn span(along: Span) -> Text { "{in_metres(along.from)}–{distance(along.to)}" }
 
+// Each span is named once, in order along the street.
+pub fn spans(all: [Span]) -> Text {
+  Set.of(all).keys().sorted_by(along => (along.from, along.to)).map(span).join(", ")
+}
+
 // Says where a restriction is, unless it's along the whole of the kerb in question.
 pub fn extent(part: Span, whole: Span) -> Text {
   if part == whole { "" } else { " at {span(part)}" }

@@ -128,3 +128,8 @@ test space_hours {
   105    => "1.75"
   60_000 => "1,000"
 }
+
+test "several spans are named once each, in order along the street" {
+  (near, far) = (Span { from: 90, to: 360 }, Span { from: 580, to: 700 })
+  expect spans([far, near, far]) == "9–36 m, 58–70 m"
+}

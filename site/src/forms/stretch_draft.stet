@@ -1,4 +1,5 @@
 // A stretch as it stands in its form, where it may be half filled in or wrong.
+import ../rules/contradictions { signs_on }
 import ../rules/flaws { is_sound }
 import ../rules/hours { Day, DayMinute, Hours }
 import ../rules/kerb { Span, Stretch, is_covered, outside, restrictions_at }
@@ -114,6 +115,20 @@ pub fn StretchDraft.overlaps(self, street: Street) -> List<Stretch> {
   )
 }
 
+// A sign may have been entered over a no-sign entry, and that mustn't stop her editing the entry.
+fn StretchDraft.excused(self) -> Span? {
+  if @original is some(original) and original.restriction is none { original.span } else { none }
+}
+
+// Says what the stretch contradicts, if anything, and what she can do about it.
+fn StretchDraft.contradiction(self, stretch: Stretch, others: [Stretch]) -> Text? {
+  if stretch.restriction is not none { return none }
+
+  signs = signs_on(others, stretch.span, @excused())
+  if signs.is_empty() { return none }
+  "The survey has signs on {words.spans(signs.map(sign => sign.span))}. If they have gone, tick “Replace what is there”."
+}
+
 // Returns the street with this stretch entered in it.
 pub fn StretchDraft.enter(self, take street: Street) -> Street {
   claim if succeeds and is_sound(street) { is_sound(result) }
@@ -153,6 +168,7 @@ pub fn StretchDraft.enter(self, take street: Street) -> Street {
   if @replaces {
     stretches = outside(stretches, stretch.span) + [stretch]
   } else {
+    if @contradiction(stretch, stretches) is some(message) { fail Mistake { message } }
     stretches.insert(@position(street), stretch)
   }
 

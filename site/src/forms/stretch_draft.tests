@@ -2,6 +2,56 @@ import ../rules/bays { bays_of }
 import ../rules/comparison { compare }
 import ../rules/decisions { drop_lapsed }
 import ../rules/helpers { FineStreet, Sketch, kept, street_of }
+import ../rules/model
+
+// The street with the stretch in it, contradiction or not. The form has to give just that street,
+// or else refuse it where the model does.
+fn entered_anyway(draft: StretchDraft, street: Street) -> Street {
+  entry = Stretch { span: draft.span(street), restriction: draft.restriction() }
+  var stretches = copy street.stretches(draft.source)
+  index = stretches.find_where(stretch => stretch == draft.original) else stretches.size
+  if draft.original is not none { stretches.remove(index) }
+  signs = model.signs_denied(stretches, entry, draft.original)
+
+  stretches.insert(index, entry)
+  entered = street.with_stretches(draft.source, stretches)
+  if not signs.is_empty() {
+    expect refusal_of(draft, street).contains("signs on {words.spans(signs)}.")
+  } else {
+    expect draft.enter(street) == entered
+  }
+
+  entered
+}
+
+fn refusal_of(draft: StretchDraft, street: Street) -> Text {
+  _ = draft.enter(street) catch mistake { return mistake.message }
+  ""
+}
+
+// Each entry as a new stretch, and as an edit of each stretch that's there.
+fn drafts_for(fine: FineStreet, source: Source) -> List<StretchDraft> {
+  street = fine.street()
+  var drafts = List<StretchDraft>()
+  for entry in fine.entries().filter(it => source is :signs or it.restriction is not none) {
+    draft = StretchDraft { ..StretchDraft.editing(street, source, entry), original: none }
+    drafts.push(draft)
+    for original in street.stretches(source) { drafts.push(StretchDraft { ..draft, original }) }
+  }
+
+  drafts
+}
+
+test "an overlap is refused just where the model finds a contradiction, and never with Replace" (
+  fine: FineStreet,
+  source: Source,
+) {
+  street = fine.street()
+  for draft in drafts_for(fine, source) {
+    _ = entered_anyway(draft, street)
+    expect StretchDraft { ..draft, replaces: true }.enter(street) succeeds
+  }
+}
 
 test "opening a stretch and saving it changes nothing" (sketch: Sketch, day: Day) {
   stretch = Sketch { ..sketch, days: sketch.days + [day] }.stretch()
@@ -36,17 +86,14 @@ test "a stretch that's shortened, and its rest entered anew, changes no verdict,
     join = words.in_metres(whole.span.from + 1 + offset % (whole.span.size() - 1))
     draft = StretchDraft.editing(before, source, whole)
     shortened = StretchDraft { ..draft, to: join }.enter(before)
-    var after = StretchDraft { ..draft, original: none, from: join }.enter(shortened)
+    var after = entered_anyway(StretchDraft { ..draft, original: none, from: join }, shortened)
     expect after.stretches(source).size == before.stretches(source).size + 1
     expect compare(after) == compare(before) and bays_of(after, source) == bays_of(before, source)
     expect drop_lapsed(edit after) == 0
   }
 }
 
-fn mistake_in(draft: StretchDraft) -> Text {
-  _ = draft.enter(street_of([], [])) catch mistake { return mistake.message }
-  ""
-}
+fn mistake_in(draft: StretchDraft) -> Text { refusal_of(draft, street_of([], [])) }
 
 test "each mistake is named" {
   good = StretchDraft { street_id: 0, source: :orders, from: "5", to: "30" }

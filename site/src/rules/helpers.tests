@@ -85,6 +85,21 @@ pub fn FineStreet.decided(self) -> Street {
   street
 }
 
+// More stretches to enter in the street, which often touch its own in place or in time.
+pub fn FineStreet.entries(self) -> List<Stretch> {
+  street = @street()
+  var dice = random.new(@seed +% u64(@length))
+  var places: List<Int> = [0, street.length], clocks: List<Int> = [0]
+  for stretch in street.orders + street.signs {
+    places.extend([stretch.span.from, stretch.span.from + 1, stretch.span.to - 1, stretch.span.to])
+    if stretch.restriction is some(rule) { clocks.extend([Int(rule.hours.start), rule.hours.end]) }
+  }
+
+  var rules: List<Restriction?> = [none]
+  for _ in 0..3 { rules.push(any_restriction(edit dice, clocks)) }
+  any_stretches(edit dice, places, rules)
+}
+
 fn any_restriction(edit dice: random.Rng, clocks: [Int]) -> Restriction {
   var days: List<Day> = if dice.below(4) == 0 { Day.all } else { some_of(edit dice, Day.all) }
   if days.is_empty() { days.push(pick(edit dice, Day.all)) }

@@ -1,6 +1,6 @@
 // A slow, plain model of the brief, which paints each minute of the week and walks each step of the
 // kerb. It calls none of the rules that it's compared with.
-import ./kerb { Stretch }
+import ./kerb { Span, Stretch }
 import ./restriction { Access, Group }
 import ./street { Street }
 
@@ -57,6 +57,20 @@ pub fn telling_places(street: Street) -> List<Int> {
   }
 
   places.keys()
+}
+
+// The signs that stand on a no-sign entry's kerb, where it didn't already say that there are none.
+pub fn signs_denied(others: [Stretch], entry: Stretch, original: Stretch?) -> List<Span> {
+  var found = Set<Span>()
+  if entry.restriction is not none { return [] }
+  for place in entry.span.from..entry.span.to {
+    if original is some(was) and was.restriction is none and was.span.from <= place < was.span.to { continue }
+    for other in others {
+      if other.restriction is not none and other.span.from <= place < other.span.to { found.add(other.span) }
+    }
+  }
+
+  found.keys()
 }
 
 // Parks cars nose to tail, starting afresh wherever the week changes, and returns each car's week.

@@ -1,5 +1,8 @@
 import test_tabs { BrowserTab, css, open_tab }
-import ./helpers { choose, open_panel, verdicts }
+import ../rules/helpers as streets { kept, weekdays }
+import ../rules/hours { Hours }
+import ../rules/street { Street }
+import ./helpers { choose, open_panel, open_with_saved, verdicts }
 
 with test_tabs
 
@@ -136,4 +139,51 @@ test "a sign that has gone is refused until she ticks Replace, and then its kerb
   expect save(tab) is none
   expect verdicts(tab)[2..5] == ["9–10 m: Agrees", "10–30 m: Differs now", "30–36 m: Agrees"]
   expect tab.texts(css(".totals dd")) == ["18", "9"]
+}
+
+test "no sign may be entered on kerb that only touches a sign" {
+  tab = open_tab("/")
+  begin_stretch(tab, "Sign survey", :no_sign, "102", "120")
+  expect tab.count(css(".overlap")) == 0 and save(tab) is none
+}
+
+fn edit_into_no_sign(sign: Str) -> Text? {
+  tab = open_tab("/")
+  open_panel(tab, "Sign survey")
+  tab.click("Edit {sign}")
+  tab.type("What is here", "no_sign")
+  save(tab)
+}
+
+test "a sign can be edited into no sign, unless another sign is there" {
+  expect edit_into_no_sign("83–89.6 m, Blue Badge only") is none
+  expect edit_into_no_sign("58–70 m, Loading only") == still_signed("58–70 m")
+}
+
+const zone_hours = Hours { days: weekdays, start: 8 * 60 + 30, end: 18 * 60 + 30 }
+
+const mill_lane = Street {
+  name: "Mill Lane",
+  length: 300,
+  orders: [kept(0, 200, [:residents], hours: zone_hours)],
+}
+
+test "a sign counts over no-sign kerb, and only new kerb counts against editing that entry" {
+  set_time_limit(120s)
+  tab = open_with_saved([mill_lane])
+  for (kind, from, to) in [
+    (Kind.no_sign, "0", "20"),
+    (:bay, "5", "15"),
+    (:no_waiting, "25", "30"),
+  ] {
+    begin_stretch(tab, "Sign survey", kind, from, to)
+    expect save(tab) is none
+  }
+
+  expect verdicts(tab).has("5–15 m: Agrees")
+  tab.click("Edit 0–20 m, Surveyed, with no sign")
+  tab.type("To (m)", "25.1")
+  expect save(tab) == still_signed("25–30 m")
+  tab.type("To (m)", "25")
+  expect save(tab) is none and verdicts(tab).has("5–15 m: Agrees")
 }
