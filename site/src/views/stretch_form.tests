@@ -187,3 +187,27 @@ test "a sign counts over no-sign kerb, and only new kerb counts against editing 
   tab.type("To (m)", "25")
   expect save(tab) is none and verdicts(tab).has("5–15 m: Agrees")
 }
+
+// The form starts with Residents ticked.
+fn begin_bay(tab: BrowserTab, panel: Str, users: [Group], from: Str, to: Str) {
+  begin_stretch(tab, panel, :bay, from, to)
+  for group in Group.all {
+    if users.has(group) != (group is :residents) { tab.click(group.label) }
+  }
+}
+
+fn clashes_with(where_and_when: Str) -> Text {
+  "This clashes with {where_and_when}: the bays in force then would have no kind of user in common. "
+    + "A shared bay is one stretch with several users. Enter it that way, or tick “Replace what is there”."
+}
+
+test "a bay for other users is refused until she ticks Replace" {
+  tab = open_with_saved([mill_lane])
+  begin_bay(tab, "Orders", [:paying], "10", "30")
+  expect save(tab) == clashes_with("0–20 m on Monday 08:30")
+  expect tab.value("To (m)") == "30" and tab.is_checked("Pay by phone")
+  expect tab.is_disabled("Undo") and tab.texts(css(".totals dd"))[0] == "4"
+
+  tab.click("Replace what is there")
+  expect save(tab) is none and tab.texts(css(".totals dd"))[0] == "2"
+}
