@@ -1,7 +1,7 @@
 // A stretch as it stands in its form, where it may be half filled in or wrong.
-import ../rules/contradictions { signs_on }
+import ../rules/contradictions { share_a_user, signs_on }
 import ../rules/flaws { is_sound }
-import ../rules/hours { Day, DayMinute, Hours }
+import ../rules/hours { Day, DayMinute, Hours, week_minutes }
 import ../rules/kerb { Span, Stretch, is_covered, outside, restrictions_at }
 import ../rules/restriction { Group, Restriction, are_the_same }
 import ../rules/street { Source, Street }
@@ -156,6 +156,17 @@ pub fn StretchDraft.enter(self, take street: Street) -> Street {
         or (@original is some(original)
           and original.restriction is none
           and original.span.has(place))
+    }
+  }
+
+  // Wherever and whenever the bays in force had a user in common, they still have.
+  claim if succeeds {
+    every place in 0..street.length {
+      every minute in 0..week_minutes {
+        if share_a_user(restrictions_at(street.stretches(@source), place), minute) {
+          share_a_user(restrictions_at(result.stretches(@source), place), minute)
+        }
+      }
     }
   }
 

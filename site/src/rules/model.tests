@@ -64,9 +64,14 @@ pub fn signs_denied(others: [Stretch], entry: Stretch, original: Stretch?) -> Li
   var found = Set<Span>()
   if entry.restriction is not none { return [] }
   for place in entry.span.from..entry.span.to {
-    if original is some(was) and was.restriction is none and was.span.from <= place < was.span.to { continue }
+    if original is some(was) and was.restriction is none and was.span.from <= place < was.span.to {
+      continue
+    }
+
     for other in others {
-      if other.restriction is not none and other.span.from <= place < other.span.to { found.add(other.span) }
+      if other.restriction is not none and other.span.from <= place < other.span.to {
+        found.add(other.span)
+      }
     }
   }
 
