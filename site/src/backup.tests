@@ -3,7 +3,7 @@ import ./example { example_street }
 import ./rules/decisions { Decision, Remedy }
 import ./rules/helpers as streets { differences, kept, no_sign, street_of }
 import ./rules/hours { Hours }
-import ./views/helpers { add_street, choose, open_backup, open_with_saved }
+import ./views/helpers { add_street, choose, open_backup, open_panel, open_with_saved, verdicts }
 
 with test_tabs
 
@@ -95,4 +95,21 @@ test "a street that was saved as decided twice is backed up as it's shown" {
   home = open_tab("/", browser: "home")
   open_backup(home, office.downloads()[0].text())
   expect home.texts(css(".remedy[aria-pressed=true] b")) == ["Change the sign"]
+}
+
+test "bays that contradict each other still open, and count as they did until one is deleted" {
+  hours = Hours { days: streets.weekdays, start: 8 * 60 + 30, end: 18 * 60 + 30 }
+  street = street_of(
+    [kept(0, 200, [:residents], hours: hours), kept(0, 200, [:paying], hours: hours)],
+    [kept(0, 200, [], hours: hours)],
+  )
+
+  is_backup = each(true, false)
+  tab = if is_backup { open_tab("/") } else { open_with_saved([street]) }
+  if is_backup { open_backup(tab, backup_of([street])) }
+  expect verdicts(tab)[0] == "0–20 m: Agrees" and tab.texts(css(".totals dd")) == ["0", "0"]
+
+  open_panel(tab, "Orders")
+  tab.click("Delete 0–20 m, Pay by phone only")
+  expect verdicts(tab)[0] == "0–20 m: Differs now" and tab.texts(css(".totals dd")) == ["4", "0"]
 }

@@ -1,5 +1,5 @@
 // A stretch as it stands in its form, where it may be half filled in or wrong.
-import ../rules/contradictions { share_a_user, signs_on }
+import ../rules/contradictions { Impasse, contradicts, impasses, share_a_user, signs_on }
 import ../rules/flaws { is_sound }
 import ../rules/hours { Day, DayMinute, Hours, week_minutes }
 import ../rules/kerb { Span, Stretch, is_covered, outside, restrictions_at }
@@ -100,6 +100,14 @@ fn StretchDraft.position(self, street: Street) -> Int {
 }
 
 fn StretchDraft.others(self, street: Street) -> List<Stretch> {
+  claim if succeeds {
+    if @original is some(original) {
+      is_permutation(result + [original], street.stretches(@source))
+    } else {
+      result == street.stretches(@source)
+    }
+  }
+
   var others = copy street.stretches(@source)
   if @original is not none { others.remove(@position(street)) }
   others
@@ -122,11 +130,36 @@ fn StretchDraft.excused(self) -> Span? {
 
 // Says what the stretch contradicts, if anything, and what she can do about it.
 fn StretchDraft.contradiction(self, stretch: Stretch, others: [Stretch]) -> Text? {
-  if stretch.restriction is not none { return none }
+  claim (result is not none) == contradicts(stretch, @original, others)
 
-  signs = signs_on(others, stretch.span, @excused())
-  if signs.is_empty() { return none }
+  if stretch.restriction is some(rule) {
+    found = impasses(others, stretch.span, rule)
+    if not found.is_empty() { return bay_refusal(found, others) }
+  } else {
+    signs = signs_on(others, stretch.span, @excused())
+    if not signs.is_empty() { return no_sign_refusal(signs) }
+  }
+
+  none
+}
+
+fn no_sign_refusal(signs: [Stretch]) -> Text {
   "The survey has signs on {words.spans(signs.map(sign => sign.span))}. If they have gone, tick “Replace what is there”."
+}
+
+// Gives another time only where that names another bay.
+fn bay_refusal(found: [Impasse], others: [Stretch]) -> Text {
+  var named = Set<Span>(), by_minute = Map<Int, List<Span>>()
+  for impasse in found {
+    bays = impasse.bays(others)
+    if bays.all(bay => named.has(bay)) { continue }
+    for bay in bays { named.add(bay) }
+    by_minute.get_or_insert(impasse.minute, []).extend(bays)
+  }
+
+  clashes = by_minute.map((minute, bays) => "{words.spans(bays)} on {words.moment(minute)}")
+  "This clashes with {clashes.join(", and with ")}: the bays in force then would have no kind of user in common. "
+    + "A shared bay is one stretch with several users. Enter it that way, or tick “Replace what is there”."
 }
 
 // Returns the street with this stretch entered in it.
@@ -147,6 +180,14 @@ pub fn StretchDraft.enter(self, take street: Street) -> Street {
         or (are_the_same(restrictions_at(after, place), restrictions_at(before, place))
           and is_covered(after, place) == is_covered(before, place))
     }
+  }
+
+  // A form that's properly filled in is refused just for a contradiction, and never with Replace.
+  claim if street.id == @street_id
+      and @span(street) returns span
+      and @restriction() returns restriction
+      and @others(street) returns others {
+    fails == (not @replaces and contradicts(Stretch { span, restriction }, @original, others))
   }
 
   // No sign still counts on kerb that she has just entered as having none.

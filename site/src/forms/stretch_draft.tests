@@ -1,3 +1,4 @@
+import ../example { example_street }
 import ../rules/bays { bays_of }
 import ../rules/comparison { compare }
 import ../rules/decisions { drop_lapsed }
@@ -12,16 +13,35 @@ fn entered_anyway(draft: StretchDraft, street: Street) -> Street {
   index = stretches.find_where(stretch => stretch == draft.original) else stretches.size
   if draft.original is not none { stretches.remove(index) }
   signs = model.signs_denied(stretches, entry, draft.original)
+  bays = model.bays_clashing(stretches, entry)
 
   stretches.insert(index, entry)
   entered = street.with_stretches(draft.source, stretches)
   if not signs.is_empty() {
     expect refusal_of(draft, street).contains("signs on {words.spans(signs)}.")
+  } else if not bays.is_empty() {
+    expect_names(refusal_of(draft, street), bays)
   } else {
     expect draft.enter(street) == entered
   }
 
   entered
+}
+
+// The refusal names all of these bays and no others, each with a time at which it does clash.
+fn expect_names(refusal: Str, bays: Map<Span, List<Int>>) {
+  var named = Set<Span>()
+  clashes = refusal.cut_text(": ").0.replace("This clashes with ", "")
+  for clash in clashes.split_text(", and with ") {
+    (spans, moment) = clash.cut_text(" on ")
+    for span in spans.split_text(", ") {
+      bay = bays.keys().first_where(it => words.span(it) == span) else panic("{span} doesn't clash")
+      expect bays[bay].any(minute => words.moment(minute) == moment)
+      named.add(bay)
+    }
+  }
+
+  expect named.size == bays.size
 }
 
 fn refusal_of(draft: StretchDraft, street: Street) -> Text {
@@ -62,7 +82,7 @@ test "opening a stretch and saving it changes nothing" (sketch: Sketch, day: Day
 test "nor does it among other stretches" (fine: FineStreet, source: Source) {
   street = fine.decided()
   for stretch in street.stretches(source) {
-    expect StretchDraft.editing(street, source, stretch).enter(street) == street
+    expect entered_anyway(StretchDraft.editing(street, source, stretch), street) == street
   }
 }
 
@@ -85,7 +105,7 @@ test "a stretch that's shortened, and its rest entered anew, changes no verdict,
   for whole in before.stretches(source).filter(it => it.span.size() > 1) {
     join = words.in_metres(whole.span.from + 1 + offset % (whole.span.size() - 1))
     draft = StretchDraft.editing(before, source, whole)
-    shortened = StretchDraft { ..draft, to: join }.enter(before)
+    shortened = entered_anyway(StretchDraft { ..draft, to: join }, before)
     var after = entered_anyway(StretchDraft { ..draft, original: none, from: join }, shortened)
     expect after.stretches(source).size == before.stretches(source).size + 1
     expect compare(after) == compare(before) and bays_of(after, source) == bays_of(before, source)
@@ -107,4 +127,17 @@ test "each mistake is named" {
   expect mistake_in(StretchDraft { ..good, days: [] }) == "Choose at least one day."
   expect mistake_in(StretchDraft { ..good, end: none }).starts_with("Enter both times")
   expect mistake_in(StretchDraft { ..good, street_id: 1 }).contains("deleted in another tab")
+}
+
+test "a long bay's refusal names each bay that it clashes with, and no other stretch" {
+  street = example_street()
+  draft = StretchDraft {
+    ..StretchDraft.along(street, :orders, Span { from: 0, to: 1200 }),
+    users: [:paying],
+    is_all_day: true,
+  }
+
+  expect refusal_of(draft, street).starts_with(
+    "This clashes with 6–19 m, 19–36 m, 70–114 m on Monday 08:30, and with 58–70 m on Monday 07:00:"
+  )
 }

@@ -1,7 +1,7 @@
 // What a stretch would contradict, if it were entered among others.
-import ./hours { WeekMinute }
-import ./kerb { Span, Stretch }
-import ./restriction { Group, Restriction }
+import ./hours { WeekMinute, week_minutes }
+import ./kerb { Span, Stretch, next_end, restrictions_at }
+import ./restriction { Group, Restriction, next_change }
 
 // The signs on a span that's said to have none. Kerb that's within `excused` doesn't count.
 pub fn signs_on(stretches: [Stretch], span: Span, excused: Span?) -> List<Stretch> {
@@ -28,5 +28,79 @@ pub spec fn share_a_user(rules: [Restriction], minute: WeekMinute) -> Bool {
 spec fn let_in(rules: [Restriction], minute: WeekMinute, group: Group) -> Bool {
   every rule in rules {
     rule.users.is_empty() or not rule.hours.has(minute) or rule.users.has(group)
+  }
+}
+
+// A place and minute at which the bays in force would have no kind of user in common.
+pub data Impasse { place: Int, minute: WeekMinute }
+
+// Where and when a bay would clash with the others. An impasse stands for those that follow it,
+// until a stretch or its hours begin or end.
+pub fn impasses(others: [Stretch], span: Span, bay: Restriction) -> List<Impasse> {
+  claim every found in result {
+    span.has(found.place) and shuts_out(bay, restrictions_at(others, found.place), found.minute)
+  }
+
+  claim result.is_empty() == every place in span.from..span.to {
+    every minute in 0..week_minutes { not shuts_out(bay, restrictions_at(others, place), minute) }
+  }
+
+  var all = List<Impasse>(), place: Int = span.from
+  while place < span.to {
+    minutes = minutes_shut(bay, restrictions_at(others, place))
+    all.append(minutes.map(minute => Impasse { place, minute }))
+    place = next_end(others, place, span.to)
+  }
+
+  all
+}
+
+fn minutes_shut(bay: Restriction, rules: [Restriction]) -> List<WeekMinute> {
+  claim every minute in result { shuts_out(bay, rules, minute) }
+  claim result.is_empty() == every minute in 0..week_minutes { not shuts_out(bay, rules, minute) }
+
+  var minutes = List<WeekMinute>(), minute = 0
+  while minute < week_minutes {
+    is_open = bay.users.any(
+      group => rules.all(rule => not is_bay_at(rule, minute) or rule.users.has(group))
+    )
+    if is_bay_at(bay, minute) and not is_open { minutes.push(minute) }
+    minute = min(next_change(rules, minute), bay.hours.next_edge(minute))
+  }
+
+  minutes
+}
+
+fn is_bay_at(rule: Restriction, minute: WeekMinute) -> Bool {
+  not rule.users.is_empty() and rule.hours.has(minute)
+}
+
+// The spans of the bays that are in force there and then.
+pub fn Impasse.bays(self, stretches: [Stretch]) -> List<Span> {
+  stretches
+    .filter(it => it.span.has(@place) and it.restriction is some(rule) and is_bay_at(rule, @minute))
+    .map(it => it.span)
+}
+
+// This is a bay that's in force, and each of its users is turned away by some other bay.
+spec fn shuts_out(bay: Restriction, rules: [Restriction], minute: WeekMinute) -> Bool {
+  bay.users.size > 0
+    and bay.hours.has(minute)
+    and every group in bay.users { not let_in(rules, minute, group) }
+}
+
+// The two kinds of contradiction. `original` is what the entry was before, if it's being edited.
+pub spec fn contradicts(entry: Stretch, original: Stretch?, others: [Stretch]) -> Bool {
+  if entry.restriction is some(rule) {
+    any place in entry.span.from..entry.span.to {
+      any minute in 0..week_minutes { shuts_out(rule, restrictions_at(others, place), minute) }
+    }
+  } else {
+    any sign in others {
+      sign.restriction is not none and any place in entry.span.from..entry.span.to {
+        sign.span.has(place)
+          and not (original is some(was) and was.restriction is none and was.span.has(place))
+      }
+    }
   }
 }

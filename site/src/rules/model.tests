@@ -78,6 +78,34 @@ pub fn signs_denied(others: [Stretch], entry: Stretch, original: Stretch?) -> Li
   found.keys()
 }
 
+// For the span of each bay that an entry clashes with, the minutes at which it does.
+pub fn bays_clashing(others: [Stretch], entry: Stretch) -> Map<Span, List<Int>> {
+  var found = Map<Span, List<Int>>()
+  if not is_bay(entry) { return found }
+
+  (bays, own) = (others.filter(is_bay), week_at([entry], entry.span.from))
+  for place in entry.span.from..entry.span.to {
+    if place > entry.span.from
+        and bays.all(bay => bay.span.from != place and bay.span.to != place) {
+      continue
+    }
+
+    together = week_at(bays + [entry], place)
+    if not together.has(everyone) { continue }
+    for bay in covering(bays, place) {
+      for minute, refused in week_at([bay], place) {
+        if refused != 0 and own[minute] != 0 and together[minute] == everyone {
+          found.get_or_insert(bay.span, []).push(minute)
+        }
+      }
+    }
+  }
+
+  found
+}
+
+fn is_bay(stretch: Stretch) -> Bool { stretch.restriction is some(rule) and rule.users.size > 0 }
+
 // Parks cars nose to tail, starting afresh wherever the week changes, and returns each car's week.
 pub fn park_cars(stretches: [Stretch], length: Int, car: Int) -> List<Week> {
   var cars = List<Week>(), week = week_at(stretches, 0), room = 0

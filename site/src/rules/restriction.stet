@@ -46,6 +46,10 @@ pub fn next_change(restrictions: [Restriction], minute: WeekMinute) -> Int {
     access_at(restrictions, later) == access_at(restrictions, minute)
   }
 
+  claim every later in minute..result {
+    every rule in restrictions { rule.hours.has(later) == rule.hours.has(minute) }
+  }
+
   var edge = week_minutes
   for i, rule in restrictions {
     invariant every later in minute..edge {

@@ -211,3 +211,47 @@ test "a bay for other users is refused until she ticks Replace" {
   tab.click("Replace what is there")
   expect save(tab) is none and tab.texts(css(".totals dd"))[0] == "2"
 }
+
+test "Sunday's hours clash with Monday's, unless they only touch" {
+  tab = open_with_saved([mill_lane])
+  begin_bay(tab, "Orders", [:paying], "0", "20")
+  for day in weekdays + [:sunday] { tab.click(day.short) }
+  tab.type("Starts", "22:00")
+  tab.type("Ends", "09:00")
+  expect save(tab) == clashes_with("0–20 m on Monday 08:30")
+  tab.type("Ends", "08:30")
+  expect save(tab) is none
+}
+
+test "no waiting doesn't clash with a bay" {
+  tab = open_with_saved([mill_lane])
+  begin_stretch(tab, "Orders", :no_waiting, "0", "20")
+  for label in ["Sat", "Sun", "All day"] { tab.click(label) }
+  expect save(tab) is none
+}
+
+test "a sign doesn't clash with an order" {
+  tab = open_with_saved([mill_lane])
+  begin_bay(tab, "Sign survey", [:disabled], "0", "20")
+  expect save(tab) is none
+}
+
+test "a third bay is refused if it shares a user with each of two, but none with both" {
+  set_time_limit(120s)
+  tab = open_with_saved([mill_lane])
+  begin_bay(tab, "Sign survey", [:residents, :business], "0", "20")
+  expect save(tab) is none
+  begin_bay(tab, "Sign survey", [:business, :paying], "0", "20")
+  expect save(tab) is none
+  begin_bay(tab, "Sign survey", [:residents, :paying], "0", "20")
+  expect save(tab) == clashes_with("0–20 m on Monday 08:30")
+}
+
+test "two tabs can't each enter one of two bays that clash" {
+  set_time_limit(120s)
+  (first, second) = (open_with_saved([mill_lane]), open_tab("/"))
+  begin_bay(first, "Orders", [:paying], "20", "30")
+  begin_bay(second, "Orders", [:loading], "25", "30")
+  expect save(second) is none
+  expect save(first) == clashes_with("25–30 m on Monday 08:30")
+}
