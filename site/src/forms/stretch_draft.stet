@@ -13,7 +13,7 @@ pub table Kind | label: Str {
   no_sign      | "Surveyed, with no sign"
 }
 
-pub data Mistake { message: Text }
+pub data Mistake { message: Text, is_contradiction: Bool = false }
 
 // `original` is the stretch that's being edited, if this isn't a new one.
 pub data StretchDraft {
@@ -114,13 +114,28 @@ fn StretchDraft.others(self, street: Street) -> List<Stretch> {
 }
 
 // The other restrictions that are on some of the same kerb.
-pub fn StretchDraft.overlaps(self, street: Street) -> List<Stretch> {
+fn StretchDraft.overlaps(self, street: Street) -> List<Stretch> {
   (span, others) = (@span(street), @others(street)) catch _ { return [] }
   others.filter(
     other => other.restriction is not none
       and other.span.from < span.to
       and span.from < other.span.to
   )
+}
+
+// What she's told of an overlap before she saves. This tries the entry, so that it can't promise
+// what Save will refuse.
+pub fn StretchDraft.warning(self, street: Street) -> Text? {
+  spans = @overlaps(street).map(other => words.span(other.span))
+  if spans.is_empty() { return none }
+
+  sharing = "This shares kerb with {spans.join(", ")}."
+  _ = StretchDraft { ..self, replaces: false }.enter(street) catch mistake {
+    if @replaces or not mistake.is_contradiction { return sharing }
+    return "This contradicts what is there, and can’t be saved unless you replace that."
+  }
+
+  "{sharing} Unless you replace what is there, that still applies, and a driver has to satisfy both."
 }
 
 // A sign may have been entered over a no-sign entry, and that mustn't stop her editing the entry.
@@ -220,7 +235,10 @@ pub fn StretchDraft.enter(self, take street: Street) -> Street {
   if @replaces {
     stretches = outside(stretches, stretch.span) + [stretch]
   } else {
-    if @contradiction(stretch, stretches) is some(message) { fail Mistake { message } }
+    if @contradiction(stretch, stretches) is some(message) {
+      fail Mistake { message, is_contradiction: true }
+    }
+
     stretches.insert(@position(street), stretch)
   }
 

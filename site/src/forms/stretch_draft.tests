@@ -73,6 +73,27 @@ test "an overlap is refused just where the model finds a contradiction, and neve
   }
 }
 
+test "the warning says that both will apply just when Save accepts the overlap" (
+  fine: FineStreet,
+  source: Source,
+) {
+  street = fine.street()
+  for whole in drafts_for(fine, source) {
+    for draft in [whole, StretchDraft { ..whole, days: [] }, StretchDraft { ..whole, users: [] }] {
+      refusal = refusal_of(draft, street)
+
+      // The box to tick comes with the warning.
+      warning = draft.warning(street) else {
+        expect not refusal.contains("Replace")
+        continue
+      }
+
+      expect warning.contains("satisfy both") == refusal.is_empty()
+      expect warning.contains("contradicts") == refusal.contains("Replace")
+    }
+  }
+}
+
 test "opening a stretch and saving it changes nothing" (sketch: Sketch, day: Day) {
   stretch = Sketch { ..sketch, days: sketch.days + [day] }.stretch()
   street = street_of([], [stretch])

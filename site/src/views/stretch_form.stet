@@ -142,13 +142,9 @@ view Tick<T: Equal + Copy + Owned>(label: Str, item: T, all: [T], edit ticked: L
 }
 
 view OverlapChoice(edit draft: StretchDraft) {
-  live overlaps = @draft.overlaps(desk.street).map(other => words.span(other.span))
-
-  if not @overlaps.is_empty() {
+  if @draft.warning(desk.street) is some(warning) {
     <div class="overlap">
-      <p>
-        "This shares kerb with {@overlaps.join(", ")}. Unless you replace what is there, that still applies, and a driver has to satisfy both."
-      </p>
+      <p>{warning}</p>
       <label><input type="checkbox" checked={edit @draft.replaces}/>"Replace what is there"</label>
     </div>
   }

@@ -183,7 +183,7 @@ test "a sign counts over no-sign kerb, and only new kerb counts against editing 
   expect verdicts(tab).has("5–15 m: Agrees")
   tab.click("Edit 0–20 m, Surveyed, with no sign")
   tab.type("To (m)", "25.1")
-  expect save(tab) == still_signed("25–30 m")
+  expect save(tab) == still_signed("25–30 m") and not tab.has_text(css("dialog"), "5–15 m")
   tab.type("To (m)", "25")
   expect save(tab) is none and verdicts(tab).has("5–15 m: Agrees")
 }
@@ -254,4 +254,20 @@ test "two tabs can't each enter one of two bays that clash" {
   begin_bay(second, "Orders", [:loading], "25", "30")
   expect save(second) is none
   expect save(first) == clashes_with("25–30 m on Monday 08:30")
+}
+
+test "the warning follows what she types, and the Replace box keeps the focus" {
+  sharing = "This shares kerb with 0–20 m."
+  tab = open_with_saved([mill_lane])
+  begin_bay(tab, "Orders", [:residents], "10", "30")
+  expect tab.texts(css(".overlap p")) == [
+    "{sharing} Unless you replace what is there, that still applies, and a driver has to satisfy both.",
+  ]
+  tab.click("Residents")
+  expect tab.texts(css(".overlap p")) == [sharing]
+  tab.click("Pay by phone")
+  expect tab.texts(css(".overlap p"))
+    == ["This contradicts what is there, and can’t be saved unless you replace that."]
+  tab.click("Replace what is there")
+  expect tab.texts(css(".overlap p")) == [sharing] and tab.is_focused("Replace what is there")
 }
