@@ -126,3 +126,31 @@ test "whatever decisions were saved, the jobs are those of the cards that show a
   open_panel(tab, "Work lists")
   expect tab.texts(css(".sign_crew td:first-child, .order_team td:first-child")) == decided
 }
+
+fn download(tab: BrowserTab) -> List<Text> {
+  open_panel(tab, "Work lists")
+  tab.click("Download CSV")
+  files = tab.downloads()
+  files[files.size - 1].text().replace("\u{feff}", "").lines().map(line => "{line}")
+}
+
+test "the download ends by saying how many differences are undecided, while any are" {
+  set_time_limit(120s)
+  street = `Tanner’s Grove,"N16, north side"`
+  survey_job = "{street},Surveyors,102,120,Survey the kerb,Not surveyed,Every sign recorded"
+  tab = open_tab("/")
+  expect download(tab) == [
+    "Street,Side,Team,From (m),To (m),Work,Now,Should be",
+    survey_job,
+    "{street},Undecided,,,These lists leave out 4 undecided differences.,,",
+  ]
+
+  open_panel(tab, "Differences")
+  for number in 1..=3 { choose(tab, number, :change_sign) }
+  expect download(tab).last()
+    == "{street},Undecided,,,These lists leave out 1 undecided difference.,,"
+
+  open_panel(tab, "Differences")
+  choose(tab, 4, :amend_order)
+  expect download(tab).last() == survey_job
+}
