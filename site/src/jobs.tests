@@ -1,6 +1,6 @@
 import ./rules/comparison { compare }
 import ./rules/decisions { Remedy, decide }
-import ./rules/helpers { kept, no_sign, street_of }
+import ./rules/helpers { FineStreet, differences, kept, no_sign, street_of }
 import ./rules/kerb { Stretch }
 
 fn work_if_all(remedy: Remedy) -> List<Text> {
@@ -38,4 +38,24 @@ test "a job names a restriction that's along only part of its kerb" {
 test "a job words stretches that meet or overlap as one" {
   expect signs_wanted([kept(200, 300, []), kept(0, 100, []), kept(20, 50, []), kept(100, 200, [])])
     == ["No waiting (Mon–Fri 08:00–18:00)"]
+}
+
+data Line { team: Text, work: Text }
+
+Line is csv.Csv {
+  team as "Team"
+  work as "Work"
+}
+
+test "every difference is in the CSV, as a job or in the last row's count" (fine: FineStreet) {
+  street = fine.decided()
+  lines = csv.decode<Line>(to_csv(street), ',')
+  job_count = lines.count(line => line.team == "Sign crew" or line.team == "Traffic orders team")
+  left_out = differences(street).size - job_count
+  expect lines.count(line => line.team == "Undecided") == min(left_out, 1)
+  if left_out > 0 {
+    work =
+      "These lists leave out {left_out} undecided difference{if left_out > 1 { "s" } else { "" }}."
+    expect lines.last() == Line { team: "Undecided", work }
+  }
 }
