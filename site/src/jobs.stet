@@ -1,7 +1,7 @@
 // The work lists that follow from a street's decisions and the gaps in its survey.
 import csv
 import fields
-import ./rules/comparison { unsurveyed }
+import ./rules/comparison { Section, compare, unsurveyed }
 import ./rules/decisions { Decision, Remedy }
 import ./rules/kerb { Span }
 import ./rules/street { Source, Street }
@@ -60,6 +60,13 @@ fn survey_job(span: Span) -> Job {
   }
 }
 
+// Says how many differences have no job yet, if any. `sections` are the street's comparison.
+pub fn undecided_note(street: Street, sections: [Section]) -> Text? {
+  count = sections.count(section => section.verdict() == :differs) - street.decisions.size
+  if count <= 0 { return none }
+  "These lists leave out {count.with_noun("undecided difference", "undecided differences")}."
+}
+
 pub fn to_csv(street: Street) -> Text {
   var sheet = csv.Writer.for_people(',')
   sheet.write_row(["Street", "Side", "Team", "From (m)", "To (m)", "Work", "Now", "Should be"])
@@ -75,6 +82,10 @@ pub fn to_csv(street: Street) -> Text {
       job.now,
       job.wanted,
     ])
+  }
+
+  if undecided_note(street, compare(street)) is some(note) {
+    sheet.write_row([street.name, street.side, "Undecided", "", "", note, "", ""])
   }
 
   // Excel needs this mark to read the file as UTF-8.

@@ -2,12 +2,11 @@ import browser
 import icons { Icon }
 import extra/data_table
 import ../desk
-import ../jobs { Job, Team, jobs_for, to_csv }
+import ../jobs { Job, Team, jobs_for, to_csv, undecided_note }
 import ../words
 
 pub view WorkLists() {
   live all = jobs_for(desk.street)
-  live undecided = desk.differences.size - desk.street.decisions.size
 
   <div class="stack">
     <div class="panel-heading screen-only">
@@ -19,10 +18,8 @@ pub view WorkLists() {
       </button>
       <button on.click={Window.print()}><Icon name={icons.printer}/>"Print"</button>
     </div>
-    if @undecided > 0 {
-      <p class="alert warning">
-        "These lists leave out {@undecided.with_noun("undecided difference", "undecided differences")}."
-      </p>
+    if undecided_note(desk.street, desk.sections) is some(note) {
+      <p class="alert warning">{note}</p>
     }
     for team in Team.all {
       <WorkList team={team} list={@all.filter(job => job.team == team)}/>

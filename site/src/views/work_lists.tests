@@ -88,8 +88,13 @@ test "the download has every job" {
   lines = csv.decode<Line>(tab.downloads()[0].text(), ',')
   expect lines[0].now == "No waiting (At all times)"
   expect lines[0].wanted == "Residents only (Mon–Fri 08:30–18:30)"
-  expect lines.map(line => "{line.team} {line.to}")
-    == ["Sign crew 9", "Traffic orders team 58", "Traffic orders team 89.6", "Surveyors 120"]
+  expect lines.map(line => "{line.team} {line.to}") == [
+    "Sign crew 9",
+    "Traffic orders team 58",
+    "Traffic orders team 89.6",
+    "Surveyors 120",
+    "Undecided ",
+  ]
 }
 
 test "a printout has the street's name and its jobs, and no controls" {
