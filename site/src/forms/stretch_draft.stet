@@ -1,5 +1,5 @@
 // A stretch as it stands in its form, where it may be half filled in or wrong.
-import ../rules/contradictions { Impasse, contradicts, impasses, share_a_user, signs_on }
+import ../rules/contradictions { Impasse, contradicts, impasses, keeps_a_user, signs_on }
 import ../rules/flaws { is_sound }
 import ../rules/hours { Day, DayMinute, Hours, week_minutes }
 import ../rules/kerb { Span, Stretch, is_covered, outside, restrictions_at }
@@ -106,6 +106,10 @@ fn StretchDraft.others(self, street: Street) -> List<Stretch> {
     } else {
       result == street.stretches(@source)
     }
+  }
+
+  claim if succeeds {
+    every other in result { street.stretches(@source).has(other) }
   }
 
   var others = copy street.stretches(@source)
@@ -217,13 +221,7 @@ pub fn StretchDraft.enter(self, take street: Street) -> Street {
 
   // Wherever and whenever the bays in force had a user in common, they still have.
   claim if succeeds {
-    every place in 0..street.length {
-      every minute in 0..week_minutes {
-        if share_a_user(restrictions_at(street.stretches(@source), place), minute) {
-          share_a_user(restrictions_at(result.stretches(@source), place), minute)
-        }
-      }
-    }
+    keeps_a_user(street.stretches(@source), result.stretches(@source))
   }
 
   if street.id != @street_id {
@@ -232,6 +230,8 @@ pub fn StretchDraft.enter(self, take street: Street) -> Street {
 
   stretch = Stretch { span: @span(street), restriction: @restriction() }
   var stretches = @others(street)
+  spec entry = stretch
+  spec rest = if @replaces { outside(stretches, stretch.span) } else { stretches }
   if @replaces {
     stretches = outside(stretches, stretch.span) + [stretch]
   } else {
@@ -242,5 +242,6 @@ pub fn StretchDraft.enter(self, take street: Street) -> Street {
     stretches.insert(@position(street), stretch)
   }
 
+  proof contradictions.entry_keeps_a_user(street.stretches(@source), rest, entry, stretches)
   street.with_stretches(@source, stretches)
 }

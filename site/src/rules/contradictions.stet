@@ -1,6 +1,6 @@
 // What a stretch would contradict, if it were entered among others.
 import ./hours { WeekMinute, week_minutes }
-import ./kerb { Span, Stretch, next_end, restrictions_at }
+import ./kerb { Distance, Span, Stretch, next_end, restrictions_at }
 import ./restriction { Group, Restriction, next_change }
 
 // The signs on a span that's said to have none. Kerb that's within `excused` doesn't count.
@@ -103,4 +103,31 @@ pub spec fn contradicts(entry: Stretch, original: Stretch?, others: [Stretch]) -
       }
     }
   }
+}
+
+// Wherever and whenever the bays in force had a user in common, they still have.
+pub spec fn keeps_a_user(before: [Stretch], after: [Stretch]) -> Bool {
+  every place: Distance {
+    every minute: WeekMinute {
+      if share_a_user(restrictions_at(before, place), minute) {
+        share_a_user(restrictions_at(after, place), minute)
+      }
+    }
+  }
+}
+
+// That's so if only the `rest` of the stretches are kept, and joined by one that clashes with none.
+pub proof fn entry_keeps_a_user(
+  before: [Stretch],
+  rest: [Stretch],
+  entry: Stretch,
+  after: [Stretch],
+) {
+  require every place: Distance {
+    every rule in restrictions_at(rest, place) { restrictions_at(before, place).has(rule) }
+  }
+
+  require every stretch in after { stretch == entry or rest.has(stretch) }
+  require entry.restriction is none or not contradicts(entry, none, rest)
+  claim keeps_a_user(before, after)
 }

@@ -2,6 +2,7 @@
 import ./bays { Bay, bays_of }
 import ./clashes { clashes_in, minutes_differing, report }
 import ./comparison { Section, compare, describes }
+import ./contradictions { share_a_user }
 import ./decisions {
   Decision, after_work, are_decided_once, is_carried_out, is_difference, is_up_to_date, remedy_at,
 }
@@ -123,6 +124,21 @@ pub proof fn work_settles_its_kerb(
   if jobs.first_where(job => job.difference.span.has(place)) is some(job) {
     verdicts_are_true(before, job.difference, place)
   }
+}
+
+// Where the bays have a user in common on both sides, they still have once work is done.
+pub proof fn work_keeps_a_user(
+  before: Street,
+  jobs: [Decision],
+  after: Street,
+  place: Distance,
+  minute: WeekMinute,
+) {
+  require is_carried_out(before, jobs, after) and place < before.length
+  require share_a_user(restrictions_at(before.orders, place), minute)
+  require share_a_user(restrictions_at(before.signs, place), minute)
+  claim share_a_user(restrictions_at(after.orders, place), minute)
+  claim share_a_user(restrictions_at(after.signs, place), minute)
 }
 
 // No decision is overruled by another.
