@@ -25,35 +25,42 @@ Undo and Redo are at the top. **Download a backup** takes your streets to anothe
 
 ## Open questions
 
-In each of these, the page does as it was designed to, and could still mislead.
+1. **Should Replace remove only what a refusal names?** It clears all of the new stretch's kerb, at
+   all hours. So it also takes a night ban on a bay that it replaces, or a sign on kerb that an edited
+   no-sign entry already covered. Once it's ticked, the form lists every restriction that it will cut.
 
-1. **Should entries that contradict each other ever agree?** Kerb that has both a sign and "Surveyed,
-   with no sign" counts as signed, so a sign that has gone missing still agrees unless she ticks
-   "Replace what is there". Orders for residents only and Blue Badge only on the same kerb add up to
-   no waiting, and agree with a yellow line. The form warns of the overlap. It could refuse both.
-2. **Should a restriction at other hours break a resident bay?** A 10 m bay with a Sunday-night ban on
-   its first 3 m counts one space, even on Monday morning. Counting at each time would give two.
-3. **Should a change of wording withdraw a decision?** If a bay is entered under a yellow line after a
-   job is printed, the difference is the same, so the job stays. Marking it done records the bay too.
-4. **Should the CSV list undecided differences?** The page and the printout say how many are left out,
-   and the CSV doesn't.
-5. **Should the good streets in a damaged file be used?** One value that's out of range keeps out
-   the whole of a backup, or all the saved streets.
+## Entries that contradict each other
+
+Unless "Replace what is there" is ticked, the form refuses two kinds of overlap. It saves nothing,
+stays open, and gives the distances of what's in the way.
+
+- **No sign, on kerb that has a sign.** When she edits a no-sign entry, kerb that it already covered
+  doesn't count. A sign may be entered over no-sign kerb, and then counts.
+- **A bay that would have no kind of user in common with the other bays in force,** anywhere on its
+  kerb at any minute of its hours. Orders are checked among orders, and signs among signs. "No
+  waiting" isn't a bay. The refusal gives a day and time for each bay that it names.
+
+An edited stretch's old self doesn't count against it. Stretches that only touch share no kerb, and
+hours that only touch share no minute. Every other overlap with a restriction is accepted, with a
+warning.
+
+Contradictions that were entered before the form refused them aren't looked for. Saved streets and
+backups that have them open with the same verdicts and counts as before, so they can still read
+"Agrees". Such a bay can be deleted, but an edit of it is refused while it would still clash.
 
 ## Where the brief is silent
 
-The first four are the ones that a borough might want decided differently.
-
 - **Overlaps.** Where two restrictions are in force together, a driver has to satisfy both. So a
-  shared bay is one stretch with several users. The form warns of an overlap, and offers to replace
-  what's there.
+  shared bay is one stretch with several users.
 - **An unbroken bay** has the same users and hours all week. A car can't stand across two bays whose
-  users or hours differ, even while residents may use both.
+  users or hours differ, even while residents may use both. A restriction at other hours breaks a bay
+  all week: a 10 m bay with a Sunday-night ban on its first 3 m counts one space, even on Monday.
 - **A resident space** is in a bay that's kept for residents, alone or with others, for some of the
   week. Unrestricted kerb isn't counted. A car takes 5 m, which each street can set from 2 to 10 m.
 - **A decision** covers one length of kerb for the whole week, as a sign does. The difference is
   still reported until the work is marked done. If an edit changes the difference, its decision is
-  withdrawn, and the page says so.
+  withdrawn, and the page says so. A change of wording that leaves the difference the same, such as a
+  bay entered under a yellow line, doesn't withdraw it, and marking the job done records the bay too.
 - Kerb with no order is unrestricted. Kerb with no survey entry is unsurveyed, so bare kerb has to be
   entered as "Surveyed, with no sign". The count on the street leaves unsurveyed kerb out.
 - A restriction's days are those on which its hours begin. Hours that end at the time they start
@@ -61,6 +68,9 @@ The first four are the ones that a borough might want decided differently.
 - A street is one side of a road, from 1 m to 2 km long, measured to 0.1 m.
 - A card and a job name every restriction along their kerb, and say where one covers only part of
   it. That includes one that another overrules, such as a bay under a yellow line.
+- While any difference is undecided, the work lists say how many they leave out: on the page, in the
+  printout, and in the CSV's last row.
+- One value that's out of range keeps out the whole of a backup, or all the saved streets.
 - A backup's street is left out, and the page says why, if it has no name, a restriction with no
   days, an order with no restriction, or a difference that's decided twice. Its other streets are
   added. Such a street that's already in the browser still opens. The first of two decisions stands,
@@ -100,6 +110,9 @@ These are **proved** for every street:
 | A decision lapses just when its difference has changed or gone, and an edit can't be saved with one that has. | `drop_lapsed`, `Casebook.put` |
 | Whatever decisions were saved, a street opens with at most one for each of its differences, and with no others. | `with_standing_decisions` |
 | A stretch that its form accepts is entered. No kerb gains or loses a restriction or a survey, apart from where that stretch is or was. | `enter` |
+| A stretch's form that has no other mistake is refused just for the two contradictions above, and never when Replace is ticked. | `enter`, `contradicts` |
+| Once no sign is entered, no sign counts on its kerb, apart from kerb that the same no-sign entry already covered. | `enter` |
+| Wherever and whenever the bays in force have a user in common, no entry or edit takes that away. Nor does finished work, where both sides have one. | `enter`, `work_keeps_a_user` |
 | Details that a street's form accepts leave its stretches and decisions alone. Each that she changed is taken, and none that has changed since the form opened is put back. | `apply_to` |
 | Deleting a street removes it, unless it's the last, and removes no other. | `Casebook.remove` |
 | A backup's street is found flawed just when it has one of the four flaws above, and a flawed one can't be added. Adding a street replaces none, and the forms put no flaw in a street that had none. | `flaw_in`, `Casebook.adopt`, `enter`, `apply_to` |
@@ -113,11 +126,13 @@ a call that panics. These are **only tested**:
   page draws. Page tests read back its figures, lists and drawings.
 - The summary's lengths of kerb, the team and order of each job, and the CSV.
 - That marking one job done withdraws no other.
-- How a form reads what was typed, and that it accepts what's valid.
+- How a form reads what was typed, and that it finds no mistake in fields that are valid.
+- Which distances and times a refusal gives, and that the warning never promises what Save refuses.
+- That a refusal saves nothing, and that streets with contradictions still open.
 - Saving, undo, several tabs, storage that's full or unreadable, and a backup's round trip.
 
 Generated streets have ends at any 0.1 m, times at any minute, and any of the six kinds of user. Their
-verdicts, counts and card times are also compared with a slow model, in rules/model.tests.
+verdicts, counts, card times and refusals are also compared with a slow model, in rules/model.tests.
 
 These are **checked at run time**, whenever a backup or the saved streets are read: distances and
 times are in range, each stretch ends after it starts and lies within its street, and there's at least
