@@ -133,7 +133,7 @@ test "a sign that has gone is refused until she ticks Replace, and then its kerb
   begin_stretch(tab, "Sign survey", :no_sign, "10", "30")
   expect save(tab) == still_signed("9–36 m")
   expect ["From (m)", "To (m)", "What is here"].map(it => tab.value(it)) == ["10", "30", "no_sign"]
-  expect tab.is_disabled("Undo") and verdicts(tab) == before
+  expect verdicts(tab) == before
 
   tab.click("Replace what is there")
   expect save(tab) is none
@@ -206,10 +206,22 @@ test "a bay for other users is refused until she ticks Replace" {
   begin_bay(tab, "Orders", [:paying], "10", "30")
   expect save(tab) == clashes_with("0–20 m on Monday 08:30")
   expect tab.value("To (m)") == "30" and tab.is_checked("Pay by phone")
-  expect tab.is_disabled("Undo") and tab.texts(css(".totals dd"))[0] == "4"
+  expect tab.texts(css(".totals dd"))[0] == "4"
 
   tab.click("Replace what is there")
   expect save(tab) is none and tab.texts(css(".totals dd"))[0] == "2"
+}
+
+test "a refusal saves nothing, and adds nothing to Undo" {
+  tab = open_with_saved([Street { ..mill_lane, signs: [kept(0, 200, [:loading])] }])
+  stored = tab.stored(:unsent, "casebook")
+  begin_stretch(tab, "Sign survey", each(Kind.no_sign, Kind.bay), "10", "30")
+  expect save(tab) is not none
+
+  // Undo can't be pressed while the dialog is open, whatever it holds.
+  tab.click("Cancel")
+  expect tab.is_enabled("New street") and tab.is_disabled("Undo")
+  expect tab.stored(:unsent, "casebook") == stored
 }
 
 test "Sunday's hours clash with Monday's, unless they only touch" {
