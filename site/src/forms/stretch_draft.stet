@@ -1,7 +1,7 @@
 // A stretch as it stands in its form, where it may be half filled in or wrong.
 import ../rules/contradictions { Impasse, contradicts, impasses, keeps_a_user, signs_on }
 import ../rules/flaws { is_sound }
-import ../rules/hours { Day, DayMinute, Hours, week_minutes }
+import ../rules/hours { Day, DayMinute, Hours }
 import ../rules/kerb { Span, Stretch, is_covered, outside, restrictions_at }
 import ../rules/restriction { Group, Restriction, are_the_same }
 import ../rules/street { Source, Street }
@@ -209,7 +209,7 @@ pub fn StretchDraft.enter(self, take street: Street) -> Street {
     fails == (not @replaces and contradicts(Stretch { span, restriction }, @original, others))
   }
 
-  // No sign still counts on kerb that she has just entered as having none.
+  // Kerb that she has just entered as having no sign is left with none.
   claim if succeeds and @kind is :no_sign and @span(street) returns span {
     every place in span.from..span.to {
       restrictions_at(result.signs, place).is_empty()

@@ -3,6 +3,40 @@ import ./hours { WeekMinute, week_minutes }
 import ./kerb { Distance, Span, Stretch, next_end, restrictions_at }
 import ./restriction { Group, Restriction, next_change }
 
+// Some kind of user may use every bay that's in force. "No waiting" has no users, and isn't a bay.
+pub spec fn share_a_user(rules: [Restriction], minute: WeekMinute) -> Bool {
+  any group: Group { let_in(rules, minute, group) }
+}
+
+spec fn let_in(rules: [Restriction], minute: WeekMinute, group: Group) -> Bool {
+  every rule in rules {
+    rule.users.is_empty() or not rule.hours.has(minute) or rule.users.has(group)
+  }
+}
+
+// This is a bay that's in force, and each of its users is turned away by some other bay.
+spec fn shuts_out(bay: Restriction, rules: [Restriction], minute: WeekMinute) -> Bool {
+  bay.users.size > 0
+    and bay.hours.has(minute)
+    and every group in bay.users { not let_in(rules, minute, group) }
+}
+
+// The two kinds of contradiction. `original` is what the entry was before, if it's being edited.
+pub spec fn contradicts(entry: Stretch, original: Stretch?, others: [Stretch]) -> Bool {
+  if entry.restriction is some(rule) {
+    any place in entry.span.from..entry.span.to {
+      any minute in 0..week_minutes { shuts_out(rule, restrictions_at(others, place), minute) }
+    }
+  } else {
+    any sign in others {
+      sign.restriction is not none and any place in entry.span.from..entry.span.to {
+        sign.span.has(place)
+          and not (original is some(was) and was.restriction is none and was.span.has(place))
+      }
+    }
+  }
+}
+
 // The signs on a span that's said to have none. Kerb that's within `excused` doesn't count.
 pub fn signs_on(stretches: [Stretch], span: Span, excused: Span?) -> List<Stretch> {
   claim every sign: Stretch {
@@ -18,17 +52,6 @@ pub fn signs_on(stretches: [Stretch], span: Span, excused: Span?) -> List<Stretc
 fn share_kerb(one: Span, other: Span, excused: Span?) -> Bool {
   (first, last) = (max(one.from, other.from), min(one.to, other.to) - 1)
   first <= last and not (excused is some(part) and part.has(first) and part.has(last))
-}
-
-// Some kind of user may use every bay that's in force. "No waiting" has no users, and isn't a bay.
-pub spec fn share_a_user(rules: [Restriction], minute: WeekMinute) -> Bool {
-  any group: Group { let_in(rules, minute, group) }
-}
-
-spec fn let_in(rules: [Restriction], minute: WeekMinute, group: Group) -> Bool {
-  every rule in rules {
-    rule.users.is_empty() or not rule.hours.has(minute) or rule.users.has(group)
-  }
 }
 
 // A place and minute at which the bays in force would have no kind of user in common.
@@ -80,29 +103,6 @@ pub fn Impasse.bays(self, stretches: [Stretch]) -> List<Span> {
   stretches
     .filter(it => it.span.has(@place) and it.restriction is some(rule) and is_bay_at(rule, @minute))
     .map(it => it.span)
-}
-
-// This is a bay that's in force, and each of its users is turned away by some other bay.
-spec fn shuts_out(bay: Restriction, rules: [Restriction], minute: WeekMinute) -> Bool {
-  bay.users.size > 0
-    and bay.hours.has(minute)
-    and every group in bay.users { not let_in(rules, minute, group) }
-}
-
-// The two kinds of contradiction. `original` is what the entry was before, if it's being edited.
-pub spec fn contradicts(entry: Stretch, original: Stretch?, others: [Stretch]) -> Bool {
-  if entry.restriction is some(rule) {
-    any place in entry.span.from..entry.span.to {
-      any minute in 0..week_minutes { shuts_out(rule, restrictions_at(others, place), minute) }
-    }
-  } else {
-    any sign in others {
-      sign.restriction is not none and any place in entry.span.from..entry.span.to {
-        sign.span.has(place)
-          and not (original is some(was) and was.restriction is none and was.span.has(place))
-      }
-    }
-  }
 }
 
 // Wherever and whenever the bays in force had a user in common, they still have.
