@@ -23,11 +23,30 @@ It opens on a made-up street. **New street** starts your own.
 
 Undo and Redo are at the top. **Download a backup** takes your streets to another browser.
 
-## Open questions
+## Measuring tolerance
 
-1. **Should Replace remove only what a refusal names?** It clears all of the new stretch's kerb, at
-   all hours. So it also takes a night ban on a bay that it replaces, or a sign on kerb that an edited
-   no-sign entry already covered. Once it's ticked, the form lists every restriction that it will cut.
+A measuring wheel is never exact, so each street's details have a tolerance, from 0 to 1 m, to the
+nearest 0.1 m. It starts at 0, in older backups and saved streets too. A difference is **within
+tolerance** just when all of these hold:
+
+- It's no longer than the tolerance.
+- Kerb that agrees lies directly on each side of it.
+- All week, its orders allow just what the kerb on one side allows, and its signs just what the kerb
+  on the other side allows. So it's only an end that has shifted.
+- She hasn't decided it.
+
+So a sliver beside another difference, unsurveyed kerb or the street's end stays a card.
+
+"Within tolerance" is a fourth verdict, which is never drawn red, and counts under neither "Agrees"
+nor "Differs". A complaint check there gives it at the minutes when the two sides differ, and "Agrees"
+at the rest. These differences have no card or number, and don't count as undecided. They're in a
+folded list under the cards, and the work lists say how many they leave out. Choosing a remedy in that
+list gives one a card and a job, until the choice is taken back. Changing the tolerance never
+withdraws a decision.
+
+Resident spaces are still counted from the distances as entered, so a bay that measures a little short
+can lose one. The card for spaces on the street says how its count would change, if at all, were the
+signs changed on all the differences within tolerance together, and no other work done.
 
 ## Entries that contradict each other
 
@@ -43,6 +62,10 @@ stays open, and gives the distances of what's in the way.
 An edited stretch's old self doesn't count against it. Stretches that only touch share no kerb, and
 hours that only touch share no minute. Every other overlap with a restriction is accepted, with a
 warning.
+
+Replace clears all of the new stretch's kerb, at all hours, and not just what a refusal names. So it
+also takes a night ban on a bay that it replaces, or a sign on kerb that an edited no-sign entry
+already covered. Once it's ticked, the form lists every restriction that it will cut.
 
 Contradictions that were entered before the form refused them aren't looked for. Saved streets and
 backups that have them open with the same verdicts and counts as before, so they can still read
@@ -70,6 +93,8 @@ backups that have them open with the same verdicts and counts as before, so they
   it. That includes one that another overrules, such as a bay under a yellow line.
 - While any difference is undecided, the work lists say how many they leave out: on the page, in the
   printout, and in the CSV's last row.
+- "Show after the work" allows the tolerance on the street as it will be. So a sliver that's a card
+  only because of a decided difference beside it is drawn there as within tolerance, with no number.
 - One value that's out of range keeps out the whole of a backup, or all the saved streets.
 - A backup's street is left out, and the page says why, if it has no name, a restriction with no
   days, an order with no restriction, or a difference that's decided twice. Its other streets are
