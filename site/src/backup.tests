@@ -33,6 +33,8 @@ test "a file that isn't a sound backup changes nothing" {
       `{"streets":[]}`,
       `{"streets":[{"name":"A","length":100,"signs":[{"span":{"from":0,"to":101}}]}]}`,
       `{"streets":[{"name":"A","length":100,"signs":[{"span":{"from":50,"to":50}}]}]}`,
+      `{"streets":[{"name":"A","length":100},{"name":"B","length":100,"tolerance":11}]}`,
+      `{"streets":[{"name":"A","length":100,"tolerance":-1}]}`,
     ),
   )
   expect tab.has_text(css(".toast"), "isn’t a backup") and tab.is_disabled("Undo")

@@ -1,7 +1,7 @@
 // A street's details as they stand in their form.
 import ../rules/flaws { is_sound }
 import ../rules/kerb { longest_street }
-import ../rules/street { CarLength, Street, StreetLength, fit_within, usual_car_length }
+import ../rules/street { CarLength, Street, StreetLength, Tolerance, fit_within, usual_car_length }
 import ../words
 import ./stretch_draft { Mistake }
 
@@ -12,6 +12,7 @@ pub data StreetDraft {
   side: Text = "",
   length: Text = "",
   car_length: Text = words.in_metres(usual_car_length),
+  tolerance: Text = "0",
 }
 
 pub fn StreetDraft.editing(street: Street) -> StreetDraft {
@@ -21,6 +22,7 @@ pub fn StreetDraft.editing(street: Street) -> StreetDraft {
     side: street.side,
     length: words.in_metres(street.length),
     car_length: words.in_metres(street.car_length),
+    tolerance: words.in_metres(street.tolerance),
   }
 }
 
@@ -39,6 +41,7 @@ pub fn StreetDraft.apply_to(self, take street: Street) -> Street {
       and (result.side != was.side or street.side == was.side)
       and (result.length != was.length or street.length == was.length)
       and (result.car_length != was.car_length or street.car_length == was.car_length)
+      and (result.tolerance != was.tolerance or street.tolerance == was.tolerance)
   }
 
   // Each detail that she has changed is saved as she typed it.
@@ -48,6 +51,8 @@ pub fn StreetDraft.apply_to(self, take street: Street) -> Street {
       and (read_length(@length) == result.length or read_length(@length) == @original?.length)
       and (read_car_length(@car_length) == result.car_length
         or read_car_length(@car_length) == @original?.car_length)
+      and (read_tolerance(@tolerance) == result.tolerance
+        or read_tolerance(@tolerance) == @original?.tolerance)
   }
 
   name = latest<Text>(@name.trim(), @original?.name, street.name)
@@ -58,6 +63,10 @@ pub fn StreetDraft.apply_to(self, take street: Street) -> Street {
 
   typed_car_length = read_car_length(@car_length)
     else fail Mistake { message: "A car’s space must be from 2 to 10 m, to the nearest 0.1 m." }
+  typed_tolerance = read_tolerance(@tolerance) else fail Mistake {
+    message: "The measuring tolerance must be from 0 to 1 m, to the nearest 0.1 m.",
+  }
+
   length = latest(typed_length, @original?.length, street.length)
   if not fit_within(street.orders, length) or not fit_within(street.signs, length) {
     fail Mistake {
@@ -67,7 +76,8 @@ pub fn StreetDraft.apply_to(self, take street: Street) -> Street {
 
   side = latest<Text>(@side.trim(), @original?.side, street.side)
   car_length = latest(typed_car_length, @original?.car_length, street.car_length)
-  Street { ..street, name, side, length, car_length }
+  tolerance = latest(typed_tolerance, @original?.tolerance, street.tolerance)
+  Street { ..street, name, side, length, car_length, tolerance }
 }
 
 // Another tab may have changed a detail that she has left alone.
@@ -78,3 +88,5 @@ fn latest<T: Equal + Owned>(take typed: T, when_opened: T?, take saved: T) -> T 
 fn read_length(typed: Str) -> StreetLength? { StreetLength.of(try words.read_distance(typed)) }
 
 fn read_car_length(typed: Str) -> CarLength? { CarLength.of(try words.read_distance(typed)) }
+
+fn read_tolerance(typed: Str) -> Tolerance? { Tolerance.of(try words.read_distance(typed)) }

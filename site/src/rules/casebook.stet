@@ -49,6 +49,7 @@ pub fn Casebook.adopt(edit self, take street: Street, new_id: Int) {
     kept.orders == street.orders
       and kept.signs == street.signs
       and (kept.length, kept.car_length) == (street.length, street.car_length)
+      and kept.tolerance == street.tolerance
       and (kept.name == street.name or kept.name == "{street.name} (from backup)")
       and kept.side == street.side
       and every decision in street.decisions {

@@ -189,6 +189,7 @@ pub fn after_work(street: Street) -> Street {
 pub spec fn is_carried_out(before: Street, decisions: [Decision], after: Street) -> Bool {
   (after.id, after.name, after.side) == (before.id, before.name, before.side)
     and (after.length, after.car_length) == (before.length, before.car_length)
+    and after.tolerance == before.tolerance
     and every place in 0..before.length {
       remedy = remedy_at(decisions, place)
       ordered = restrictions_at(before.orders, place)

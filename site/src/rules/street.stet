@@ -7,6 +7,9 @@ import ./restriction { Access, access_at }
 pub type StreetLength = Int where metre <= it <= longest_street
 pub type CarLength = Int where 2 * metre <= it <= 10 * metre
 
+// How far from its order the end of a sign may be measured, and still be put down to the wheel.
+pub type Tolerance = Int where 0 <= it <= metre
+
 pub const usual_car_length = 5 * metre
 
 pub data Street {
@@ -15,6 +18,7 @@ pub data Street {
   side: Text = "",
   length: StreetLength,
   car_length: CarLength = usual_car_length,
+  tolerance: Tolerance = 0,
   orders: List<Stretch> = [],
   signs: List<Stretch> = [],
   decisions: List<Decision> = [],

@@ -37,6 +37,12 @@ pub fn pick_from_menu(tab: BrowserTab, item: Str) {
   tab.click(item)
 }
 
+pub fn set_tolerance(tab: BrowserTab, metres: Str) {
+  pick_from_menu(tab, "Edit street details")
+  tab.type("Measuring tolerance (m)", metres)
+  tab.click("Save")
+}
+
 pub fn open_backup(tab: BrowserTab, text: Str) {
   tab.add_file("backup.json", "application/json", text.bytes)
   tab.type(css("input[type=file]"), "backup.json")

@@ -39,6 +39,9 @@ pub view StreetDialog(purpose: Purpose, on.close) {
         <label>
           "Space for one car (m)" <input inputmode="decimal" value={edit @draft.car_length}/>
         </label>
+        <label>
+          "Measuring tolerance (m)" <input inputmode="decimal" value={edit @draft.tolerance}/>
+        </label>
       </div>
       if not @mistake.is_empty() { <p class="alert danger" role="alert">{@mistake}</p> }
       <footer>
