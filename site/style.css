@@ -7,6 +7,7 @@
   --margin: clamp(0.6rem, 2vw, 1.5rem);
   --paper: light-dark(#f5f3ee, #141414);
   --agrees: #2f9e62;
+  --within-tolerance: #7d8fa9;
   --differs: #d32f2a;
   --residents: #74b3ff;
   --shared: #5fdccb;

@@ -6,12 +6,13 @@ import extra/undo
 import widgets/toasts
 import ./example { example_street }
 import ./rules/casebook { Casebook }
-import ./rules/comparison { Section, compare }
+import ./rules/comparison { Section }
 import ./rules/decisions { Remedy, with_standing_decisions }
 import ./rules/effects { Plan }
 import ./rules/flaws { flaw_in }
 import ./rules/kerb { Span, longest_street }
 import ./rules/street { Source, Street }
+import ./rules/tolerance { findings_on }
 
 // If Undo takes a new street away, it goes back to the one that was open before.
 data Snapshot { casebook: Casebook, open_id: Int }
@@ -31,7 +32,8 @@ live saved = storage.slot(
 
 pub live streets = @saved.value.streets
 pub live street = with_standing_decisions(@saved.value.street_or_first(@open_id))
-pub live sections = compare(@street)
+pub live findings = findings_on(@street)
+pub live sections = @findings.map(finding => finding.section)
 pub live differences = @sections.filter(section => section.verdict() == :differs)
 pub live unsurveyed = comparison.unsurveyed(@street)
 pub live plan = Plan(@street)

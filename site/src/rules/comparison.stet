@@ -10,12 +10,15 @@ pub type Period = Run<Reading>
 // A length of kerb along which the whole week reads the same.
 pub data Section { span: Span, periods: List<Period> }
 
-pub table Verdict | label: Str {
-  agrees          | "Agrees"
-  differs         | "Differs"
-  unsurveyed      | "Not surveyed"
+pub table Verdict  | label: Str {
+  agrees           | "Agrees"
+  within_tolerance | "Within tolerance"
+  differs          | "Differs"
+  unsurveyed       | "Not surveyed"
 }
 
+// This allows no tolerance, so no decision depends on one. tolerance.stet has the verdict that's
+// shown.
 pub fn Section.verdict(self) -> Verdict {
   if @periods.any(period => period.value.signed is none) { return :unsurveyed }
   if @periods.any(period => period.value.differs()) { :differs } else { :agrees }

@@ -5,7 +5,7 @@ import ./decisions { Remedy, decide }
 import ./hours { Day, DayMinute, Hours, day_minutes }
 import ./kerb { Distance, Span, Stretch }
 import ./restriction { Group, Restriction }
-import ./street { CarLength, Street, StreetLength }
+import ./street { CarLength, Street, StreetLength, Tolerance }
 
 pub const weekdays: List<Day> = [:monday, :tuesday, :wednesday, :thursday, :friday]
 pub const daytime = Hours { days: weekdays, start: 8 * 60, end: 18 * 60 }
@@ -20,6 +20,27 @@ pub fn no_sign(from: Distance, to: Distance) -> Stretch {
 
 pub fn street_of(orders: List<Stretch>, signs: List<Stretch>) -> Street {
   Street { name: "Test Street", length: 300, orders, signs }
+}
+
+pub const zone_hours = Hours { days: weekdays, start: 8 * 60 + 30, end: 18 * 60 + 30 }
+
+pub fn residents(from: Distance, to: Distance) -> Stretch {
+  kept(from, to, [:residents], hours: zone_hours)
+}
+
+pub fn no_waiting(from: Distance, to: Distance) -> Stretch {
+  kept(from, to, [], hours: Hours { days: Day.all, start: 0, end: 0 })
+}
+
+// Its bay measures 0.2 m short at one end, and 0.3 m at the other.
+pub fn elm_road() -> Street {
+  Street {
+    name: "Elm Road",
+    length: 400,
+    tolerance: 3,
+    orders: [no_waiting(0, 100), residents(100, 300), no_waiting(300, 400)],
+    signs: [no_waiting(0, 102), residents(102, 297), no_waiting(297, 400)],
+  }
 }
 
 // A sketch's ends are multiples of `place_step`, and its times are multiples of `minute_step`.
@@ -78,9 +99,12 @@ pub fn FineStreet.street(self) -> Street {
 
 // The same street, with about two thirds of its differences decided, and in no special order.
 pub fn FineStreet.decided(self) -> Street {
-  var street = @street(), dice = random.new(@seed), found = differences(street)
+  decided_among(@street(), [none, :change_sign, :amend_order], @seed)
+}
+
+fn decided_among(take street: Street, choices: List<Remedy?>, seed: u64) -> Street {
+  var dice = random.new(seed), found = differences(street)
   dice.shuffle(edit found)
-  choices: List<Remedy?> = [none, :change_sign, :amend_order]
   for difference in found { decide(edit street, difference, pick(edit dice, choices)) }
   street
 }
@@ -98,6 +122,42 @@ pub fn FineStreet.entries(self) -> List<Stretch> {
   var rules: List<Restriction?> = [none]
   for _ in 0..3 { rules.push(any_restriction(edit dice, clocks)) }
   any_stretches(edit dice, places, rules)
+}
+
+// A street whose signs follow its orders, with each end measured a little out, and often by about
+// the tolerance. A few signs are wrong, a few weren't surveyed, and a few differences are decided.
+pub data WheeledStreet { tolerance: Tolerance, seed: u64 }
+
+pub fn WheeledStreet.street(self) -> Street {
+  var dice = random.new(@seed +% u64(@tolerance))
+  var rules: List<Restriction?> = [none, residents(0, 1).restriction]
+  for _ in 0..3 { rules.push(any_restriction(edit dice, [0, 510, 511, 1110])) }
+
+  var orders = List<Stretch>(), signs = List<Stretch>(), ordered_to = 0, signed_to = 0
+  for _ in 0..10 {
+    rule = pick(edit dice, rules)
+    ordered = Span { from: ordered_to, to: ordered_to + pick(edit dice, [2, 49, 50, 50, 100, 101]) }
+    slip = dice.below(2 * @tolerance + 3) - @tolerance - 1
+    signed = Span { from: signed_to, to: max(signed_to + 1, ordered.to + slip) }
+    if rule is not none { orders.push(Stretch { span: ordered, restriction: rule }) }
+    match dice.below(12) {
+      0 => {}
+      1 => signs.push(Stretch { span: signed, restriction: pick(edit dice, rules) })
+      else => signs.push(Stretch { span: signed, restriction: rule })
+    }
+
+    // A stray sign along just the slip makes it more than an end that has shifted.
+    if signed.to < ordered.to and dice.below(6) == 0 {
+      span = Span { from: signed.to, to: ordered.to }
+      signs.push(Stretch { span, restriction: pick(edit dice, rules) })
+    }
+
+    (ordered_to, signed_to) = (ordered.to, signed.to)
+  }
+
+  length = max(ordered_to, signed_to)
+  street = Street { name: "Test Street", length, tolerance: @tolerance, orders, signs }
+  decided_among(street, [none, none, none, none, none, :change_sign, :amend_order], @seed)
 }
 
 fn any_restriction(edit dice: random.Rng, clocks: [Int]) -> Restriction {

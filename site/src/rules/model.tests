@@ -59,6 +59,33 @@ pub fn telling_places(street: Street) -> List<Int> {
   places.keys()
 }
 
+// Walks out both ways from a place until something changes, and looks at the kerb there.
+pub fn is_within_tolerance(street: Street, place: Int) -> Bool {
+  here = both_weeks(street, place) else return false
+  var before = place, after = place
+  while after - before - 1 <= street.tolerance {
+    if both_weeks(street, before) == here {
+      before -= 1
+    } else if both_weeks(street, after) == here {
+      after += 1
+    } else {
+      sides = (both_weeks(street, before), both_weeks(street, after))
+      (as_ordered, as_signed) = (some((here.0, here.0)), some((here.1, here.1)))
+      return here.0 != here.1
+        and (sides == (as_ordered, as_signed) or sides == (as_signed, as_ordered))
+        and not street.decisions.any(it => it.difference.span.from <= place < it.difference.span.to)
+    }
+  }
+
+  false
+}
+
+// The orders' week and the signs', on kerb that has been surveyed.
+fn both_weeks(street: Street, place: Int) -> (Week, Week)? {
+  if covering(street.signs, place).is_empty() { return none }
+  (week_at(street.orders, place), week_at(street.signs, place))
+}
+
 // The signs that stand on a no-sign entry's kerb, where it didn't already say that there are none.
 pub fn signs_denied(others: [Stretch], entry: Stretch, original: Stretch?) -> List<Span> {
   var found = Set<Span>()

@@ -1,5 +1,6 @@
 import test_tabs { css, open_tab }
-import ./helpers { choose, open_panel }
+import ../rules/helpers as streets { elm_road }
+import ./helpers { choose, open_panel, open_with_saved, set_tolerance }
 
 with test_tabs
 
@@ -10,6 +11,17 @@ test "the summary adds up the kerb and the spaces" {
   choose(tab, 1, :change_sign)
   choose(tab, 4, :amend_order)
   expect tab.texts(css(".totals dd")) == ["18 → 16", "13 → 14"]
+}
+
+test "the summary has a fourth length while the tolerance is above 0" {
+  tab = open_with_saved([elm_road()])
+  expect tab.texts(css(".lengths dt")) == ["Agrees", "Within tolerance", "Differs", "Not surveyed"]
+  expect tab.texts(css(".summary dd")) == ["39.5 m", "0.5 m", "0 m", "0 m", "4", "3"]
+  set_tolerance(tab, "0.1")
+  expect tab.texts(css(".summary dd")) == ["39.5 m", "0 m", "0.5 m", "0 m", "4", "3"]
+  set_tolerance(tab, "0")
+  expect tab.texts(css(".lengths dt")) == ["Agrees", "Differs", "Not surveyed"]
+  expect tab.texts(css(".summary dd")) == ["39.5 m", "0.5 m", "0 m", "4", "3"]
 }
 
 test "spaces are given bay by bay, for the week, and for the slider's time" {

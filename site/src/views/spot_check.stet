@@ -36,9 +36,10 @@ pub view SpotCheck(street: Street) {
 }
 
 table tone(verdict: Verdict) -> Literal {
-  :agrees     => "success"
-  :differs    => "danger"
-  :unsurveyed => "warning"
+  :agrees           => "success"
+  :within_tolerance => "within_tolerance"
+  :differs          => "danger"
+  :unsurveyed       => "warning"
 }
 
 view Answer(reading: Reading) {

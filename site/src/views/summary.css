@@ -18,6 +18,7 @@
 
 .lengths dt::before { display: inline-block; width: 0.7em; height: 0.7em; margin-right: 0.4em; border-radius: 2px; content: ""; }
 .agrees dt::before { background: var(--agrees); }
+.within_tolerance dt::before { background: var(--within-tolerance); }
 .differs dt::before { background: var(--differs); }
 .unsurveyed dt::before { background: var(--hatching); box-shadow: inset 0 0 0 1px #888; }
 .totals { flex-wrap: nowrap; }

@@ -15,7 +15,8 @@ pub view Summary() {
     </hgroup>
     <dl class="figures lengths">
       for verdict in Verdict.all {
-        length = desk.sections.filter(it => it.verdict() == verdict).sum(it => it.span.size())
+        if verdict is :within_tolerance and desk.street.tolerance == 0 { continue }
+        length = desk.findings.filter(it => it.verdict == verdict).sum(it => it.section.span.size())
         <div class={verdict.name}><dt>{verdict.label}</dt><dd>{words.distance(length)}</dd></div>
       }
     </dl>
