@@ -1,5 +1,5 @@
 // Tells a real difference from an end that the measuring wheel has put a little out.
-import ./comparison { Section, Verdict, compare }
+import ./comparison { Section, Verdict, compare, verdict_of }
 import ./decisions { remedy_for }
 import ./street { Reading, Street }
 
@@ -20,6 +20,12 @@ pub fn findings_on(street: Street) -> List<Finding> {
 
 pub fn sections_with(findings: [Finding], verdict: Verdict) -> List<Section> {
   findings.filter(finding => finding.verdict == verdict).map(finding => finding.section)
+}
+
+// At a minute when the two sides allow the same, kerb within tolerance agrees like any other.
+pub fn verdict_at(findings: [Finding], place: Int, reading: Reading) -> Verdict {
+  is_within = findings.any(it => it.verdict == :within_tolerance and it.section.span.has(place))
+  if is_within and reading.differs() { :within_tolerance } else { verdict_of(reading) }
 }
 
 fn is_tolerated(street: Street, sections: [Section], index: Int) -> Bool {

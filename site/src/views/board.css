@@ -52,6 +52,7 @@
 .verdict::before { height: 100%; content: ""; }
 .verdict strong + span { margin-left: 0.4em; }
 .agrees { background: color-mix(in srgb, var(--agrees) 22%, var(--card)); }
+.within_tolerance { background: var(--within-tolerance); color: black; }
 .unsurveyed { background: var(--hatching); }
 .differs { background: color-mix(in srgb, var(--differs) 12%, var(--card)); box-shadow: inset 0 0 0 1px var(--differs); }
 .differs.now { background: var(--differs); color: white; }

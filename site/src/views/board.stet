@@ -1,9 +1,9 @@
 // The two kerbs under the slider, with the verdict on each section between them.
 import ../cursor
 import ../desk
-import ../rules/comparison { Section, compare }
 import ../rules/hours { Day }
 import ../rules/street { StreetLength }
+import ../rules/tolerance { Finding, findings_on }
 import ../words
 import ./lane { Lane }
 import ./measuring_tape { MeasuringTape }
@@ -17,7 +17,7 @@ pub view Board() {
   live has_work = not desk.street.decisions.is_empty()
   live is_preview = @wants_preview and @has_work
   live street = if @is_preview { desk.plan.street } else { desk.street }
-  live sections = if @is_preview { compare(desk.plan.street) } else { desk.sections }
+  live findings = if @is_preview { findings_on(desk.plan.street) } else { desk.findings }
 
   // Otherwise her next decision would bring the preview back unasked.
   task end_preview {
@@ -27,7 +27,7 @@ pub view Board() {
   }
 
   <section id="board" class="card board screen-only" aria-label="The two kerbs">
-    <TimeSlider sections={@sections}/>
+    <TimeSlider findings={@findings}/>
     <div class="scroller">
       // A long street scrolls sideways, so that its cars stay large enough to see.
       <div class="drawing" style.min-width="{max(720, @street.length / 2)}px">
@@ -36,13 +36,13 @@ pub view Board() {
         <b class="source">"Orders"</b>
         <MeasuringTape source={:orders}><Lane street={@street} source={:orders}/></MeasuringTape>
         <b>"Verdict"</b>
-        <Verdicts sections={@sections} length={@street.length}/>
+        <Verdicts findings={@findings} length={@street.length}/>
         <b class="source">"Signs"</b>
         <MeasuringTape source={:signs}><Lane street={@street} source={:signs}/></MeasuringTape>
         <b class="days" aria-hidden="true">
           for day in Day.all { <span>{day.short}</span> }
         </b>
-        <WeekMap sections={@sections} length={@street.length}/>
+        <WeekMap findings={@findings} length={@street.length}/>
         if cursor.place is some(place) and place <= @street.length {
           <div class="overlay">
             <i id="pin" class="pin" style.left="{percent(place, @street.length)}%"></i>
@@ -51,7 +51,7 @@ pub view Board() {
       </div>
     </div>
     <div class="under">
-      <SpotCheck street={@street}/>
+      <SpotCheck street={@street} findings={@findings}/>
       if @has_work {
         <label>
           <input type="checkbox" role="switch" checked={edit @wants_preview}/>"Show after the work"
@@ -72,11 +72,11 @@ view Ruler(length: StreetLength) {
   </div>
 }
 
-view Verdicts(sections: [Section], length: StreetLength) {
+view Verdicts(findings: [Finding], length: StreetLength) {
   <div class="verdicts" role="list" aria-label="Verdicts">
-    for section in sections key section.span.from {
-      verdict = section.verdict()
-      is_now = section.differs_at(cursor.minute)
+    for finding in findings key finding.section.span.from {
+      Finding { section, verdict } = finding
+      is_now = verdict == :differs and section.differs_at(cursor.minute)
       when = if verdict != :differs { "" } else if is_now { " now" } else { " at other times" }
       description = "{words.span(section.span)}: {verdict.label}{when}"
       <Along
@@ -88,7 +88,7 @@ view Verdicts(sections: [Section], length: StreetLength) {
         aria-label={description}
         data-tip={description}
       >
-        if desk.differences.find(section) is some(index) {
+        if verdict == :differs and desk.differences.find(section) is some(index) {
           <strong>"{index + 1}"</strong>
         }
         <span>"{verdict.label}{when}"</span>

@@ -1,8 +1,10 @@
 import test_tabs { BrowserTab, css, open_tab, wait }
-import ../rules/helpers as streets { daytime, kept, no_sign, street_of }
+import ../rules/helpers as streets {
+  daytime, elm_road, kept, no_sign, no_waiting, residents, street_of,
+}
 import ../rules/hours { Hours }
 import ../rules/street { Street }
-import ./helpers { choose, open_with_saved, verdicts }
+import ./helpers { choose, open_with_saved, set_tolerance, verdicts }
 
 with test_tabs
 
@@ -147,4 +149,57 @@ test "a click gives the verdict that's drawn under it, right up to its corners" 
       for y in [0.5, box.height - 1.0] { expect answer_at(tab, css(selector), x, y) == [verdict] }
     }
   }
+}
+
+test "kerb within tolerance is never red, on the chart or the slider either" {
+  tab = open_with_saved([elm_road()])
+  expect verdicts(tab) == [
+    "0–10 m: Agrees",
+    "10–10.2 m: Within tolerance",
+    "10.2–29.7 m: Agrees",
+    "29.7–30 m: Within tolerance",
+    "30–40 m: Agrees",
+  ]
+  expect tab.count(css("#board .differs, .verdict strong, .clash, .mark")) == 0
+
+  // A sliver's week has five working days, and six spells around them.
+  expect tab.count(css(".tolerated")) == 2 * 11
+  set_tolerance(tab, "0.2")
+  expect verdicts(tab)[3] == "29.7–30 m: Differs now"
+  expect [".tolerated", ".clash", ".mark"].map(drawn => tab.count(css(drawn))) == [11, 11, 11]
+}
+
+test "a complaint is within tolerance only where and when it would otherwise differ" {
+  tab = open_with_saved([elm_road()])
+  tab.type("Check a complaint at", "10.1")
+  expect tab.texts(css(".answer"))
+    == ["Within tolerance Monday 10:00. Order: Residents only. Signs: No waiting."]
+
+  set_tolerance(tab, "0.2")
+  for (place, verdict) in [
+    ("9.9", "Agrees"), ("10", "Within tolerance"), ("10.2", "Agrees"), ("29.7", "Differs"),
+  ] {
+    tab.type("Check a complaint at", place)
+    expect tab.texts(css(".answer .badge")) == [verdict]
+  }
+}
+
+test "a complaint about a sliver agrees at a time when both sides allow the same" {
+  street = street_of([residents(0, 200)], [residents(0, 199), no_sign(199, 300)])
+  tab = open_with_saved([Street { ..street, tolerance: 1 }])
+  tab.type("Check a complaint at", "19.9")
+  expect tab.texts(css(".answer .badge")) == ["Within tolerance"]
+  tab.type("Day", "sunday")
+  expect tab.texts(css(".answer .badge")) == ["Agrees"]
+}
+
+test "the preview allows the tolerance on the street as it will be" {
+  signs = [no_waiting(0, 102), no_sign(102, 297), no_waiting(297, 400)]
+  tab = open_with_saved([Street { ..elm_road(), signs }])
+  expect tab.texts(css(".verdict strong")) == ["1", "2", "3"]
+  choose(tab, 2, :change_sign)
+  tab.click("Show after the work")
+  expect tab.texts(css(".verdict.within_tolerance")) == ["Within tolerance", "Within tolerance"]
+  tab.type("Check a complaint at", "10.1")
+  expect tab.texts(css(".answer .badge")) == ["Within tolerance"]
 }

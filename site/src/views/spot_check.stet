@@ -1,10 +1,11 @@
 // Answers a complaint about one place at the slider's time.
 import ../cursor
-import ../rules/comparison { Verdict, verdict_of }
+import ../rules/comparison { Verdict }
 import ../rules/street { Reading, Street }
+import ../rules/tolerance { Finding, verdict_at }
 import ../words
 
-pub view SpotCheck(street: Street) {
+pub view SpotCheck(street: Street, findings: [Finding]) {
   <div class="spot-check">
     <label for="spot">"Check a complaint at"</label>
     <span class="input">
@@ -20,7 +21,9 @@ pub view SpotCheck(street: Street) {
     <p class="answer">
       if cursor.place is some(place) and place <= street.length {
         // The very end of the street belongs to the kerb that leads up to it.
-        <Answer reading={street.reading_at(min(place, street.length - 1), cursor.minute)}/>
+        spot = min(place, street.length - 1)
+        reading = street.reading_at(spot, cursor.minute)
+        <Answer reading={reading} verdict={verdict_at(findings, spot, reading)}/>
       } else if cursor.typed_place.is_blank() {
         <span class="muted">
           "The chart is red where and when the signs differ. Click it to check that place and time, "
@@ -37,14 +40,12 @@ pub view SpotCheck(street: Street) {
 
 table tone(verdict: Verdict) -> Literal {
   :agrees           => "success"
-  :within_tolerance => "within_tolerance"
+  :within_tolerance => "quiet"
   :differs          => "danger"
   :unsurveyed       => "warning"
 }
 
-view Answer(reading: Reading) {
-  verdict = verdict_of(reading)
-
+view Answer(reading: Reading, verdict: Verdict) {
   <span class="badge {tone(verdict)}">{verdict.label}</span>
   " {words.moment(cursor.minute)}. Order: "
   <b>{words.access(reading.ordered)}</b>

@@ -1,18 +1,19 @@
 import icons { Icon }
 import ../cursor
-import ../rules/comparison { Section }
 import ../rules/hours { Day, WeekMinute, clock_of, day_of, week_minutes }
+import ../rules/tolerance { Finding }
 import ../words
 import ./clock_field { ClockField }
 import ./scale { percent }
 
-// The slider's track is marked wherever any of the sections differs.
-pub view TimeSlider(sections: [Section]) {
+// The slider's track is marked wherever any of the kerb differs, beyond the tolerance.
+pub view TimeSlider(findings: [Finding]) {
   live day = day_of(cursor.minute)
   live clock = clock_of(cursor.minute)
   live marks = Set.of(
-    sections
-      .flat_map(section => section.periods.filter(it => it.value.differs()))
+    findings
+      .filter(finding => finding.verdict == :differs)
+      .flat_map(finding => finding.section.periods.filter(it => it.value.differs()))
       .map(it => (it.from, it.size()))
   )
 

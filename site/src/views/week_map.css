@@ -2,12 +2,14 @@
 
 .column { height: 100%; }
 
-.agrees, .differs {
+.agrees, .within_tolerance, .differs {
   background:
     linear-gradient(var(--card) 1px, transparent 0) 0 0 / 100% calc(100% / 7),
     color-mix(in srgb, var(--agrees) 15%, var(--card));
 }
 
 .unsurveyed { background: var(--hatching); }
-.clash { position: absolute; width: 100%; min-width: 2px; min-height: 2px; background: var(--differs); }
+.clash, .tolerated { position: absolute; width: 100%; min-width: 2px; min-height: 2px; }
+.clash { background: var(--differs); }
+.tolerated { background: var(--within-tolerance); }
 .time-line { position: absolute; width: 100%; height: 2px; background: var(--primary-text); pointer-events: none; }

@@ -1,12 +1,12 @@
 // The whole comparison at once. Distance runs across, and the week runs down.
 import ../cursor
-import ../rules/comparison { Section }
 import ../rules/hours { week_minutes }
 import ../rules/kerb { Span }
 import ../rules/street { StreetLength }
+import ../rules/tolerance { Finding }
 import ./scale { Along, percent, step_under }
 
-pub view WeekMap(sections: [Section], length: StreetLength) {
+pub view WeekMap(findings: [Finding], length: StreetLength) {
   // A pixel is over an hour, and a short difference is drawn larger than it is. So each box answers
   // for its own kerb and minutes.
   fn look_at(event: PointerEvent, span: Span, from: Int, to: Int) {
@@ -18,18 +18,19 @@ pub view WeekMap(sections: [Section], length: StreetLength) {
 
   // The slider, the spot check and the list of differences do the same for a keyboard.
   <div class="week-map">
-    for section in sections key section.span.from {
+    for finding in findings key finding.section.span.from {
+      Finding { section, verdict } = finding
       <Along
         span={section.span}
         length={length}
-        class="column {section.verdict().name}"
+        class="column {verdict.name}"
         role="presentation"
         on.click={look_at(event, section.span, 0, week_minutes)}
       >
         for period in section.periods key period.from {
           if period.value.differs() {
             <i
-              class="clash"
+              class={if verdict == :differs { "clash" } else { "tolerated" }}
               role="presentation"
               on.click={look_at(event, section.span, period.from, period.to)}
               style.top="{percent(period.from, week_minutes)}%"
