@@ -3,7 +3,9 @@ import ./example { example_street }
 import ./rules/decisions { Decision, Remedy }
 import ./rules/helpers as streets { differences, kept, no_sign, street_of }
 import ./rules/hours { Hours }
-import ./views/helpers { add_street, choose, open_backup, open_panel, open_with_saved, verdicts }
+import ./views/helpers {
+  add_street, cards, choose, open_backup, open_panel, open_with_saved, pick_from_menu, verdicts,
+}
 
 with test_tabs
 
@@ -114,4 +116,35 @@ test "bays that contradict each other still open, and count as they did until on
   open_panel(tab, "Orders")
   tab.click("Delete 0–20 m, Pay by phone only")
   expect verdicts(tab)[0] == "0–20 m: Differs now" and tab.texts(css(".totals dd")) == ["4", "0"]
+}
+
+// Elm Road, as the page wrote it before streets had a tolerance.
+fn older_backup() -> Text {
+  weekdays = `"monday","tuesday","wednesday","thursday","friday"`
+  ban = `{"users":[],"hours":{"days":[` + weekdays + `,"saturday","sunday"],"start":0,"end":0}}`
+  bay = `{"users":["residents"],"hours":{"days":[` + weekdays + `],"start":510,"end":1110}}`
+  `{"streets":[{"id":7,"name":"Elm Road","side":"","length":400,"car_length":50,"orders":[`
+    + [written(0, 100, ban), written(100, 300, bay), written(300, 400, ban)].join(",")
+    + `],"signs":[`
+    + [written(0, 102, ban), written(102, 297, bay), written(297, 400, ban)].join(",")
+    + `],"decisions":[]}]}`
+}
+
+fn written(from: Int, to: Int, restriction: Str) -> Text {
+  `{"span":{"from":` + "{from},\"to\":{to}},\"restriction\":{restriction}}"
+}
+
+test "a backup or a saved street from before the tolerance opens with none" {
+  tab = open_tab("/")
+  is_backup = each(true, false)
+  if is_backup {
+    open_backup(tab, older_backup())
+  } else {
+    tab.store(:unsent, "casebook", older_backup())
+  }
+
+  tab.reload()
+  expect cards(tab) == ["10–10.2 m", "29.7–30 m"]
+  pick_from_menu(tab, "Edit street details")
+  expect tab.value("Measuring tolerance (m)") == "0"
 }

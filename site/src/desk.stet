@@ -12,7 +12,7 @@ import ./rules/effects { Plan }
 import ./rules/flaws { flaw_in }
 import ./rules/kerb { Span, longest_street }
 import ./rules/street { Source, Street }
-import ./rules/tolerance { findings_on }
+import ./rules/tolerance { findings_on, sections_with }
 
 // If Undo takes a new street away, it goes back to the one that was open before.
 data Snapshot { casebook: Casebook, open_id: Int }
@@ -34,7 +34,8 @@ pub live streets = @saved.value.streets
 pub live street = with_standing_decisions(@saved.value.street_or_first(@open_id))
 pub live findings = findings_on(@street)
 pub live sections = @findings.map(finding => finding.section)
-pub live differences = @sections.filter(section => section.verdict() == :differs)
+pub live differences = sections_with(@findings, :differs)
+pub live within_tolerance = sections_with(@findings, :within_tolerance)
 pub live unsurveyed = comparison.unsurveyed(@street)
 pub live plan = Plan(@street)
 

@@ -45,7 +45,7 @@ table work_for(remedy: Remedy, has_none: Bool, wants_none: Bool) -> Str {
   :amend_order | _    | _    => "Vary the order"
 }
 
-fn wording(all: [Term], span: Span, source: Source) -> Text {
+pub fn wording(all: [Term], span: Span, source: Source) -> Text {
   if all.is_empty() { return "No {source.noun}" }
   all.map(term => words.rule(term.restriction) + words.extent(term.span, span)).join("\n")
 }

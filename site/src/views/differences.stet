@@ -10,6 +10,7 @@ import ../rules/terms { terms_along }
 import ../words
 import ./plates { OrderExtract, SignPost }
 import ./stretch_form
+import ./tolerance_list { ToleranceList }
 
 pub view Differences() {
   <div class="stack">
@@ -19,6 +20,7 @@ pub view Differences() {
         <Difference number={index + 1} difference={difference}/>
       }
     </div>
+    if not desk.within_tolerance.is_empty() { <ToleranceList key={desk.street.id}/> }
     for span in desk.unsurveyed key span.from {
       <div class="gap">
         <p>
@@ -37,7 +39,11 @@ pub view Differences() {
 }
 
 view NoDifferences() {
-  if desk.unsurveyed.is_empty() {
+  if not desk.within_tolerance.is_empty() {
+    <p class="alert">
+      "No differences beyond the {words.distance(desk.street.tolerance)} tolerance have been found."
+    </p>
+  } else if desk.unsurveyed.is_empty() {
     <p class="alert success">"The signs agree with the orders along the whole kerb, all week."</p>
   } else if desk.street.signs.is_empty() {
     <p class="alert">
@@ -51,18 +57,6 @@ view NoDifferences() {
 view Difference(number: Int, difference: Section) {
   live clashes = clashes_in(difference)
 
-  action show_on_kerb() {
-    restart if running
-
-    cursor.go_to(@clashes[0].spells[0].start)
-    cursor.pin((difference.span.from + difference.span.to) / 2)
-    Window.scroll_into_view("board")
-
-    // On a long street or a narrow screen, the pin may be off to one side.
-    await next_draw()
-    Window.scroll_into_view("pin")
-  }
-
   <article class="card difference" aria-label="Difference {number}">
     <header>
       <span class="numeral" class.decided={remedy_for(desk.street, difference) is not none}>
@@ -72,9 +66,7 @@ view Difference(number: Int, difference: Section) {
       <span class="muted extent">
         "differs for {words.duration(minutes_differing(difference))} a week"
       </span>
-      <button class="ghost small" aria-label="Show difference {number}" on.click={show_on_kerb()}>
-        <Icon name={icons.map_pin}/>"Show"
-      </button>
+      <ShowButton difference={difference} label="Show difference {number}"/>
     </header>
     <div class="evidence">
       <OrderExtract all={terms_along(desk.street.orders, difference.span)} span={difference.span}/>
@@ -94,8 +86,26 @@ view Difference(number: Int, difference: Section) {
   </article>
 }
 
+pub view ShowButton(difference: Section, label: Str) {
+  action show_on_kerb() {
+    restart if running
+
+    cursor.go_to(clashes_in(difference)[0].spells[0].start)
+    cursor.pin((difference.span.from + difference.span.to) / 2)
+    Window.scroll_into_view("board")
+
+    // On a long street or a narrow screen, the pin may be off to one side.
+    await next_draw()
+    Window.scroll_into_view("pin")
+  }
+
+  <button class="ghost small" aria-label={label} on.click={show_on_kerb()}>
+    <Icon name={icons.map_pin}/>"Show"
+  </button>
+}
+
 // A second press takes the decision back.
-view RemedyButton(difference: Section, remedy: Remedy) {
+pub view RemedyButton(difference: Section, remedy: Remedy) {
   live is_chosen = remedy_for(desk.street, difference) == remedy
   live effect = desk.plan.effect_of(desk.street, difference.span, remedy)
 

@@ -1,5 +1,5 @@
 import test_tabs { css, open_tab }
-import ./helpers { choose }
+import ./helpers { cards, choose, set_tolerance }
 
 with test_tabs
 
@@ -58,4 +58,11 @@ test "Show goes to a place and a time that differ" {
   }
 
   expect tab.value("Check a complaint at") == "86.3"
+}
+
+test "the widest tolerance hides none of the example's faults" {
+  tab = open_tab("/")
+  set_tolerance(tab, "1")
+  expect cards(tab) == ["6–9 m", "36–58 m", "58–70 m", "83–89.6 m"]
+  expect tab.texts(css(".gap b")) == ["102–120 m has not been surveyed."]
 }

@@ -16,6 +16,8 @@ pub fn choose(tab: BrowserTab, number: Int, remedy: Remedy) {
   tab.click(css(".difference:nth-child({number}) .{remedy.name}"))
 }
 
+pub fn cards(tab: BrowserTab) -> List<Text> { tab.texts(css(".difference h2")) }
+
 pub fn open_panel(tab: BrowserTab, name: Str) { tab.click(css(".panel-name", text: name)) }
 
 pub fn verdicts(tab: BrowserTab) -> List<Text> {

@@ -58,7 +58,7 @@ view WorkList(team: Team, list: List<Job>) {
   </section>
 }
 
-view Lines(text: Str) { <span style.white-space="pre-line">{text}</span> }
+pub view Lines(text: Str) { <span style.white-space="pre-line">{text}</span> }
 
 view DoneButton(job: Job) {
   <button
