@@ -33,7 +33,6 @@ live saved = storage.slot(
 pub live streets = @saved.value.streets
 pub live street = with_standing_decisions(@saved.value.street_or_first(@open_id))
 pub live findings = findings_on(@street)
-pub live sections = @findings.map(finding => finding.section)
 pub live differences = sections_with(@findings, :differs)
 pub live within_tolerance = sections_with(@findings, :within_tolerance)
 pub live unsurveyed = comparison.unsurveyed(@street)

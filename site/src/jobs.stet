@@ -1,11 +1,12 @@
 // The work lists that follow from a street's decisions and the gaps in its survey.
 import csv
 import fields
-import ./rules/comparison { Section, compare, unsurveyed }
+import ./rules/comparison { unsurveyed }
 import ./rules/decisions { Decision, Remedy }
 import ./rules/kerb { Span }
 import ./rules/street { Source, Street }
 import ./rules/terms { Term, change_for }
+import ./rules/tolerance { Finding, findings_on }
 import ./words
 
 pub table Team | label: Str            | when_idle: Str {
@@ -60,9 +61,17 @@ fn survey_job(span: Span) -> Job {
   }
 }
 
-// Says how many differences have no job yet, if any. `sections` are the street's comparison.
-pub fn undecided_note(street: Street, sections: [Section]) -> Text? {
-  count = sections.count(section => section.verdict() == :differs) - street.decisions.size
+// Says how many differences are within tolerance, if any. `findings` are the street's own.
+pub fn tolerance_note(street: Street, findings: [Finding]) -> Text? {
+  count = findings.count(finding => finding.verdict == :within_tolerance)
+  if count == 0 { return none }
+  left_out = count.with_noun("difference", "differences")
+  "These lists leave out {left_out} within the {words.distance(street.tolerance)} tolerance."
+}
+
+// Says how many of the other differences have no job yet, if any.
+pub fn undecided_note(street: Street, findings: [Finding]) -> Text? {
+  count = findings.count(finding => finding.verdict == :differs) - street.decisions.size
   if count <= 0 { return none }
   "These lists leave out {count.with_noun("undecided difference", "undecided differences")}."
 }
@@ -84,7 +93,12 @@ pub fn to_csv(street: Street) -> Text {
     ])
   }
 
-  if undecided_note(street, compare(street)) is some(note) {
+  findings = findings_on(street)
+  if tolerance_note(street, findings) is some(note) {
+    sheet.write_row([street.name, street.side, "Within tolerance", "", "", note, "", ""])
+  }
+
+  if undecided_note(street, findings) is some(note) {
     sheet.write_row([street.name, street.side, "Undecided", "", "", note, "", ""])
   }
 

@@ -1,7 +1,8 @@
 import ./rules/comparison { compare }
 import ./rules/decisions { Remedy, decide }
-import ./rules/helpers { FineStreet, differences, kept, no_sign, street_of }
+import ./rules/helpers { FineStreet, WheeledStreet, differences, kept, no_sign, street_of }
 import ./rules/kerb { Stretch }
+import ./rules/model
 
 fn work_if_all(remedy: Remedy) -> List<Text> {
   var street = street_of([kept(0, 200, [])], [no_sign(0, 100), kept(100, 300, [:loading])])
@@ -58,4 +59,20 @@ test "every difference is in the CSV, as a job or in the last row's count" (fine
       "These lists leave out {left_out} undecided difference{if left_out > 1 { "s" } else { "" }}."
     expect lines.last() == Line { team: "Undecided", work }
   }
+}
+
+// The number in "These lists leave out 2 …", or 0 if the team has no such row.
+fn count_under(team: Str, lines: [Line]) -> Int {
+  line = lines.first_where(it => it.team == team) else return 0
+  line.work.split(' ').list()[4].to_int() else panic("no count")
+}
+
+test "with a tolerance, each difference is in the CSV once" (wheeled: WheeledStreet) {
+  street = wheeled.street()
+  lines = csv.decode<Line>(to_csv(street), ',')
+  job_count = lines.count(line => line.team == "Sign crew" or line.team == "Traffic orders team")
+  within = differences(street).count(it => model.is_within_tolerance(street, it.span.from))
+  expect count_under("Within tolerance", lines) == within
+  expect count_under("Undecided", lines) == differences(street).size - job_count - within
+  expect jobs_for(street) == jobs_for(Street { ..street, tolerance: 0 })
 }

@@ -2,7 +2,7 @@ import browser
 import icons { Icon }
 import extra/data_table
 import ../desk
-import ../jobs { Job, Team, jobs_for, to_csv, undecided_note }
+import ../jobs { Job, Team, jobs_for, to_csv, tolerance_note, undecided_note }
 import ../words
 
 pub view WorkLists() {
@@ -18,7 +18,8 @@ pub view WorkLists() {
       </button>
       <button on.click={Window.print()}><Icon name={icons.printer}/>"Print"</button>
     </div>
-    if undecided_note(desk.street, desk.sections) is some(note) {
+    if tolerance_note(desk.street, desk.findings) is some(note) { <p class="alert">{note}</p> }
+    if undecided_note(desk.street, desk.findings) is some(note) {
       <p class="alert warning">{note}</p>
     }
     for team in Team.all {

@@ -4,9 +4,9 @@ import test_tabs { BrowserTab, css, open_tab }
 import ../example { example_street }
 import ../rules/casebook { Casebook }
 import ../rules/decisions { Decision, Remedy }
-import ../rules/helpers as streets { differences, kept, no_sign, street_of }
+import ../rules/helpers as streets { differences, elm_road, kept, no_sign, street_of }
 import ../rules/street { Street }
-import ./helpers { choose, open_backup, open_panel, open_with_saved, verdicts }
+import ./helpers { choose, open_backup, open_panel, open_with_saved, set_tolerance, verdicts }
 
 with test_tabs
 
@@ -158,4 +158,25 @@ test "the download ends by saying how many differences are undecided, while any 
   open_panel(tab, "Differences")
   choose(tab, 4, :amend_order)
   expect download(tab).last() == survey_job
+}
+
+test "the page, the printout and the download say how many are within tolerance" {
+  set_time_limit(120s)
+  tab = open_with_saved([elm_road()])
+  both = "These lists leave out 2 differences within the 0.3 m tolerance."
+  expect download(tab)[1..] == ["Elm Road,,Within tolerance,,,{both},,"]
+  expect tab.texts(css(".alert")) == [both]
+  tab.set_printing(true)
+  expect tab.is_visible(both)
+  tab.set_printing(false)
+
+  set_tolerance(tab, "0.2")
+  one = "These lists leave out 1 difference within the 0.2 m tolerance."
+  other = "These lists leave out 1 undecided difference."
+  expect tab.texts(css(".alert")) == [one, other]
+  expect download(tab)[1..]
+    == ["Elm Road,,Within tolerance,,,{one},,", "Elm Road,,Undecided,,,{other},,"]
+
+  set_tolerance(tab, "0")
+  expect tab.texts(css(".alert")) == ["These lists leave out 2 undecided differences."]
 }
