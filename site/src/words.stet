@@ -108,11 +108,12 @@ pub fn space_hours(space_minutes: Int) -> Text {
   (F64(space_minutes) / 60.0).to_fixed(if space_minutes % 6 == 0 { 1 } else { 2 })
 }
 
-pub fn effect(amount: Supply) -> Text {
-  if amount.spaces != 0 {
-    return "{sign_of(amount.spaces)}{amount.spaces.abs().with_noun("resident space", "resident spaces")}"
-  }
+pub fn spaces_gained(count: Int) -> Text {
+  "{sign_of(count)}{count.abs().with_noun("resident space", "resident spaces")}"
+}
 
+pub fn effect(amount: Supply) -> Text {
+  if amount.spaces != 0 { return spaces_gained(amount.spaces) }
   if amount.space_minutes == 0 { return "No change to resident spaces" }
   "Same spaces, {sign_of(amount.space_minutes)}{space_hours(amount.space_minutes.abs())} space-hours a week"
 }

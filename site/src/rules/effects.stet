@@ -1,6 +1,7 @@
 // What the officer's decisions do to resident spaces.
 import ./bays { Bay, Supply, bays_of, find_bays, resident_supply }
-import ./decisions { Remedy, after_work, is_carried_out, remedy_at }
+import ./comparison { Section }
+import ./decisions { Decision, Remedy, after_work, is_carried_out, remedy_at }
 import ./kerb { Span, Stretch, inside, outside, restrictions_at }
 import ./parking { are_alike, is_fenced, is_free_all_week, tally }
 import ./street { Source, Street }
@@ -14,6 +15,16 @@ pub fn supply_in(street: Street, source: Source) -> Supply {
 
   proof bays.counts_are_true(street.stretches(source), street.length, street.car_length, 0)
   resident_supply(bays_of(street, source))
+}
+
+// The spaces that the street would gain if the signs were changed along all of these differences
+// together, and no other work done.
+pub fn gain_if_as_ordered(street: Street, differences: [Section]) -> Int {
+  if differences.is_empty() { return 0 }
+
+  decisions = differences.map(difference => Decision { difference, remedy: :change_sign })
+  mended = after_work(Street { ..street, decisions })
+  supply_in(mended, :signs).spaces - supply_in(street, :signs).spaces
 }
 
 // The street as it will be once the decided work is done, with its bays.

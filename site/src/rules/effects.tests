@@ -1,6 +1,10 @@
 import ./comparison { compare }
 import ./decisions { decide }
-import ./helpers { FineStreet, Sketch, differences, kept, no_sign, sketched, street_of }
+import ./helpers {
+  FineStreet, Sketch, WheeledStreet, differences, kept, no_sign, sketched, street_of,
+}
+import ./model
+import ./tolerance { findings_on, sections_with }
 
 test "two remedies may make room for a car that neither does alone" {
   var street = street_of([kept(0, 60, [:residents])], [kept(0, 30, []), no_sign(30, 60)])
@@ -38,4 +42,20 @@ fn expect_recounts_to_match(street: Street, remedy: Remedy) {
     after = supply_in(after_work(trial), remedy.changes)
     expect plan.effect_of(street, difference.span, remedy) == after.minus(before)
   }
+}
+
+test "the gain from the ends within tolerance is what the model counts" (wheeled: WheeledStreet) {
+  street = wheeled.street()
+  slivers = sections_with(findings_on(street), :within_tolerance)
+  var signs = copy street.signs
+  for sliver in slivers {
+    signs = outside(signs, sliver.span) + inside(street.orders, sliver.span)
+  }
+
+  expect gain_if_as_ordered(street, slivers) == parked(signs, street) - parked(street.signs, street)
+}
+
+fn parked(signs: [Stretch], street: Street) -> Int {
+  model.park_cars(signs, street.length, street.car_length)
+    .count(week => week.any(model.is_for_residents))
 }

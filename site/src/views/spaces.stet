@@ -2,6 +2,7 @@
 import ../cursor
 import ../desk
 import ../rules/bays { Bay, bays_of, resident_spaces_at, resident_supply }
+import ../rules/effects { gain_if_as_ordered }
 import ../rules/street { Source }
 import ../words
 
@@ -41,6 +42,7 @@ view SpacesIn(source: Source) {
         after={words.space_hours(@supply_after.space_minutes)}
       />
     </dl>
+    if source is :signs { <EndsAsOrdered/> }
     if source is :signs and @unknown > 0 {
       <p class="alert warning">
         "This leaves out {words.distance(@unknown)} that has not been surveyed."
@@ -49,6 +51,15 @@ view SpacesIn(source: Source) {
     <BayList title="Bays now" all={@now}/>
     if @after != @now { <BayList title="Bays after the work" all={@after}/> }
   </section>
+}
+
+// A bay that measures a little short can lose a space, and has no card to say why.
+view EndsAsOrdered() {
+  live gain = gain_if_as_ordered(desk.street, desk.within_tolerance)
+
+  if @gain != 0 {
+    <p class="alert">"With the ends within tolerance as ordered: {words.spaces_gained(@gain)}."</p>
+  }
 }
 
 pub view Figure(label: Str, now: Str, after: Str? = none) {

@@ -1,5 +1,6 @@
 import test_tabs { css, open_tab }
-import ../rules/helpers as streets { elm_road }
+import ../rules/helpers as streets { elm_road, no_sign, no_waiting, residents }
+import ../rules/street { Street }
 import ./helpers { choose, open_panel, open_with_saved, set_tolerance }
 
 with test_tabs
@@ -42,4 +43,35 @@ test "spaces are given bay by bay, for the week, and for the slider's time" {
     "89.6–114 m 4.4 m left over 4 cars",
   ]
   expect tab.is_visible("This leaves out 18 m that has not been surveyed.")
+}
+
+test "the street's card says what its ends within tolerance cost together, unless that's nothing" {
+  tab = open_with_saved([elm_road()])
+  open_panel(tab, "Resident spaces")
+  expect tab.texts(css(".spaces-signs .alert"))
+    == ["With the ends within tolerance as ordered: +1 resident space."]
+  expect tab.count(css(".alert")) == 1
+  set_tolerance(tab, "0.2")
+  expect tab.count(css(".alert")) == 0
+}
+
+test "a bay that measures a little long would lose a space" {
+  elm = elm_road()
+  tab = open_with_saved([Street { ..elm, orders: elm.signs, signs: elm.orders }])
+  open_panel(tab, "Resident spaces")
+  expect tab.texts(css(".totals dd")) == ["3", "4"]
+  expect tab.is_visible("With the ends within tolerance as ordered: −1 resident space.")
+}
+
+test "the line about the ends leaves out work that she has decided" {
+  signs = [no_waiting(0, 102), residents(102, 270), no_sign(270, 300), no_waiting(300, 400)]
+  tab = open_with_saved([Street { ..elm_road(), signs }])
+  choose(tab, 1, :change_sign)
+  open_panel(tab, "Resident spaces")
+  expect tab.count(css(".alert")) == 0
+
+  open_panel(tab, "Work lists")
+  tab.click("Mark done: 27–30 m")
+  open_panel(tab, "Resident spaces")
+  expect tab.is_visible("With the ends within tolerance as ordered: +1 resident space.")
 }
