@@ -1,13 +1,62 @@
 // Tells a real difference from an end that the measuring wheel has put a little out.
-import ./comparison { Section, Verdict, compare, verdict_of }
+import ./comparison { Section, Verdict, compare, describes, verdict_of }
 import ./decisions { remedy_for }
+import ./guarantees { verdicts_are_true }
+import ./hours { week_minutes }
+import ./kerb { Span }
 import ./street { Reading, Street }
+
+part proofs/tolerance
+
+// The rule, said of places and minutes.
+pub spec fn is_within_tolerance(street: Street, section: Section) -> Bool {
+  span = section.span
+  (before, after) = (span.from - 1, span.to)
+  section.verdict() == :differs
+    and span.to - span.from <= street.tolerance
+    and agrees_at(street, before)
+    and agrees_at(street, after)
+    and (is_shifted(street, span, before, after) or is_shifted(street, span, after, before))
+    and every decision in street.decisions { decision.difference != section }
+}
+
+pub spec fn agrees_at(street: Street, place: Int) -> Bool {
+  0 <= place < street.length and every minute in 0..week_minutes {
+    street.reading_at(place, minute).signed == street.reading_at(place, minute).ordered
+  }
+}
+
+pub spec fn is_shifted(street: Street, span: Span, ordered_like: Int, signed_like: Int) -> Bool {
+  every place in span.from..span.to {
+    every minute in 0..week_minutes {
+      reading = street.reading_at(place, minute)
+      reading.ordered == street.reading_at(ordered_like, minute).ordered
+        and reading.signed == street.reading_at(signed_like, minute).signed
+    }
+  }
+}
 
 // A section, with its verdict once the street's tolerance is allowed.
 pub data Finding { section: Section, verdict: Verdict }
 
 pub fn findings_on(street: Street) -> List<Finding> {
+  claim result.map(finding => finding.section) == compare(street)
+  claim every finding in result {
+    finding.verdict
+      == if is_within_tolerance(street, finding.section) {
+        :within_tolerance
+      } else {
+        finding.section.verdict()
+      }
+  }
+
   sections = compare(street)
+  prove every i in 0..sections.size {
+    is_tolerated(street, sections, i) == is_within_tolerance(street, sections[i])
+  } by {
+    follows_the_rule(street, i)
+  }
+
   List.filled_by(sections.size, i => Finding {
     section: sections[i],
     verdict: if is_tolerated(street, sections, i) {
@@ -19,6 +68,10 @@ pub fn findings_on(street: Street) -> List<Finding> {
 }
 
 pub fn sections_with(findings: [Finding], verdict: Verdict) -> List<Section> {
+  claim every section: Section {
+    result.has(section) == findings.has(Finding { section, verdict })
+  }
+
   findings.filter(finding => finding.verdict == verdict).map(finding => finding.section)
 }
 
