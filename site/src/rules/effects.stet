@@ -130,3 +130,30 @@ pub proof fn effects_are_true(
     recounts_nearby(plan.street, mended, source, span, now.stretches(right))
   }
 }
+
+// The gain is what the walk would find, if the signs said what the orders do along just those
+// differences.
+pub proof fn gains_are_true(street: Street, differences: [Section], signs: [Stretch]) {
+  require every place in 0..street.length {
+    is_changed = any difference in differences { difference.span.has(place) }
+    restrictions_at(signs, place)
+      == if is_changed {
+        restrictions_at(street.orders, place)
+      } else {
+        restrictions_at(street.signs, place)
+      }
+  }
+
+  claim if gain_if_as_ordered(street, differences) returns gain {
+    gain
+      == tally(signs, street.car_length, street.length, :spaces)
+        - tally(street.signs, street.car_length, street.length, :spaces)
+  }
+
+  decisions = differences.map(difference => Decision { difference, remedy: :change_sign })
+  if differences.is_empty() {
+    count_the_same(street, signs)
+  } else if after_work(Street { ..street, decisions }) returns mended {
+    count_the_same(mended, signs)
+  }
+}

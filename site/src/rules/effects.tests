@@ -59,3 +59,14 @@ fn parked(signs: [Stretch], street: Street) -> Int {
   model.park_cars(signs, street.length, street.car_length)
     .count(week => week.any(model.is_for_residents))
 }
+
+test "the tolerance changes no remedy's effect" (wheeled: WheeledStreet, remedy: Remedy) {
+  street = wheeled.street()
+  exact = Street { ..street, tolerance: 0 }
+  (plan, exact_plan) = (Plan(street), Plan(exact))
+  expect plan.bays(remedy.changes) == exact_plan.bays(remedy.changes)
+  for difference in differences(street) {
+    expect plan.effect_of(street, difference.span, remedy)
+      == exact_plan.effect_of(exact, difference.span, remedy)
+  }
+}

@@ -1,7 +1,7 @@
 // What an officer can rely on, stated from her side. Nothing here runs.
 import ./bays { Bay, bays_of }
 import ./clashes { clashes_in, minutes_differing, report }
-import ./comparison { Section, compare, describes }
+import ./comparison { Section, compare, describes, verdict_of }
 import ./contradictions { share_a_user }
 import ./decisions {
   Decision, after_work, are_decided_once, is_carried_out, is_difference, is_up_to_date, remedy_at,
@@ -12,6 +12,7 @@ import ./restriction { Access, access_at }
 import ./runs
 import ./street { Source, Street }
 import ./terms { change_for, spell_out }
+import ./tolerance { Finding, findings_on, verdict_at }
 
 // Kerb is said to agree just when it has been surveyed, and its signs match its orders all week.
 pub proof fn verdicts_are_true(street: Street, section: Section, place: Distance) {
@@ -160,4 +161,63 @@ pub proof fn jobs_are_true(before: Street, job: Decision, after: Street) {
   spec change = change_for(before, job)
   claim spell_out(change.now, before.stretches(job.remedy.changes), job.difference.span)
   claim spell_out(change.wanted, after.stretches(job.remedy.changes), job.difference.span)
+}
+
+// A tolerance hides no sign that's wrong or missing. What's signed on the kerb that it lets off is
+// ordered close by, and what's ordered there is signed close by.
+pub proof fn tolerance_hides_no_fault(street: Street, finding: Finding, place: Distance) {
+  require findings_on(street).has(finding) and finding.verdict == :within_tolerance
+  require finding.section.span.has(place)
+
+  spec reach = street.tolerance
+  claim any near in place - reach..=place + reach { is_signed_as_ordered(street, place, near) }
+  claim any near in place - reach..=place + reach { is_signed_as_ordered(street, near, place) }
+
+  (before, after) = (finding.section.span.from - 1, finding.section.span.to)
+  prove is_signed_as_ordered(street, place, before) or is_signed_as_ordered(street, place, after)
+  prove is_signed_as_ordered(street, before, place) or is_signed_as_ordered(street, after, place)
+}
+
+spec fn is_signed_as_ordered(street: Street, signed_at: Int, ordered_at: Int) -> Bool {
+  0 <= ordered_at < street.length and every minute in 0..week_minutes {
+    street.reading_at(signed_at, minute).signed == street.reading_at(ordered_at, minute).ordered
+  }
+}
+
+// All that raising the tolerance can do is turn "Differs" into "Within tolerance".
+pub proof fn raising_adds_no_card(low: Street, high: Street) {
+  require high == Street { ..low, tolerance: high.tolerance } and low.tolerance <= high.tolerance
+  claim compare(high) == compare(low)
+  claim if findings_on(low) returns before and findings_on(high) returns after {
+    after.size == before.size and every i in 0..before.size {
+      after[i].verdict == before[i].verdict
+        or (before[i].verdict == :differs and after[i].verdict == :within_tolerance)
+    }
+  }
+
+  // Whichever way it's changed, no decision lapses, and the bays hold the same cars.
+  claim every section: Section { is_difference(high, section) == is_difference(low, section) }
+  claim every source: Source { bays_of(high, source) == bays_of(low, source) }
+
+  comparison.ignores_joins(low, high)
+}
+
+// A complaint reads "Within tolerance" just where such kerb would otherwise read "Differs".
+pub proof fn complaints_are_true(
+  street: Street,
+  finding: Finding,
+  place: Distance,
+  minute: WeekMinute,
+) {
+  require findings_on(street).has(finding) and finding.section.span.has(place)
+
+  spec reading = street.reading_at(place, minute)
+  spec is_let_off = finding.verdict == :within_tolerance and verdict_of(reading) == :differs
+  claim verdict_at(findings_on(street), place, reading)
+    == if is_let_off { :within_tolerance } else { verdict_of(reading) }
+
+  sections = compare(street)
+  prove every later in 0..sections.size {
+    every earlier in 0..later { sections[earlier].span.to <= sections[later].span.from }
+  }
 }

@@ -50,6 +50,10 @@ pub fn findings_on(street: Street) -> List<Finding> {
       }
   }
 
+  claim if street.tolerance == 0 {
+    every finding in result { finding.verdict == finding.section.verdict() }
+  }
+
   sections = compare(street)
   prove every i in 0..sections.size {
     is_tolerated(street, sections, i) == is_within_tolerance(street, sections[i])

@@ -69,3 +69,19 @@ proof fn recounts_nearby(
     }
   }
 }
+
+proof fn count_the_same(street: Street, signs: [Stretch]) {
+  require every place in 0..street.length {
+    restrictions_at(signs, place) == restrictions_at(street.signs, place)
+  }
+
+  spec car = street.car_length
+  claim tally(signs, car, street.length, :spaces)
+    == tally(street.signs, car, street.length, :spaces)
+
+  prove every place in 0..street.length { are_alike(signs, place, street.signs, place) } by {
+    parking.same_restrictions_are_alike(signs, street.signs, place)
+  }
+
+  parking.alike_kerb_adds_the_same(signs, street.signs, car, 0, street.length, :spaces)
+}

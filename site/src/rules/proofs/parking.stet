@@ -76,7 +76,7 @@ proof fn alike_kerb_breaks_alike(ours: [Stretch], theirs: [Stretch], place: Size
 }
 
 // After a break, the walk doesn't depend on what came before.
-proof fn alike_kerb_adds_the_same(
+pub proof fn alike_kerb_adds_the_same(
   ours: [Stretch],
   theirs: [Stretch],
   car: CarLength,
