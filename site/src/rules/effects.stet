@@ -151,9 +151,5 @@ pub proof fn gains_are_true(street: Street, differences: [Section], signs: [Stre
   }
 
   decisions = differences.map(difference => Decision { difference, remedy: :change_sign })
-  if differences.is_empty() {
-    count_the_same(street, signs)
-  } else if after_work(Street { ..street, decisions }) returns mended {
-    count_the_same(mended, signs)
-  }
+  if after_work(Street { ..street, decisions }) returns mended { count_the_same(mended, signs) }
 }
