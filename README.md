@@ -17,7 +17,8 @@ It opens on a made-up street. **New street** starts your own.
 2. Move the slider, or play the week. The chart under the kerbs shows the whole week at once. To
    answer a complaint, click the chart, or type a distance and choose a time.
 3. Under **Differences**, choose **Change the sign** or **Amend the order**. Each says what it would
-   do to resident spaces, and a second press takes the choice back.
+   do to resident spaces, and a second press takes the choice back. If there are many slivers, set a
+   measuring tolerance under **Edit street details**.
 4. Print or download the **Work lists**, and mark each job done. **Resident spaces** has the counts
    before and after the work, bay by bay.
 
@@ -125,6 +126,11 @@ These are **proved** for every street:
 | The gaps listed for survey are just the kerb that has no survey entry. | `unsurveyed` |
 | Two adjoining stretches with the same restriction give the same comparison, bays and counts as one long stretch, in whatever order the stretches were entered. | `halves_say_the_same`, `any_order_says_the_same`, both `ignores_joins` |
 | A card's times are just the minutes that differ, with what each side allows then. Grouping them by day, or adding them up, neither adds nor loses a minute. | `cards_are_true`, `times_of`, `minutes_differing` |
+| Every difference either differs or is within tolerance, just as the rule above says. At tolerance 0, none is within it. | `findings_on` |
+| What's signed on kerb within tolerance is ordered no further away than the tolerance, and what's ordered there is signed as near. | `tolerance_hides_no_fault` |
+| Raising the tolerance can only turn "Differs" into "Within tolerance". Changing it makes no decision lapse, and changes no bay or the cars that it holds. | `raising_adds_no_card` |
+| A complaint reads "Within tolerance" just where and when such kerb would otherwise read "Differs". | `complaints_are_true` |
+| The spaces gained by changing the signs on several differences together are what the walk would count, with no other work done. | `gains_are_true` |
 | A bay is unbroken, overlaps no other, and holds all the whole cars that fit and no part of one. | `find_bays`, `bays_are_true` |
 | Resident spaces, the time that they're kept for, and the spaces at the slider's time are what the walk would count. | `counts_are_true` |
 | A remedy's effect is what counting the whole street after the work would find, with that remedy and without it. | `effects_are_true` |
@@ -150,6 +156,8 @@ a call that panics. These are **only tested**:
 - That each view and button gives its rule the right street, side and difference, and all that the
   page draws. Page tests read back its figures, lists and drawings.
 - The summary's lengths of kerb, the team and order of each job, and the CSV.
+- That changing the tolerance changes no job or remedy's effect, and the counts that the work lists
+  say they leave out.
 - That marking one job done withdraws no other.
 - How a form reads what was typed, and that it finds no mistake in fields that are valid.
 - Which distances and times a refusal gives, and that the warning never promises what Save refuses.
@@ -158,10 +166,11 @@ a call that panics. These are **only tested**:
 
 Generated streets have ends at any 0.1 m, times at any minute, and any of the six kinds of user. Their
 verdicts, counts, card times and refusals are also compared with a slow model, in rules/model.tests.
+So is what's within tolerance, on streets whose ends are all measured a little out.
 
-These are **checked at run time**, whenever a backup or the saved streets are read: distances and
-times are in range, each stretch ends after it starts and lies within its street, and there's at least
-one street. If one fails, none of that file is used.
+These are **checked at run time**, whenever a backup or the saved streets are read: distances, times
+and tolerances are in range, each stretch ends after it starts and lies within its street, and there's
+at least one street. If one fails, none of that file is used.
 
 ## Stet's parts
 
