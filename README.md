@@ -9,6 +9,14 @@ experimental, and it has been tried only in Chromium.
     stet prove          # proves the claims
     stet test           # runs the tests
 
+## Open questions
+
+- **Is "not fully surveyed" the right ending in the list of streets?** The ticket asks for "signs
+  agree" on any street with no differences. But SPEC.md says that unsurveyed kerb is never reported as
+  agreeing, so a street with no differences and a gap in its survey, such as a new one, has this ending.
+- **Should the other endings mention a gap in the survey too?** They're as the ticket gives them, so a
+  street that reads "within tolerance" may still have kerb to survey.
+
 ## Using it
 
 It opens on a made-up street. **New street** starts your own.
@@ -23,6 +31,22 @@ It opens on a made-up street. **New street** starts your own.
    before and after the work, bay by bay.
 
 Undo and Redo are at the top. **Download a backup** takes your streets to another browser.
+
+## The list of streets
+
+Each entry in the list at the top gives a street's name and side, and then how it stands. The first
+row that fits applies.
+
+| The street has | Its entry ends |
+|-|-|
+| cards | "— 2 differences", or "— 2 differences, 1 decided" if she has decided any |
+| differences within tolerance | "— within tolerance" |
+| kerb that hasn't been surveyed | "— not fully surveyed" |
+| none of those | "— signs agree" |
+
+A decided difference counts until its job is marked done. Each street is judged by its own tolerance,
+over the whole week, whatever the slider and "Show after the work" say. Entries follow every change at
+once, and are cut off at the end where there isn't room. The ending is only in the list, and isn't saved.
 
 ## Measuring tolerance
 
