@@ -1,0 +1,58 @@
+import ./decisions { Decision, Remedy, after_work }
+import ./helpers { FineStreet, WheeledStreet, differences, elm_road, no_sign, street_of }
+import ./model
+
+test "cards come before slivers, and slivers before a gap in the survey" {
+  for length in [400, 500] {
+    street = Street { ..elm_road(), length }
+    expect standing_of(Street { ..street, tolerance: 0 }) == :differs(2, 0)
+    expect standing_of(Street { ..street, tolerance: 2 }) == :differs(1, 0)
+    expect standing_of(street) == :within_tolerance
+  }
+}
+
+test "a street with no differences agrees only once all of it has been surveyed" {
+  expect standing_of(street_of([], [])) == :unsurveyed
+  expect standing_of(street_of([], [no_sign(0, 150), no_sign(151, 300)])) == :unsurveyed
+  expect standing_of(street_of([], [no_sign(0, 150), no_sign(150, 300)])) == :agrees
+}
+
+test "a decision that has lapsed, or was saved twice, adds nothing" {
+  sliver = differences(elm_road())[0]
+  street = Street {
+    ..elm_road(),
+    decisions: Remedy.all.map(remedy => Decision { difference: sliver, remedy }),
+  }
+
+  expect standing_of(street) == :differs(1, 1)
+  expect standing_of(Street { ..street, signs: street.orders }) == :agrees
+}
+
+// Walks the kerb. A card starts wherever the two sides differ, and either has just changed.
+fn modelled(street: Street) -> Standing {
+  var cards = 0, has_sliver = false, has_gap = false
+  var previous: (model.Week, model.Week)? = none
+  for place in model.telling_places(street).sorted() {
+    if model.covering(street.signs, place).is_empty() {
+      (has_gap, previous) = (true, none)
+      continue
+    }
+
+    weeks = (model.week_at(street.orders, place), model.week_at(street.signs, place))
+    if weeks.0 != weeks.1 and previous != weeks {
+      if model.is_within_tolerance(street, place) { has_sliver = true } else { cards += 1 }
+    }
+
+    previous = weeks
+  }
+
+  if cards > 0 { return :differs(cards, street.decisions.size) }
+  if has_sliver { :within_tolerance } else if has_gap { :unsurveyed } else { :agrees }
+}
+
+test "a street stands as the model finds it" (fine: FineStreet, wheeled: WheeledStreet) {
+  for street in [fine.decided(), wheeled.street()] {
+    expect standing_of(street) == modelled(street)
+    expect standing_of(after_work(street)) == modelled(after_work(street))
+  }
+}
