@@ -18,9 +18,9 @@ test "a backup carries streets and decisions to another browser, once, and repla
   home = open_tab("/", browser: "home")
   for _ in 0..2 { open_backup(home, office.downloads()[0].text()) }
   expect home.texts(css(".tools option")) == [
-    "Tanner’s Grove, N16, north side",
-    "Tanner’s Grove (from backup), N16, north side",
-    "Mill Lane",
+    "Tanner’s Grove, N16, north side — 4 differences",
+    "Tanner’s Grove (from backup), N16, north side — 4 differences, 1 decided",
+    "Mill Lane — not fully surveyed",
   ]
   expect home.texts(css(".totals dd")) == ["18 → 16", "13"]
   expect home.is_visible("Every street in that backup is here already.")
@@ -80,7 +80,7 @@ test "a street that the forms would refuse is left out, and she's told why" {
 test "one flawed street doesn't keep the others out" {
   tab = open_tab("/")
   open_backup(tab, backup_of([Street { name: "", length: 100 }, street_of([], [])]))
-  expect tab.texts(css(".tools option"))[1..] == ["Test Street"]
+  expect tab.texts(css(".tools option"))[1..] == ["Test Street — not fully surveyed"]
   expect tab.is_visible("Added 1 street.")
   expect tab.is_visible("A street was left out, since it has no name.")
 }

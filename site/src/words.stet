@@ -4,6 +4,7 @@ import ./rules/clashes { Spell, times_of }
 import ./rules/hours { Day, Hours, clock_of, day_minutes, day_of }
 import ./rules/kerb { Distance, Span, metre }
 import ./rules/restriction { Access, Group, Restriction }
+import ./rules/standing { Standing }
 
 type Metres = Decimal(1)
 
@@ -100,6 +101,18 @@ pub fn access(allowed: Access) -> Text {
 
 pub fn rule(restriction: Restriction) -> Text {
   "{users(restriction.users)} ({times(restriction.hours)})"
+}
+
+pub fn how_it_stands(found: Standing) -> Text {
+  match found {
+    :differs(cards, decided) => {
+      count = cards.with_noun("difference", "differences")
+      if decided == 0 { count } else { "{count}, {decided} decided" }
+    }
+    :within_tolerance => "within tolerance"
+    :unsurveyed => "not fully surveyed"
+    :agrees => "signs agree"
+  }
 }
 
 // Space-minutes are shown as space-hours, to two decimal places if they need them.

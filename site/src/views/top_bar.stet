@@ -2,6 +2,9 @@ import icons { Icon }
 import widgets/dialog
 import widgets/menus
 import ../desk
+import ../rules/standing { standing_of }
+import ../rules/street { Street }
+import ../words
 import ./street_form { Purpose, StreetDialog }
 
 pub view TopBar() {
@@ -16,11 +19,7 @@ pub view TopBar() {
     </span>
     <div class="tools">
       <select aria-label="Street" value={desk.street.id} on.change={desk.open(value)}>
-        for street in desk.streets {
-          <option value={street.id}>
-            if street.side.is_empty() { "{street.name}" } else { "{street.name}, {street.side}" }
-          </option>
-        }
+        for street in desk.streets { <StreetEntry street={street}/> }
       </select>
       <button aria-label="New street" on.click={@asked = :adding}>
         <Icon name={icons.plus}/><span class="wide-only">"New street"</span>
@@ -56,6 +55,18 @@ pub view TopBar() {
     <StreetDialog purpose={purpose} on.close={@asked = none}/>
   }
   <dialog.ConfirmDialog/>
+}
+
+// Each entry is a view of its own, so that a change to one street doesn't compare all the others.
+view StreetEntry(street: Street) {
+  // Another tab's save has every street read afresh. A live value that comes out equal doesn't
+  // count as changed, so only a street that differs is compared again.
+  live judged = street
+  live ending = words.how_it_stands(standing_of(@judged))
+
+  side = if street.side.is_empty() { "" } else { ", {street.side}" }
+
+  <option value={street.id}>"{street.name}{side} — {@ending}"</option>
 }
 
 action confirm_delete() {

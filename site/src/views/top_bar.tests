@@ -1,5 +1,14 @@
-import test_tabs { css, open_tab }
-import ./helpers { add_street, open_panel, pick_from_menu, verdicts }
+import json
+import test_tabs { BrowserTab, css, open_tab }
+import ../example { example_street }
+import ../rules/casebook { Casebook }
+import ../rules/decisions { Decision, Remedy }
+import ../rules/helpers as streets { differences, elm_road, kept, no_waiting, zone_hours }
+import ../rules/hours { Day, Hours }
+import ./helpers {
+  add_street, cards, choose, open_backup, open_panel, open_with_saved, pick_from_menu,
+  set_tolerance, verdicts,
+}
 
 with test_tabs
 
@@ -76,4 +85,119 @@ test "renaming a street keeps the lengths that another tab has saved meanwhile" 
   first.click("Save")
   expect second.texts(css("h1")) == ["Tanner’s Row"]
   expect second.texts(css(".summary dd")) == ["58.4 m", "43.6 m", "48 m", "15", "11"]
+}
+
+const elm = Street { ..elm_road(), id: 1, tolerance: 0 }
+const tanners_entry = "Tanner’s Grove, N16, north side — 4 differences"
+
+fn entries(tab: BrowserTab) -> List<Text> { tab.texts(css(".tools option")) }
+
+test "each entry says how its street stands, whichever is open" {
+  tab = open_tab("/")
+  expect entries(tab) == [tanners_entry]
+  open_backup(tab, json.encode(Casebook { streets: [elm] }))
+  expect tab.texts(css("h1")) == ["Elm Road"]
+  expect entries(tab) == [tanners_entry, "Elm Road — 2 differences"]
+  tab.type("Street", "0")
+  expect entries(tab) == [tanners_entry, "Elm Road — 2 differences"]
+}
+
+test "each street in the list is judged by its own tolerance" {
+  tab = open_with_saved([elm, example_street()])
+  tab.type("Street", "1")
+  set_tolerance(tab, "0.2")
+  expect entries(tab) == ["Elm Road — 1 difference", tanners_entry]
+  set_tolerance(tab, "0.3")
+  expect entries(tab) == ["Elm Road — within tolerance", tanners_entry]
+  tab.type("Street", "0")
+  expect entries(tab) == ["Elm Road — within tolerance", tanners_entry]
+}
+
+test "a sliver counts in its street's entry while it's decided" {
+  set_time_limit(120s)
+  tab = open_with_saved([elm_road()])
+  tab.click("Within tolerance (2)")
+  tab.click(css("tr:has([aria-label='Show 10–10.2 m']) .amend_order"))
+  expect entries(tab) == ["Elm Road — 1 difference, 1 decided"]
+  choose(tab, 1, :amend_order)
+  expect entries(tab) == ["Elm Road — within tolerance"]
+}
+
+test "a decided difference counts in its street's entry until its job is done" {
+  set_time_limit(120s)
+  tab = open_with_saved([elm])
+  choose(tab, 1, :change_sign)
+  expect entries(tab) == ["Elm Road — 2 differences, 1 decided"]
+  choose(tab, 2, :amend_order)
+  expect entries(tab) == ["Elm Road — 2 differences, 2 decided"]
+  tab.click("Show after the work")
+  expect entries(tab) == ["Elm Road — 2 differences, 2 decided"]
+
+  open_panel(tab, "Work lists")
+  tab.click("Mark done: 10–10.2 m")
+  expect entries(tab) == ["Elm Road — 1 difference, 1 decided"]
+  tab.click("Mark done: 29.7–30 m")
+  expect entries(tab) == ["Elm Road — signs agree"]
+  tab.click("Undo")
+  expect entries(tab) == ["Elm Road — 1 difference, 1 decided"]
+  tab.click("Redo")
+  expect entries(tab) == ["Elm Road — signs agree"]
+}
+
+test "an entry takes two signs that adjoin as one, over the whole week" {
+  (hours, ending) =
+    each((zone_hours, "signs agree"), (Hours { ..zone_hours, days: Day.all[..6] }, "1 difference"))
+  bays = [kept(100, 180, [:residents], hours: hours), kept(180, 300, [:residents], hours: hours)]
+  tab = open_with_saved([
+    Street { ..elm, signs: [no_waiting(0, 100), bays[0], bays[1], no_waiting(300, 400)] },
+  ])
+  for minute in [Day.saturday.at(10 * 60), Day.monday.at(10 * 60)] {
+    tab.type("Time of week", "{minute}")
+    expect entries(tab) == ["Elm Road — {ending}"]
+  }
+}
+
+test "an entry doesn't say that the signs agree while any kerb is unsurveyed" {
+  tab = open_with_saved([Street { ..elm, signs: elm.orders, length: 401 }])
+  add_street(tab, "Mill Lane", "40")
+  expect entries(tab) == ["Elm Road — not fully surveyed", "Mill Lane — not fully surveyed"]
+}
+
+test "entries follow a save in another tab" {
+  first = open_with_saved([example_street(), elm])
+  second = open_tab("/")
+  second.type("Street", "1")
+  set_tolerance(second, "0.3")
+  expect first.texts(css("h1")) == ["Tanner’s Grove"]
+  expect entries(first) == [tanners_entry, "Elm Road — within tolerance"]
+}
+
+test "an entry counts the decisions that she finds on opening the street, and saves nothing" {
+  twice = Remedy.all.map(remedy => Decision { difference: differences(elm)[0], remedy })
+  lapsed = Decision { difference: differences(example_street())[0], remedy: :change_sign }
+  saved = [example_street(), Street { ..elm, decisions: twice + [lapsed] }]
+  tab = open_with_saved(saved)
+  expect entries(tab) == [tanners_entry, "Elm Road — 2 differences, 1 decided"]
+  tab.type("Street", "1")
+  expect cards(tab).size == 2 and tab.count(css(".numeral.decided")) == 1
+  expect tab.stored(:unsent, "casebook") == json.encode(Casebook { streets: saved })
+}
+
+test "everything but the list keeps the plain name" {
+  set_time_limit(120s)
+  tab = open_with_saved([example_street(), elm])
+  tab.type("Street", "1")
+  expect tab.texts(css(".nameplate")) == ["Elm Road"]
+  open_panel(tab, "Work lists")
+  tab.click("Download CSV")
+  tab.click("Download a backup")
+  [sheet, backup] = tab.downloads() else panic("two files were downloaded")
+  expect sheet.name == "Elm Road work lists.csv"
+  expect sheet.text().lines()[1].starts_with("Elm Road,,")
+  expect json.decode<Casebook>(backup.text()).streets == [example_street(), elm]
+
+  pick_from_menu(tab, "Delete this street")
+  expect tab.is_visible("Delete Elm Road?")
+  tab.click("Delete")
+  expect tab.is_visible("Deleted Elm Road. Undo brings it back.")
 }
