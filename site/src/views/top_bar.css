@@ -11,6 +11,8 @@
 
 .brand { display: flex; align-items: center; gap: 0.55rem; font-size: 1.05rem; font-weight: 700; }
 .brand small { font-weight: 400; }
-.tools { display: flex; min-width: 0; align-items: center; gap: 0.35rem; }
-.tools select { width: auto; min-width: 0; max-width: 19rem; text-overflow: ellipsis; }
+
+/* The basis is fixed, so that the bar doesn't wrap and move the page when an entry grows. */
+.tools { display: flex; min-width: 0; flex: 1 1 30rem; align-items: center; justify-content: end; gap: 0.35rem; }
+.tools select { width: auto; min-width: 0; text-overflow: ellipsis; }
 .tools > :global(button) { flex: none; }

@@ -201,3 +201,22 @@ test "everything but the list keeps the plain name" {
   tab.click("Delete")
   expect tab.is_visible("Deleted Elm Road. Undo brings it back.")
 }
+
+test "the list takes the room that there is, and pushes nothing off a phone" {
+  set_time_limit(120s)
+  tab = open_with_saved([example_street()])
+  tab.resize(1280, 800)
+  narrower = tab.bounding_box("Street").width
+  choose(tab, 1, :change_sign)
+  expect tab.bounding_box("Street").width > narrower
+
+  add_street(tab, "Saint Bartholomew the Great and Little Approach", "40")
+  for width in [320, 390] {
+    tab.resize(width, 800)
+    expect not tab.overflows_horizontally(css("html"))
+    for control in ["Street", "New street", "Undo", "Redo", "More"] {
+      box = tab.bounding_box(control)
+      expect box.x >= 0.0 and box.x + box.width <= F64(width)
+    }
+  }
+}
