@@ -22,3 +22,8 @@
 .differs dt::before { background: var(--differs); }
 .unsurveyed dt::before { background: var(--hatching); box-shadow: inset 0 0 0 1px #888; }
 .totals { flex-wrap: nowrap; }
+
+/* On a phone, three lengths fit in a row, but four would wrap as three and one. */
+@media (width < 30rem) {
+  .lengths:has(.within_tolerance) { display: grid; width: 100%; grid-template-columns: 1fr 1fr; }
+}
