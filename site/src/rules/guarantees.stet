@@ -5,14 +5,18 @@ import ./comparison { Section, compare, describes, verdict_of }
 import ./contradictions { share_a_user }
 import ./decisions {
   Decision, after_work, are_decided_once, is_carried_out, is_difference, is_up_to_date, remedy_at,
+  remedy_for, with_standing_decisions,
 }
 import ./hours { WeekMinute, week_minutes }
 import ./kerb { Distance, Span, Stretch, is_covered, restrictions_at }
 import ./restriction { Access, access_at }
 import ./runs
+import ./standing { standing_of }
 import ./street { Source, Street }
 import ./terms { change_for, spell_out }
-import ./tolerance { Finding, findings_on, verdict_at }
+import ./tolerance {
+  Finding, agrees_at, findings_on, is_within_tolerance, sections_with, verdict_at,
+}
 
 // Kerb is said to agree just when it has been surveyed, and its signs match its orders all week.
 pub proof fn verdicts_are_true(street: Street, section: Section, place: Distance) {
@@ -219,5 +223,89 @@ pub proof fn complaints_are_true(
   sections = compare(street)
   prove every later in 0..sections.size {
     every earlier in 0..later { sections[earlier].span.to <= sections[later].span.from }
+  }
+}
+
+// A street's entry in the list has what she finds on opening it, whatever decisions were saved.
+pub proof fn entries_are_true(saved: Street, opened: Street, findings: List<Finding>) {
+  require opened == with_standing_decisions(saved) and findings == findings_on(opened)
+
+  spec cards = sections_with(findings, :differs)
+  claim if cards.size > 0 {
+    standing_of(saved) is :differs(count, decided)
+      and count == cards.size
+      and decided == cards.count(card => remedy_for(opened, card) is not none)
+  } else if sections_with(findings, :within_tolerance).size > 0 {
+    standing_of(saved) == :within_tolerance
+  } else {
+    standing_of(saved) is :unsurveyed | :agrees
+  }
+
+  // The decisions that opening it drops change no finding.
+  comparison.ignores_joins(saved, opened)
+  prove every section in compare(saved) {
+    is_within_tolerance(saved, section) == is_within_tolerance(opened, section)
+  } by {
+    prove if section.verdict() == :differs {
+      remedy_for(saved, section) == remedy_for(opened, section)
+    }
+
+    ignores_other_decisions(saved, opened, section)
+  }
+
+  prove findings_on(saved) == findings
+  prove every card in cards { is_difference(opened, card) }
+  prove every card in cards { remedy_for(saved, card) == remedy_for(opened, card) }
+  prove (sections_with(findings, :within_tolerance).size > 0)
+    == findings.any(it => it.verdict == :within_tolerance)
+}
+
+proof fn ignores_other_decisions(ours: Street, theirs: Street, section: Section) {
+  require identical(theirs, Street { ..ours, decisions: theirs.decisions })
+  require if section.verdict() == :differs {
+    remedy_for(ours, section) == remedy_for(theirs, section)
+  }
+
+  claim is_within_tolerance(ours, section) == is_within_tolerance(theirs, section)
+}
+
+// The list says that the signs agree just when all the kerb has been surveyed, and matches its
+// orders all week.
+pub proof fn agreeing_entries_are_true(street: Street) {
+  claim (standing_of(street) == :agrees)
+    == every place in 0..street.length { agrees_at(street, place) }
+  claim if standing_of(street) == :unsurveyed {
+    any place in 0..street.length { not is_covered(street.signs, place) }
+  }
+
+  sections = compare(street)
+  prove (standing_of(street) == :agrees)
+    == every section in sections { section.verdict() == :agrees }
+  prove if standing_of(street) == :unsurveyed {
+    any section in sections { section.verdict() == :unsurveyed }
+  }
+
+  prove every place in 0..street.length {
+    any section in sections { section.span.has(place) }
+  }
+
+  prove every section in sections {
+    section.span.has(section.span.from) and section.span.to <= street.length
+  }
+
+  prove every section in sections {
+    every place in section.span.from..section.span.to {
+      agrees_at(street, place) == (section.verdict() == :agrees)
+        and is_covered(street.signs, place) == (section.verdict() != :unsurveyed)
+    }
+  } by {
+    verdicts_are_true(street, section, place)
+  }
+
+  prove every section in sections {
+    agrees_at(street, section.span.from) == (section.verdict() == :agrees)
+      and is_covered(street.signs, section.span.from) == (section.verdict() != :unsurveyed)
+  } by {
+    verdicts_are_true(street, section, section.span.from)
   }
 }
