@@ -154,6 +154,8 @@ These are **proved** for every street:
 | What's signed on kerb within tolerance is ordered no further away than the tolerance, and what's ordered there is signed as near. | `tolerance_hides_no_fault` |
 | Raising the tolerance can only turn "Differs" into "Within tolerance". Changing it makes no decision lapse, and changes no bay or the cars that it holds. | `raising_adds_no_card` |
 | A complaint reads "Within tolerance" just where and when such kerb would otherwise read "Differs". | `complaints_are_true` |
+| A street's entry in the list counts the cards, and the decided cards, that she finds on opening it. With no cards, it's "within tolerance" just when some difference is. | `entries_are_true` |
+| An entry is "signs agree" just when all the kerb is surveyed and matches its orders all week. It's "not fully surveyed" only if some kerb has no survey entry. | `agreeing_entries_are_true` |
 | The spaces gained by changing the signs on several differences together are what the walk would count, with no other work done. | `gains_are_true` |
 | A bay is unbroken, overlaps no other, and holds all the whole cars that fit and no part of one. | `find_bays`, `bays_are_true` |
 | Resident spaces, the time that they're kept for, and the spaces at the slider's time are what the walk would count. | `counts_are_true` |
@@ -182,6 +184,8 @@ a call that panics. These are **only tested**:
 - The summary's lengths of kerb, the team and order of each job, and the CSV.
 - That changing the tolerance changes no job or remedy's effect, and the counts that the work lists
   say they leave out.
+- That the list of streets follows every change and saves nothing, and that an entry's "decided" is
+  also the number of that street's decisions. Its speed with 100 streets was only timed by hand.
 - That marking one job done withdraws no other.
 - How a form reads what was typed, and that it finds no mistake in fields that are valid.
 - Which distances and times a refusal gives, and that the warning never promises what Save refuses.
@@ -190,7 +194,8 @@ a call that panics. These are **only tested**:
 
 Generated streets have ends at any 0.1 m, times at any minute, and any of the six kinds of user. Their
 verdicts, counts, card times and refusals are also compared with a slow model, in rules/model.tests.
-So is what's within tolerance, on streets whose ends are all measured a little out.
+So is what's within tolerance, on streets whose ends are all measured a little out, and so is how each
+street stands in the list.
 
 These are **checked at run time**, whenever a backup or the saved streets are read: distances, times
 and tolerances are in range, each stretch ends after it starts and lies within its street, and there's

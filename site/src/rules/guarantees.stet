@@ -260,6 +260,7 @@ pub proof fn entries_are_true(saved: Street, opened: Street, findings: List<Find
     == findings.any(it => it.verdict == :within_tolerance)
 }
 
+// Only the decision about a difference itself bears on whether it's within tolerance.
 proof fn ignores_other_decisions(ours: Street, theirs: Street, section: Section) {
   require identical(theirs, Street { ..ours, decisions: theirs.decisions })
   require if section.verdict() == :differs {
