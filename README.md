@@ -136,57 +136,81 @@ backups that have them open with the same verdicts and counts as before, so they
 ## The rules, and how they're checked
 
 The rules are in site/src/rules, and their longer proofs are in its proofs/. They're proved against
-two plain definitions. `Street.reading_at` says what the orders and the signs mean at one place and
-minute, and parking.stet says what someone would count who walked the kerb and parked cars.
+two plain definitions:
 
-These are **proved** for every street:
+- `Street.reading_at` says who may park at one place and minute, by the orders and by the signs. The
+  two **match** when they allow the same drivers, however they're worded.
+- parking.stet describes **the walk**: someone goes along the kerb, and parks whole cars nose to tail
+  in each unbroken bay. On the street, the walk finds no space on unsurveyed kerb.
 
-| Rule | Where |
+### What's proved
+
+These hold for every street. They're about the answers that the rules work out, and stop before those
+are worded, drawn or saved. Most don't rule out that a rule stops with an error and gives no answer.
+
+| Comparing signs with orders | Where |
 |-|-|
 | Hours last their full length, past midnight into the next day, and from Sunday into Monday. | `Hours.has` |
 | A driver may park just when every restriction in force lets them. | `access_at`, `restrictions_at` |
 | The comparison covers every place and minute, and is right about each. | `compare` |
 | Kerb agrees just when it has been surveyed and its signs match its orders all week. So unsurveyed kerb never agrees. | `verdicts_are_true` |
-| The gaps listed for survey are just the kerb that has no survey entry. | `unsurveyed` |
-| Two adjoining stretches with the same restriction give the same comparison, bays and counts as one long stretch, in whatever order the stretches were entered. | `halves_say_the_same`, `any_order_says_the_same`, both `ignores_joins` |
+| The gaps listed for survey are just the kerb that the survey doesn't cover. | `unsurveyed` |
+| Two adjoining stretches with the same restriction give the same comparison, bays and counts as one long stretch. The order of entry changes none of those. | `halves_say_the_same`, `any_order_says_the_same`, both `ignores_joins` |
 | A card's times are just the minutes that differ, with what each side allows then. Grouping them by day, or adding them up, neither adds nor loses a minute. | `cards_are_true`, `times_of`, `minutes_differing` |
-| Every difference either differs or is within tolerance, just as the rule above says. At tolerance 0, none is within it. | `findings_on` |
-| What's signed on kerb within tolerance is ordered no further away than the tolerance, and what's ordered there is signed as near. | `tolerance_hides_no_fault` |
-| Raising the tolerance can only turn "Differs" into "Within tolerance". Changing it makes no decision lapse, and changes no bay or the cars that it holds. | `raising_adds_no_card` |
-| A complaint reads "Within tolerance" just where and when such kerb would otherwise read "Differs". | `complaints_are_true` |
-| A street's entry in the list counts the cards, and the decided cards, that she finds on opening it. With no cards, it's "within tolerance" just when some difference is. | `entries_are_true` |
-| An entry is "signs agree" just when all the kerb is surveyed and matches its orders all week. It's "not fully surveyed" only if some kerb has no survey entry. | `agreeing_entries_are_true` |
-| The spaces gained by changing the signs on several differences together are what the walk would count, with no other work done. | `gains_are_true` |
+
+| Tolerance, and the list of streets | Where |
+|-|-|
+| A difference is within tolerance just when it meets the four conditions under "Measuring tolerance". At tolerance 0, none is. | `findings_on` |
+| A tolerance excuses only a shifted end. What's signed on that kerb is ordered no further away than the tolerance, and the other way round. | `tolerance_hides_no_fault` |
+| Raising the tolerance can only turn "Differs" into "Within tolerance". Changing it withdraws no decision, and changes no bay or the cars that it holds. | `raising_adds_no_card` |
+| On kerb within tolerance, a complaint reads "Within tolerance" in place of "Differs". No other answer changes. | `complaints_are_true` |
+| The list counts the cards, and the decided cards, that she finds on opening a street. With no cards, it says "within tolerance" just when some difference is, even if there's kerb still to survey. | `entries_are_true` |
+| The list says "signs agree" just when all the kerb is surveyed and matches its orders all week. It says "not fully surveyed" only if there's a gap in the survey. | `agreeing_entries_are_true` |
+
+| Resident spaces | Where |
+|-|-|
 | A bay is unbroken, overlaps no other, and holds all the whole cars that fit and no part of one. | `find_bays`, `bays_are_true` |
 | Resident spaces, the time that they're kept for, and the spaces at the slider's time are what the walk would count. | `counts_are_true` |
-| A remedy's effect is what counting the whole street after the work would find, with that remedy and without it. | `effects_are_true` |
-| Marking a job done, or previewing them all, gives both sides the restrictions of the side that she judged right, and changes no other kerb. | `finish`, `after_work` |
-| A job's kerb then agrees all week. Work never passes for a survey, and never loses one. | `work_settles_its_kerb` |
-| If each difference is decided once, no decision overrules another. | `each_decision_counts` |
-| The restrictions in a job's "Now" are those that are there, all along its kerb. Those in "Should be" are what marking it done records. | `jobs_are_true`, `terms_along` |
-| A decision lapses just when its difference has changed or gone, and an edit can't be saved with one that has. | `drop_lapsed`, `Casebook.put` |
-| Whatever decisions were saved, a street opens with at most one for each of its differences, and with no others. | `with_standing_decisions` |
-| A stretch that its form accepts is entered. No kerb gains or loses a restriction or a survey, apart from where that stretch is or was. | `enter` |
-| A stretch's form that has no other mistake is refused just for the two contradictions above, and never when Replace is ticked. | `enter`, `contradicts` |
-| Once no sign is entered, no sign counts on its kerb, apart from kerb that the same no-sign entry already covered. | `enter` |
-| Wherever and whenever the bays in force have a user in common, no entry or edit takes that away. Nor does finished work, where both sides have one. | `enter`, `work_keeps_a_user` |
-| Details that a street's form accepts leave its stretches and decisions alone. Each that she changed is taken, and none that has changed since the form opened is put back. | `apply_to` |
-| Deleting a street removes it, unless it's the last, and removes no other. | `Casebook.remove` |
-| A backup's street is found flawed just when it has one of the four flaws above, and a flawed one can't be added. Adding a street replaces none, and the forms put no flaw in a street that had none. | `flaw_in`, `Casebook.adopt`, `enter`, `apply_to` |
+| A remedy's effect is the change in the walk's count that it makes, once her other decisions are carried out. | `effects_are_true` |
+| The spaces gained by changing the signs on several differences together are what the walk would count, with no other work done. | `gains_are_true` |
 
-**The proofs stop** at the rules' values, before they're put into words or drawn. Most say nothing of
-a call that panics. These are **only tested**:
+| Decisions and jobs | Where |
+|-|-|
+| Marking a job done, or previewing them all, gives both sides the restrictions of the side that she judged right, and changes no other kerb. | `finish`, `after_work` |
+| A job's kerb then agrees all week. Work doesn't change which kerb counts as surveyed. | `work_settles_its_kerb` |
+| If each difference is decided once, no decision overrules another. | `each_decision_counts` |
+| A job's "Now" has just the restrictions that are along its kerb. Its "Should be" has just those that marking it done records. | `jobs_are_true`, `terms_along` |
+| The check before a save withdraws a decision just when its difference has changed or gone. An edit can't be saved with such a decision. | `drop_lapsed`, `Casebook.put` |
+| Whatever decisions were saved, a street opens with at most one for each of its differences, and with no others. | `with_standing_decisions` |
+
+| Forms and backups | Where |
+|-|-|
+| A stretch that its form accepts is entered. No kerb gains or loses a restriction or a survey, apart from where that stretch is or was. | `enter` |
+| A stretch that's properly filled in is refused just for the two overlaps under "Entries that contradict each other", and never when Replace is ticked. | `enter`, `contradicts` |
+| Entering "Surveyed, with no sign" leaves no sign on that kerb. If she's editing such an entry, signs may stay on the kerb that it already covered. | `enter` |
+| Where overlapping bays have a kind of user in common, no new or edited stretch takes that away. Nor does a finished job, if it was so in both the orders and the signs. | `enter`, `work_keeps_a_user` |
+| Saving a street's details leaves its stretches and decisions alone. It takes each detail that she changed, and never puts back one that another tab has changed meanwhile. | `apply_to` |
+| Deleting a street removes it, unless it's the last, and removes no other. | `Casebook.remove` |
+| A backup's street counts as flawed just when it has no name, a restriction with no days, an order with no restriction, or a difference that's decided twice. A flawed street can't be added, and the forms can't give a street a flaw. | `flaw_in`, `Casebook.adopt`, `enter`, `apply_to` |
+| Adding a street from a backup replaces none. | `Casebook.adopt` |
+
+### What's only tested
 
 - All wording. The times on cards and signs are read back from their text on generated streets. The
   rest has examples, as does wording stretches that meet as one.
-- That each view and button gives its rule the right street, side and difference, and all that the
-  page draws. Page tests read back its figures, lists and drawings.
+- That each view and button gives its rule the right street, side and difference.
+- All that the page draws. The tests read its figures, lists and boxes, and not its pixels. A very short
+  difference or gap in the survey can be missing from the verdict strip and the chart (REVIEWS.md).
 - The summary's lengths of kerb, the team and order of each job, and the CSV.
 - That changing the tolerance changes no job or remedy's effect, and the counts that the work lists
   say they leave out.
-- That the list of streets follows every change and saves nothing, and that an entry's "decided" is
-  also the number of that street's decisions. Its speed with 100 streets was only timed by hand.
-- That marking one job done withdraws no other.
+- That the list of streets follows every change and saves nothing, and that its "decided" is also the
+  number of that street's decisions. Its speed with 100 streets was only timed by hand.
+- That marking one job done withdraws no other, and that entering a stretch keeps the decisions that
+  it doesn't affect.
+- What a stretch does to its own kerb: that other restrictions there stay unless Replace is ticked,
+  that a restriction entered with Replace clears them, and that an edit removes the old version.
+- Deleting a stretch, and that a street's form keeps the details that she left alone.
 - How a form reads what was typed, and that it finds no mistake in fields that are valid.
 - Which distances and times a refusal gives, and that the warning never promises what Save refuses.
 - That a refusal saves nothing, and that streets with contradictions still open.
@@ -197,9 +221,11 @@ verdicts, counts, card times and refusals are also compared with a slow model, i
 So is what's within tolerance, on streets whose ends are all measured a little out, and so is how each
 street stands in the list.
 
-These are **checked at run time**, whenever a backup or the saved streets are read: distances, times
-and tolerances are in range, each stretch ends after it starts and lies within its street, and there's
-at least one street. If one fails, none of that file is used.
+### What's checked at run time
+
+Whenever a backup or the saved streets are read, the page checks that distances, times and tolerances
+are in range, that each stretch ends after it starts and lies within its street, and that there's at
+least one street. If a check fails, none of that file is used.
 
 ## Stet's parts
 
