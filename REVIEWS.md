@@ -67,3 +67,51 @@ README.md allows each of these. Each was tried, and could hurt a user.
 9. **After storage has been full, two tabs can drift apart.** If the other tab saves first, this one
    goes on taking changes that it can't save. It does warn her, and its backup has its own work, but
    not the other tab's. She then has two versions of the street to merge by hand.
+
+## 2027-01-08, a second review, at 7f1e3f8
+
+No new bug was found. The bug above is still there: its first example has no red pixel. That example
+is drawn at two device pixels to the CSS pixel.
+
+### What was tried
+
+It looked where the review above didn't. All of it was in Chromium, on the built page. Touch and
+phones were emulated, so no real phone was tried.
+
+- About 1,500 random steps through the forms and buttons, on two streets, against a model written apart
+  from the project's: add, edit, Replace, refusals, delete, decide, Mark done, street details, Undo and
+  Redo, in sorted tables too. After each, the saved stretches, the list, spaces, both kerbs, the verdicts
+  and a complaint at a random minute matched, also with "Show after the work". So did a second tab.
+- The browser killed 0.3 s and 1 s after a save. Back to the page after another tab's save, with and
+  without the browser's page cache. Undo after a missed save and a backup. One stretch edited in two
+  tabs. Storage that's blocked altogether. No saved work was lost.
+- Double taps on Mark done and Delete, swipes, drags that end off the kerb, a form on a screen 320 px
+  high, Ctrl+Z in the complaint box and with nothing focused, and distances such as 1e999.
+- The chart's pixels along the week, up to Sunday's last quarter of an hour. Dark mode, high contrast,
+  and printouts of 40 orders and of the work lists from dark mode.
+- A 2 km street with 400 orders, 400 signs and 399 differences within tolerance. It opens in 1.3 s, and
+  its form answers in 0.2 s.
+
+### For the owner to decide
+
+Each was seen, and could hurt a user, but could fairly have been meant.
+
+1. **"No change to resident spaces" can hide a real loss.** Order Residents, Mon–Fri 08:30–18:30, on
+   0–40 m, and sign it Mon–Fri 20:00–06:00. "Amend the order" says "No change to resident spaces in the
+   orders", though residents would lose all 8 spaces by day. It says the same if the sign has the
+   order's hours but adds Pay by phone. The card does give both sides' users and hours.
+2. **The chart's time line can cover a whole difference.** Order Residents, Mon–Fri 10:00–12:00, on
+   0–40 m, and sign it Mon–Sat. The chart has a red band on Saturday. Press Show on the card, and the
+   blue line lies on that band, so the chart has no red at all. With the sign Tue–Fri, the page opens
+   that way. The verdict strip is red meanwhile.
+3. **Restored streets can't be told apart.** With Elm in the browser, open two backups that have other
+   versions of it. Both are named "Elm (from backup)", with no date. One backup with three streets
+   named "High Street" and no side has two of them renamed like that, even in a fresh browser.
+   README.md doesn't mention the renaming.
+4. **Show can answer "Agrees" for a card.** Decide a difference, turn on "Show after the work", and press
+   Show on its card. The complaint check reads "Agrees", with the signs as they will be. Only the notice
+   under it says that this isn't the street today.
+5. **The chart is blank in high contrast** (forced colours), and the verdict strip has only its words
+   and numbers. The page still says "The chart is red where and when the signs differ".
+6. **A finger can't drag out a stretch,** even on a tablet 1024 px wide, where the kerb doesn't scroll.
+   Nothing happens, though the page says to "drag along a kerb". "Add a stretch" works.
