@@ -283,3 +283,42 @@ test "the warning follows what she types, and the Replace box keeps the focus" {
   tab.click("Replace what is there")
   expect tab.texts(css(".overlap p")) == [sharing] and tab.is_focused("Replace what is there")
 }
+
+fn named_cuts(tab: BrowserTab) -> List<Text> { tab.texts(css(".overlap li")) }
+
+fn rows(tab: BrowserTab) -> List<Text> { tab.texts(css("tbody tr")) }
+
+test "the form names what Replace would cut, ticked or not, and just that goes" {
+  set_time_limit(120s)
+  four: List<Text> = [
+    "Residents or Pay by phone, Mon–Fri 08:30–18:30, on 50–58 m",
+    "Loading only, Mon–Sat 07:00–19:00, on 58–70 m",
+    "No waiting, Fri–Sun 22:00–03:00 next day, on 58–70 m",
+    "Residents only, Mon–Fri 08:30–18:30, on 70–72 m",
+  ]
+
+  tab = open_tab("/")
+  open_panel(tab, "Orders")
+  before = rows(tab)
+  begin_bay(tab, "Orders", [:residents], "50", "72")
+  expect named_cuts(tab) == four
+  tab.click("Replace what is there")
+  expect named_cuts(tab) == four
+  tab.type("From (m)", "58")
+  tab.type("To (m)", "70")
+  expect named_cuts(tab) == four[1..3]
+
+  expect save(tab) is none
+  after = rows(tab)
+  expect before.filter(row => not after.has(row)) == before[4..6] and after.size == 7
+  expect before[4].contains("Loading only") and before[5].contains("No waiting")
+}
+
+test "an edited sign's old self isn't named, and the ban that is named stays without Replace" {
+  tab = open_tab("/")
+  open_panel(tab, "Sign survey")
+  tab.click("Edit 58–70 m, Loading only")
+  expect named_cuts(tab) == ["No waiting, Fri–Sun 22:00–midnight, on 58–70 m"]
+  tab.type("Ends", "18:00")
+  expect save(tab) is none and tab.is_visible("Edit 58–70 m, No waiting")
+}
