@@ -1,7 +1,11 @@
+import json
 import test_tabs { BrowserTab, css, open_tab }
-import ../rules/helpers as streets { kept, weekdays }
+import ../rules/casebook { Casebook }
+import ../rules/helpers as streets { FineStreet, kept, weekdays }
 import ../rules/hours { Hours }
-import ../rules/street { Street }
+import ../rules/kerb { Span, Stretch }
+import ../rules/model
+import ../rules/street { Source, Street }
 import ./helpers { choose, open_panel, open_with_saved, verdicts }
 
 with test_tabs
@@ -321,4 +325,44 @@ test "an edited sign's old self isn't named, and the ban that is named stays wit
   expect named_cuts(tab) == ["No waiting, Fri–Sun 22:00–midnight, on 58–70 m"]
   tab.type("Ends", "18:00")
   expect save(tab) is none and tab.is_visible("Edit 58–70 m, No waiting")
+}
+
+// Reads a line of the form's list back into a restriction's words and its kerb.
+fn read_cut(line: Str) -> (Text, Span) {
+  (wording, some(kerb)) = line.cut_text(", on ") else panic("{line} gives no kerb")
+  (from, some(to)) = kerb.cut_text("–") else panic("{line} gives no end")
+  [start, end] = [from, to].filter_map(words.read_distance) else panic("{line} can't be read")
+  (wording, Span { from: start, to: end })
+}
+
+fn wordings_at(stretches: [Stretch], place: Int) -> List<Text> {
+  model.covering(stretches, place)
+    .filter_map(stretch => stretch.restriction)
+    .map(rule => "{words.users(rule.users)}, {words.times(rule.hours)}")
+}
+
+test "on any street, what Replace takes from each place is what the form named there" {
+  set_time_limit(180s)
+  fine = FineStreet { length: 300, car_length: 50, seed: u64(each(0..6)) }
+  (source, panel) = each((Source.orders, "Orders"), (Source.signs, "Sign survey"))
+  tab = open_with_saved([fine.street()])
+  var before = fine.street()
+  for entry in fine.entries() {
+    (from, to) = (words.in_metres(entry.span.from), words.in_metres(entry.span.to))
+    begin_stretch(tab, panel, :no_waiting, from, to)
+    if tab.is_visible("Replace what is there") { tab.click("Replace what is there") }
+    named = named_cuts(tab).map(line => read_cut(line))
+    expect save(tab) is none
+    expect named == named.sorted_by(cut => cut.1.from)
+
+    after = json.decode<Casebook>(tab.stored(:unsent, "casebook") else "").streets[0]
+    kept_or_cut = after.stretches(source)[..after.stretches(source).size - 1]
+    for place in 0..before.length {
+      left = wordings_at(kept_or_cut, place)
+      lost = wordings_at(before.stretches(source), place).filter(it => not left.has(it))
+      expect Set.of(named.filter(cut => cut.1.has(place)).map(cut => cut.0)) == Set.of(lost)
+    }
+
+    before = after
+  }
 }
