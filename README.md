@@ -90,7 +90,9 @@ warning.
 
 Replace clears all of the new stretch's kerb, at all hours, and not just what a refusal names. So it
 also takes a night ban on a bay that it replaces, or a sign on kerb that an edited no-sign entry
-already covered. Once it's ticked, the form lists every restriction that it will cut.
+already covered. Wherever the form offers Replace, ticked or not, it names each restriction that
+would be cut, in order along the street, with the kerb that it would lose. An edited stretch's old self
+isn't named, and stretches that meet and have the same restriction are named as one. A long list scrolls.
 
 Contradictions that were entered before the form refused them aren't looked for. Saved streets and
 backups that have them open with the same verdicts and counts as before, so they can still read

@@ -5,6 +5,7 @@ import ./rules/hours { Day, Hours, clock_of, day_minutes, day_of }
 import ./rules/kerb { Distance, Span, metre }
 import ./rules/restriction { Access, Group, Restriction }
 import ./rules/standing { Standing }
+import ./rules/terms { Term }
 
 type Metres = Decimal(1)
 
@@ -101,6 +102,10 @@ pub fn access(allowed: Access) -> Text {
 
 pub fn rule(restriction: Restriction) -> Text {
   "{users(restriction.users)} ({times(restriction.hours)})"
+}
+
+pub fn term(part: Term) -> Text {
+  "{users(part.restriction.users)}, {times(part.restriction.hours)}, on {span(part.span)}"
 }
 
 pub fn how_it_stands(found: Standing) -> Text {

@@ -5,6 +5,7 @@ import ../rules/hours { Day, DayMinute, Hours }
 import ../rules/kerb { Span, Stretch, is_covered, outside, restrictions_at }
 import ../rules/restriction { Group, Restriction, are_the_same }
 import ../rules/street { Source, Street }
+import ../rules/terms { Term, terms_along }
 import ../words
 
 pub table Kind | label: Str {
@@ -117,23 +118,19 @@ fn StretchDraft.others(self, street: Street) -> List<Stretch> {
   others
 }
 
-// The other restrictions that are on some of the same kerb.
-fn StretchDraft.overlaps(self, street: Street) -> List<Stretch> {
+// The other restrictions on this kerb, which Replace would cut, each with the kerb that it would
+// lose. They're in order along the street.
+pub fn StretchDraft.cuts(self, street: Street) -> List<Term> {
   (span, others) = (@span(street), @others(street)) catch _ { return [] }
-  others.filter(
-    other => other.restriction is not none
-      and other.span.from < span.to
-      and span.from < other.span.to
-  )
+  terms_along(others, span)
 }
 
 // What she's told of an overlap before she saves. This tries the entry, so that it can't promise
 // what Save will refuse.
 pub fn StretchDraft.warning(self, street: Street) -> Text? {
-  spans = @overlaps(street).map(other => words.span(other.span))
-  if spans.is_empty() { return none }
+  if @cuts(street).is_empty() { return none }
 
-  sharing = "This shares kerb with {spans.join(", ")}."
+  sharing = "This shares kerb with what is listed below."
   _ = StretchDraft { ..self, replaces: false }.enter(street) catch mistake {
     if @replaces or not mistake.is_contradiction { return sharing }
     return "This contradicts what is there, and can’t be saved unless you replace that."

@@ -110,7 +110,7 @@ test "nor does it among other stretches" (fine: FineStreet, source: Source) {
 test "a stretch is added to what's there, unless it's to replace it" {
   street = street_of([kept(0, 300, [:residents])], [])
   var draft = StretchDraft.along(street, :orders, Span { from: 100, to: 166 })
-  expect draft.overlaps(street) == street.orders
+  expect draft.cuts(street).map(words.term) == ["Residents only, Mon–Fri 08:00–18:00, on 10–16.6 m"]
   expect draft.enter(street).orders.map(it => words.span(it.span)) == ["0–30 m", "10–16.6 m"]
   draft.replaces = true
   expect draft.enter(street).orders.map(it => words.span(it.span))

@@ -142,9 +142,15 @@ view Tick<T: Equal + Copy + Owned>(label: Str, item: T, all: [T], edit ticked: L
 }
 
 view OverlapChoice(edit draft: StretchDraft) {
+  live cuts = @draft.cuts(desk.street)
+
   if @draft.warning(desk.street) is some(warning) {
     <div class="overlap">
       <p>{warning}</p>
+      <b id="cuts">"Replace would cut {@cuts.size.with_noun("restriction", "restrictions")}:"</b>
+      <ul aria-labelledby="cuts" tabindex="0">
+        for i, cut in @cuts key i { <li>{words.term(cut)}</li> }
+      </ul>
       <label><input type="checkbox" checked={edit @draft.replaces}/>"Replace what is there"</label>
     </div>
   }

@@ -187,7 +187,13 @@ test "a sign counts over no-sign kerb, and only new kerb counts against editing 
   expect verdicts(tab).has("5–15 m: Agrees")
   tab.click("Edit 0–20 m, Surveyed, with no sign")
   tab.type("To (m)", "25.1")
-  expect save(tab) == still_signed("25–30 m") and not tab.has_text(css("dialog"), "5–15 m")
+  expect save(tab) == still_signed("25–30 m")
+
+  // The bay isn't in her way, but Replace would take it too.
+  expect named_cuts(tab) == [
+    "Residents only, Mon–Fri 08:30–18:30, on 5–15 m",
+    "No waiting, Mon–Fri 08:30–18:30, on 25–25.1 m",
+  ]
   tab.type("To (m)", "25")
   expect save(tab) is none and verdicts(tab).has("5–15 m: Agrees")
 }
@@ -273,7 +279,7 @@ test "two tabs can't each enter one of two bays that clash" {
 }
 
 test "the warning follows what she types, and the Replace box keeps the focus" {
-  sharing = "This shares kerb with 0–20 m."
+  sharing = "This shares kerb with what is listed below."
   tab = open_with_saved([mill_lane])
   begin_bay(tab, "Orders", [:residents], "10", "30")
   expect tab.texts(css(".overlap p")) == [
@@ -343,8 +349,9 @@ fn wordings_at(stretches: [Stretch], place: Int) -> List<Text> {
 
 test "on any street, what Replace takes from each place is what the form named there" {
   set_time_limit(180s)
-  fine = FineStreet { length: 300, car_length: 50, seed: u64(each(0..6)) }
-  (source, panel) = each((Source.orders, "Orders"), (Source.signs, "Sign survey"))
+  seed = each(0..6)
+  fine = FineStreet { length: 300, car_length: 50, seed: u64(seed) }
+  (source, panel) = [(Source.orders, "Orders"), (Source.signs, "Sign survey")][seed % 2]
   tab = open_with_saved([fine.street()])
   var before = fine.street()
   for entry in fine.entries() {
@@ -365,4 +372,22 @@ test "on any street, what Replace takes from each place is what the form named t
 
     before = after
   }
+}
+
+test "Save is on the screen with the list that it would cut, however long that is" {
+  set_time_limit(120s)
+  (width, height) = each((1366, 900), (320, 568))
+  orders = List.filled_by(100, i => kept(i * 20, i * 20 + 10, [:loading]))
+  tab = open_with_saved([Street { name: "Long Lane", length: 2000, orders }])
+  tab.resize(width, height)
+  begin_bay(tab, "Orders", [:residents], "0", "200")
+  tab.click("Replace what is there")
+  expect named_cuts(tab).size == 100 and tab.is_visible("Replace would cut 100 restrictions:")
+
+  tab.focus("Save")
+  for box in [tab.bounding_box(css(".overlap")), tab.bounding_box("Save")] {
+    expect box.y >= 0.0 and box.y + box.height <= F64(height)
+  }
+
+  expect save(tab) is none
 }
