@@ -1,5 +1,9 @@
 import test_tabs { css, open_tab }
-import ./helpers { cards, choose, set_tolerance }
+import ../rules/helpers as streets { kept, residents, weekdays, zone_hours }
+import ../rules/hours { Day, Hours }
+import ../rules/kerb { Stretch }
+import ../rules/street { Street }
+import ./helpers { cards, choose, open_with_saved, set_tolerance }
 
 with test_tabs
 
@@ -38,6 +42,48 @@ test "each remedy says what it would do to resident spaces" {
     "No change to resident spaces in the orders",
     "−2 resident spaces in the orders",  // 44 m becomes 13 m and 24.4 m.
   ]
+}
+
+const nights = Hours { days: weekdays, start: 20 * 60, end: 6 * 60 }
+
+fn remedies_on_mill_lane(order: Stretch, sign: Stretch) -> List<Text> {
+  street = Street { name: "Mill Lane", length: 400, orders: [order], signs: [sign] }
+  open_with_saved([street]).texts(css(".remedy small"))
+}
+
+fn on_both_sides(effect: Str) -> List<Text> { ["{effect} on the street", "{effect} in the orders"] }
+
+test "a remedy says when the same spaces would be kept at other hours" {
+  sign = each(
+    kept(0, 400, [:residents], hours: nights),
+    kept(0, 400, [:residents], hours: Hours { days: weekdays, start: 8 * 60, end: 18 * 60 }),
+    kept(0, 400, [:residents, :paying], hours: nights),
+  )
+  expect remedies_on_mill_lane(residents(0, 400), sign)
+    == on_both_sides("Same spaces, at other hours")
+}
+
+test "a remedy says when the same spaces would be shared differently" {
+  shared = kept(0, 400, [:residents, :paying], hours: zone_hours)
+  expect remedies_on_mill_lane(residents(0, 400), shared)
+    == on_both_sides("Same spaces, shared differently")
+}
+
+test "a change in space-hours comes before either" {
+  six_days = kept(0, 400, [:residents], hours: Hours { ..zone_hours, days: Day.all[..6] })
+  expect remedies_on_mill_lane(residents(0, 400), six_days)[1]
+    == "Same spaces, +80 space-hours a week in the orders"
+}
+
+test "it's no change if residents share with someone else, or if no car fits" {
+  (order, sign) = each(
+    (
+      kept(0, 400, [:residents, :paying], hours: zone_hours),
+      kept(0, 400, [:residents, :business], hours: zone_hours),
+    ),
+    (residents(0, 40), kept(0, 40, [:residents], hours: nights)),
+  )
+  expect remedies_on_mill_lane(order, sign) == on_both_sides("No change to resident spaces")
 }
 
 test "a decision can be changed, and taken back" {

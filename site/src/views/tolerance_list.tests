@@ -43,6 +43,17 @@ test "slivers have no cards, but rows in a list that starts folded" {
   expect not tab.is_visible("Show 29.7–30 m")
 }
 
+test "a row says when its remedy would move a space from a resident bay to a shared one" {
+  orders = [residents(0, 100), kept(100, 199, [:residents, :paying], hours: zone_hours)]
+  signs = [residents(0, 99), kept(99, 199, [:residents, :paying], hours: zone_hours)]
+  tab = open_with_saved([Street { name: "Mill Lane", length: 199, tolerance: 1, orders, signs }])
+  expect listed(tab) == ["9.9–10 m"]
+  expect tab.texts(css(".remedy small")) == [
+    "Same spaces, shared differently on the street",
+    "Same spaces, shared differently in the orders",
+  ]
+}
+
 test "a lower tolerance makes cards of them, and an empty list is absent" {
   tab = open_with_saved([elm_road()])
   set_tolerance(tab, "0.2")
