@@ -1,7 +1,8 @@
+import ../words
 import ./comparison { compare }
 import ./decisions { decide }
 import ./helpers {
-  FineStreet, Sketch, WheeledStreet, differences, kept, no_sign, sketched, street_of,
+  EvenStreet, FineStreet, Sketch, WheeledStreet, differences, kept, no_sign, sketched, street_of,
 }
 import ./model
 import ./tolerance { findings_on, sections_with }
@@ -42,6 +43,51 @@ fn expect_recounts_to_match(street: Street, remedy: Remedy) {
     after = supply_in(after_work(trial), remedy.changes)
     expect plan.effect_of(street, difference.span, remedy) == after.minus(before)
   }
+}
+
+test "a remedy that changes neither total says what the model finds, minute by minute" (
+  even: EvenStreet,
+  remedy: Remedy,
+) {
+  set_time_limit(120s)
+  street = even.street()
+  plan = Plan(street)
+  for difference in differences(street) {
+    before = cars_after_work(street, difference, none, remedy.changes)
+    after = cars_after_work(street, difference, remedy, remedy.changes)
+    (kept_before, kept_after) =
+      (by_minute(before, model.is_for_residents), by_minute(after, model.is_for_residents))
+    said = words.effect(plan.effect_of(street, difference.span, remedy))
+    if before.size != after.size {
+      expect said.contains(words.spaces_gained(after.size - before.size))
+    } else if kept_before.sum() != kept_after.sum() {
+      expect said.ends_with("space-hours a week")
+    } else if kept_before != kept_after {
+      expect said == "Same spaces, at other hours"
+    } else if by_minute(before, model.is_for_residents_alone)
+        != by_minute(after, model.is_for_residents_alone) {
+      expect said == "Same spaces, shared differently"
+    } else {
+      expect said == "No change to resident spaces"
+    }
+  }
+}
+
+// The residents' cars on the whole street, if she makes this choice too.
+fn cars_after_work(
+  street: Street,
+  difference: Section,
+  choice: Remedy?,
+  source: Source,
+) -> List<model.Week> {
+  var trial = copy street
+  decide(edit trial, difference, choice)
+  model.park_cars(after_work(trial).stretches(source), street.length, street.car_length)
+    .filter(week => week.any(model.is_for_residents))
+}
+
+fn by_minute(cars: [model.Week], is_counted: fn(u8) -> Bool) -> List<Int> {
+  List.filled_by(7 * 1440, minute => cars.count(week => is_counted(week[minute])))
 }
 
 test "the gain from the ends within tolerance is what the model counts" (wheeled: WheeledStreet) {

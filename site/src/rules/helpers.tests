@@ -160,6 +160,36 @@ pub fn WheeledStreet.street(self) -> Street {
   decided_among(street, [none, none, none, none, none, :change_sign, :amend_order], @seed)
 }
 
+// A street whose bays are all kept for fifty hours a week, so that a remedy often leaves both the
+// spaces and the space-hours as they were. Some differences are decided.
+pub data EvenStreet { seed: u64 }
+
+pub fn EvenStreet.street(self) -> Street {
+  var dice = random.new(@seed)
+  (orders, signs) = (even_bays(edit dice), even_bays(edit dice))
+  decided_among(street_of(orders, signs), [none, none, :change_sign, :amend_order], @seed)
+}
+
+fn even_bays(edit dice: random.Rng) -> List<Stretch> {
+  hours = [
+    daytime,
+    daytime,
+    Hours { ..daytime, start: daytime.start + 1, end: daytime.end + 1 },
+    Hours { days: Day.all[2..], start: 20 * 60, end: 6 * 60 },
+  ]
+  users: List<List<Group>> =
+    [[:residents], [:residents], [:residents, :paying], [:business, :residents], [:loading]]
+
+  var bays = List<Stretch>(), from = 0
+  while from < 300 {
+    to = min(300, from + pick(edit dice, [1, 49, 50, 50, 100, 100]))
+    bays.push(kept(from, to, pick(edit dice, users), hours: pick(edit dice, hours)))
+    from = to
+  }
+
+  bays
+}
+
 fn any_restriction(edit dice: random.Rng, clocks: [Int]) -> Restriction {
   var days: List<Day> = if dice.below(4) == 0 { Day.all } else { some_of(edit dice, Day.all) }
   if days.is_empty() { days.push(pick(edit dice, Day.all)) }

@@ -24,6 +24,8 @@ pub fn is_for_residents(refused: u8) -> Bool {
   refused != 0 and (refused & all_but([:residents])) == refused
 }
 
+pub fn is_for_residents_alone(refused: u8) -> Bool { refused == all_but([:residents]) }
+
 pub fn covering(stretches: [Stretch], place: Int) -> List<Stretch> {
   stretches.filter(stretch => stretch.span.from <= place and place < stretch.span.to)
 }
