@@ -73,6 +73,19 @@ Resident spaces are still counted from the distances as entered, so a bay that m
 can lose one. The card for spaces on the street says how its count would change, if at all, were the
 signs changed on all the differences within tolerance together, and no other work done.
 
+## What a remedy says
+
+A remedy's effect is counted over the street once her other decisions are carried out, and ends "on the
+street" or "in the orders". The first row that fits applies, on a card and in the folded list.
+
+| The remedy changes | It says |
+|-|-|
+| the number of resident spaces | "+1 resident space" |
+| their space-hours | "Same spaces, +80 space-hours a week" |
+| how many are kept for residents, at some minute | "Same spaces, at other hours" |
+| how many are kept for residents alone, at some minute | "Same spaces, shared differently" |
+| none of those | "No change to resident spaces" |
+
 ## Entries that contradict each other
 
 Unless "Replace what is there" is ticked, the form refuses two kinds of overlap. It saves nothing,

@@ -1,6 +1,7 @@
 // How distances, times and restrictions are written for the officer, and read from what she types.
 import ./rules/bays { Supply }
 import ./rules/clashes { Spell, times_of }
+import ./rules/effects { Effect }
 import ./rules/hours { Day, Hours, clock_of, day_minutes, day_of }
 import ./rules/kerb { Distance, Span, metre }
 import ./rules/restriction { Access, Group, Restriction }
@@ -130,10 +131,18 @@ pub fn spaces_gained(count: Int) -> Text {
   "{sign_of(count)}{count.abs().with_noun("resident space", "resident spaces")}"
 }
 
-pub fn effect(amount: Supply) -> Text {
-  if amount.spaces != 0 { return spaces_gained(amount.spaces) }
-  if amount.space_minutes == 0 { return "No change to resident spaces" }
-  "Same spaces, {sign_of(amount.space_minutes)}{space_hours(amount.space_minutes.abs())} space-hours a week"
+pub fn effect(found: Effect) -> Text {
+  Supply { spaces, space_minutes } = found.gain
+  if spaces != 0 { return spaces_gained(spaces) }
+  if space_minutes != 0 {
+    return "Same spaces, {sign_of(space_minutes)}{space_hours(space_minutes.abs())} space-hours a week"
+  }
+
+  match found.shift {
+    some(:other_hours) => "Same spaces, at other hours"
+    some(:shared_differently) => "Same spaces, shared differently"
+    none => "No change to resident spaces"
+  }
 }
 
 fn sign_of(amount: Int) -> Str {

@@ -94,11 +94,21 @@ pub fn bays_of(street: Street, source: Source) -> List<Bay> {
   find_bays(street.stretches(source), street.length, street.car_length)
 }
 
+fn Bay.period_at(self, minute: WeekMinute) -> read Run<Access> {
+  claim never panics
+
+  @timetable.first_where(it => it.has(minute)) else panic("a timetable fills the week")
+}
+
 pub fn Bay.access_at(self, minute: WeekMinute) -> Access {
   claim never panics
 
-  period = @timetable.first_where(it => it.has(minute)) else panic("a timetable fills the week")
-  period.value
+  @period_at(minute).value
+}
+
+// Returns the next minute at which any of the bays changes hands.
+fn next_turn(bays: [Bay], minute: WeekMinute) -> Int {
+  bays.map(bay => bay.period_at(minute).to).min() else week_minutes
 }
 
 // How much of the week the bay is kept for residents, alone or with others.
@@ -112,6 +122,31 @@ pub fn resident_spaces_at(bays: [Bay], minute: WeekMinute) -> Int {
   claim result == total_of(bays, :spaces_at(minute))
 
   bays.sum(bay => if bay.access_at(minute).is_kept_for(:residents) { bay.cars } else { 0 })
+}
+
+fn unshared_spaces_at(bays: [Bay], minute: WeekMinute) -> Int {
+  bays.sum(bay => if bay.access_at(minute).is_kept_only_for(:residents) { bay.cars } else { 0 })
+}
+
+// What the week's totals can hide. At some minute there's another number of spaces for residents,
+// or failing that, for residents alone.
+pub type Shift = other_hours | shared_differently
+
+pub fn shift_between(before: [Bay], after: [Bay]) -> Shift? {
+  var shift: Shift? = none, minute = 0
+  while minute < week_minutes {
+    if resident_spaces_at(before, minute) != resident_spaces_at(after, minute) {
+      return :other_hours
+    }
+
+    if unshared_spaces_at(before, minute) != unshared_spaces_at(after, minute) {
+      shift = :shared_differently
+    }
+
+    minute = min(next_turn(before, minute), next_turn(after, minute))
+  }
+
+  shift
 }
 
 // `spaces` are those kept for residents at any time of the week. `space_minutes` adds up how long

@@ -1,5 +1,5 @@
 // What the officer's decisions do to resident spaces.
-import ./bays { Bay, Supply, bays_of, find_bays, resident_supply }
+import ./bays { Bay, Shift, Supply, bays_of, find_bays, resident_supply, shift_between }
 import ./comparison { Section }
 import ./decisions { Decision, Remedy, after_work, is_carried_out, remedy_at }
 import ./kerb { Span, Stretch, inside, outside, restrictions_at }
@@ -45,16 +45,25 @@ pub fn Plan.bays(self, source: Source) -> read List<Bay> {
   }
 }
 
+pub data Effect { gain: Supply, shift: Shift? }
+
 // What one remedy would change, given her other decisions. Those matter, since it may take two
 // remedies together to make room for one car.
-pub fn Plan.effect_of(self, now: Street, span: Span, remedy: Remedy) -> Supply {
+pub fn Plan.effect_of(self, now: Street, span: Span, remedy: Remedy) -> Effect {
   reach = with_neighbours(span, @bays(remedy.changes))
   planned = @street.stretches(remedy.changes)
-  as_ordered = supply_of(nearby(planned, reach, span, now.orders), now)
-  as_signed = supply_of(nearby(planned, reach, span, now.signs), now)
+  as_ordered = find_bays(nearby(planned, reach, span, now.orders), now.length, now.car_length)
+  as_signed = find_bays(nearby(planned, reach, span, now.signs), now.length, now.car_length)
   match remedy {
-    :change_sign => as_ordered.minus(as_signed)
-    :amend_order => as_signed.minus(as_ordered)
+    :change_sign => effect_between(as_signed, as_ordered)
+    :amend_order => effect_between(as_ordered, as_signed)
+  }
+}
+
+fn effect_between(before: [Bay], after: [Bay]) -> Effect {
+  Effect {
+    gain: resident_supply(after).minus(resident_supply(before)),
+    shift: shift_between(before, after),
   }
 }
 
@@ -81,14 +90,6 @@ fn nearby(stretches: [Stretch], reach: Span, span: Span, filling: [Stretch]) -> 
   }
 
   outside(inside(stretches, reach), span) + inside(filling, span)
-}
-
-fn supply_of(stretches: [Stretch], street: Street) -> Supply {
-  claim result.spaces == tally(stretches, street.car_length, street.length, :spaces)
-  claim result.space_minutes == tally(stretches, street.car_length, street.length, :space_minutes)
-
-  proof bays.counts_are_true(stretches, street.length, street.car_length, 0)
-  resident_supply(find_bays(stretches, street.length, street.car_length))
 }
 
 // The same street and decisions, except that she has chosen `remedy` for this span.
@@ -118,8 +119,8 @@ pub proof fn effects_are_true(
       and supply_in(left, source) returns before
       and after_work(decided) returns mended
       and supply_in(mended, source) returns after {
-    effect.spaces == after.spaces - before.spaces
-      and effect.space_minutes == after.space_minutes - before.space_minutes
+    effect.gain.spaces == after.spaces - before.spaces
+      and effect.gain.space_minutes == after.space_minutes - before.space_minutes
   }
 
   right: Source = if remedy is :change_sign { :orders } else { :signs }

@@ -11,11 +11,11 @@ test "two remedies may make room for a car that neither does alone" {
   var street = street_of([kept(0, 60, [:residents])], [kept(0, 30, []), no_sign(30, 60)])
   sections = compare(street)
   span = sections[1].span
-  expect Plan(street).effect_of(street, span, :change_sign).spaces == 0
+  expect Plan(street).effect_of(street, span, :change_sign).gain.spaces == 0
   decide(edit street, sections[0], :change_sign)
-  expect Plan(street).effect_of(street, span, :change_sign)
+  expect Plan(street).effect_of(street, span, :change_sign).gain
     == Supply { spaces: 1, space_minutes: 50 * 60 }
-  expect Plan(street).effect_of(street, span, :amend_order).spaces == -1
+  expect Plan(street).effect_of(street, span, :amend_order).gain.spaces == -1
 }
 
 test "a remedy's effect is what a recount of the whole street finds" (
@@ -41,7 +41,7 @@ fn expect_recounts_to_match(street: Street, remedy: Remedy) {
     before = supply_in(after_work(trial), remedy.changes)
     decide(edit trial, difference, remedy)
     after = supply_in(after_work(trial), remedy.changes)
-    expect plan.effect_of(street, difference.span, remedy) == after.minus(before)
+    expect plan.effect_of(street, difference.span, remedy).gain == after.minus(before)
   }
 }
 
@@ -60,8 +60,6 @@ test "a remedy that changes neither total says what the model finds, minute by m
     said = words.effect(plan.effect_of(street, difference.span, remedy))
     if before.size != after.size {
       expect said.contains(words.spaces_gained(after.size - before.size))
-    } else if kept_before.sum() != kept_after.sum() {
-      expect said.ends_with("space-hours a week")
     } else if kept_before != kept_after {
       expect said == "Same spaces, at other hours"
     } else if by_minute(before, model.is_for_residents_alone)

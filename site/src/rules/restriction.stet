@@ -18,6 +18,10 @@ pub type Access = anyone | only(List<Group>)
 
 pub fn Access.is_kept_for(self, group: Group) -> Bool { self is :only(users) and users.has(group) }
 
+pub fn Access.is_kept_only_for(self, group: Group) -> Bool {
+  Group.all.all(other => @is_kept_for(other) == (other == group))
+}
+
 // Where several restrictions are in force at once, a driver has to satisfy them all. The groups
 // always come in the same order, so that the order they were ticked in makes no difference.
 pub fn access_at(restrictions: [Restriction], minute: WeekMinute) -> Access {
