@@ -163,6 +163,17 @@ test "an entry doesn't say that the signs agree while any kerb is unsurveyed" {
   expect entries(tab) == ["Elm Road — not fully surveyed", "Mill Lane — not fully surveyed"]
 }
 
+test "an entry with only slivers says so if its survey is unfinished, and one with cards doesn't" {
+  tab = open_with_saved([elm_road()])
+  expect entries(tab) == ["Elm Road — within tolerance"]
+  pick_from_menu(tab, "Edit street details")
+  tab.type("Length of kerb (m)", "400")
+  tab.click("Save")
+  expect entries(tab) == ["Elm Road — within tolerance, not fully surveyed"]
+  set_tolerance(tab, "0")
+  expect entries(tab) == ["Elm Road — 2 differences"]
+}
+
 test "entries follow a save in another tab" {
   first = open_with_saved([example_street(), elm])
   second = open_tab("/")
