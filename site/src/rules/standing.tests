@@ -1,3 +1,4 @@
+import ../words
 import ./decisions { Decision, Remedy, after_work }
 import ./helpers { FineStreet, WheeledStreet, differences, elm_road, no_sign, street_of }
 import ./model
@@ -55,4 +56,16 @@ test "a street stands as the model finds it" (fine: FineStreet, wheeled: Wheeled
     expect standing_of(street) == modelled(street)
     expect standing_of(after_work(street)) == modelled(after_work(street))
   }
+}
+
+test "an entry with no cards says \"not fully surveyed\" just when some kerb has no survey" (
+  wheeled: WheeledStreet,
+) {
+  street = wheeled.street()
+  jobs = sections_with(findings_on(street), :differs)
+    .map(difference => Decision { difference, remedy: :amend_order })
+  mended = after_work(Street { ..street, decisions: jobs })
+  ending = words.how_it_stands(standing_of(mended))
+  has_gap = model.telling_places(mended).any(it => model.covering(mended.signs, it).is_empty())
+  expect ending.contains("difference") or ending.ends_with("not fully surveyed") == has_gap
 }
