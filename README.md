@@ -9,14 +9,6 @@ experimental, and it has been tried only in Chromium.
     stet prove          # proves the claims
     stet test           # runs the tests
 
-## Open questions
-
-- **Is "not fully surveyed" the right ending in the list of streets?** The ticket asks for "signs
-  agree" on any street with no differences. But SPEC.md says that unsurveyed kerb is never reported as
-  agreeing, so a street with no differences and a gap in its survey, such as a new one, has this ending.
-- **Should the other endings mention a gap in the survey too?** They're as the ticket gives them, so a
-  street that reads "within tolerance" may still have kerb to survey.
-
 ## Using it
 
 It opens on a made-up street. **New street** starts your own.
@@ -40,7 +32,7 @@ row that fits applies.
 | The street has | Its entry ends |
 |-|-|
 | cards | "— 2 differences", or "— 2 differences, 1 decided" if she has decided any |
-| differences within tolerance | "— within tolerance" |
+| differences within tolerance | "— within tolerance", or "— within tolerance, not fully surveyed" if there's kerb to survey too |
 | kerb that hasn't been surveyed | "— not fully surveyed" |
 | none of those | "— signs agree" |
 
@@ -179,7 +171,7 @@ are worded, drawn or saved. Most don't rule out that a rule stops with an error 
 | A tolerance excuses only a shifted end. What's signed on that kerb is ordered no further away than the tolerance, and the other way round. | `tolerance_hides_no_fault` |
 | Raising the tolerance can only turn "Differs" into "Within tolerance". Changing it withdraws no decision, and changes no bay or the cars that it holds. | `raising_adds_no_card` |
 | On kerb within tolerance, a complaint reads "Within tolerance" in place of "Differs". No other answer changes. | `complaints_are_true` |
-| The list counts the cards, and the decided cards, that she finds on opening a street. With no cards, it says "within tolerance" just when some difference is, even if there's kerb still to survey. | `entries_are_true` |
+| The list counts the cards, and the decided cards, that she finds on opening a street. With no cards, it says "within tolerance" just when some difference is. | `entries_are_true` |
 | The list says "signs agree" just when all the kerb is surveyed and matches its orders all week. It says "not fully surveyed" only if there's a gap in the survey. | `agreeing_entries_are_true` |
 
 | Resident spaces | Where |

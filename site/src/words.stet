@@ -115,7 +115,8 @@ pub fn how_it_stands(found: Standing) -> Text {
       count = cards.with_noun("difference", "differences")
       if decided == 0 { count } else { "{count}, {decided} decided" }
     }
-    :within_tolerance => "within tolerance"
+    :within_tolerance(false) => "within tolerance"
+    :within_tolerance(true) => "within tolerance, not fully surveyed"
     :unsurveyed => "not fully surveyed"
     :agrees => "signs agree"
   }

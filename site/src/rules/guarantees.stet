@@ -236,7 +236,7 @@ pub proof fn entries_are_true(saved: Street, opened: Street, findings: List<Find
       and count == cards.size
       and decided == cards.count(card => remedy_for(opened, card) is not none)
   } else if sections_with(findings, :within_tolerance).size > 0 {
-    standing_of(saved) == :within_tolerance
+    standing_of(saved) is :within_tolerance(_)
   } else {
     standing_of(saved) is :unsurveyed | :agrees
   }

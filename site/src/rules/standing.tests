@@ -3,12 +3,12 @@ import ./decisions { Decision, Remedy, after_work }
 import ./helpers { FineStreet, WheeledStreet, differences, elm_road, no_sign, street_of }
 import ./model
 
-test "cards come before slivers, and slivers before a gap in the survey" {
+test "cards come before slivers, and only cards before a gap in the survey" {
   for length in [400, 500] {
     street = Street { ..elm_road(), length }
     expect standing_of(Street { ..street, tolerance: 0 }) == :differs(2, 0)
     expect standing_of(Street { ..street, tolerance: 2 }) == :differs(1, 0)
-    expect standing_of(street) == :within_tolerance
+    expect standing_of(street) == :within_tolerance(length == 500)
   }
 }
 
@@ -48,7 +48,7 @@ fn modelled(street: Street) -> Standing {
   }
 
   if cards > 0 { return :differs(cards, street.decisions.size) }
-  if has_sliver { :within_tolerance } else if has_gap { :unsurveyed } else { :agrees }
+  if has_sliver { :within_tolerance(has_gap) } else if has_gap { :unsurveyed } else { :agrees }
 }
 
 test "a street stands as the model finds it" (fine: FineStreet, wheeled: WheeledStreet) {
