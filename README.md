@@ -40,6 +40,18 @@ A decided difference counts until its job is marked done. Each street is judged 
 over the whole week, whatever the slider and "Show after the work" say. Entries follow every change at
 once, and are cut off at the end where there isn't room. The ending is only in the list, and isn't saved.
 
+## The verdict strip and the chart
+
+In any window, each difference with a card is red in both, and each gap in the survey is hatched in both,
+boldly at its ends. However short it is, its mark is at least 6 pixels wide, and red in the chart is at
+least 4 high, which is nearly five hours. A click on a mark checks that mark's own kerb.
+
+**The limit.** Marks can overlap if their kerb is less than 6 pixels apart, which is at most 1.4 m of
+kerb. There red comes first, then gaps, and then kerb within tolerance. So two short differences can
+look like one, and a difference under 3 m long can cover a short gap or a sliver beside it. One that's
+long enough to spare 3 pixels gives those up to a short gap at its end. The cards, the gaps under them
+and the complaint check are always exact.
+
 ## Measuring tolerance
 
 A measuring wheel is never exact, so each street's details have a tolerance, from 0 to 1 m, to the

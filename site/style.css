@@ -17,6 +17,10 @@
   --night: light-dark(#d5dcee, #151a28);
   --daylight: light-dark(#fffaea, #3a382f);
   --hatching: repeating-linear-gradient(135deg, #88888840 0 2px, transparent 2px 8px);
+
+  /* Faint hatching is lost in a short gap, so each end of one has bold hatching. */
+  --bold-hatching: repeating-linear-gradient(135deg, var(--muted-foreground) 0 2px, var(--card) 2px 4px);
+  --gap-mark: var(--bold-hatching) left / 3px 100% no-repeat, var(--bold-hatching) right / 3px 100% no-repeat, var(--hatching), var(--card);
 }
 
 body { background: var(--paper); }

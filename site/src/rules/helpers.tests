@@ -177,8 +177,13 @@ fn even_bays(edit dice: random.Rng) -> List<Stretch> {
     Hours { ..daytime, start: daytime.start + 1, end: daytime.end + 1 },
     Hours { days: Day.all[2..], start: 20 * 60, end: 6 * 60 },
   ]
-  users: List<List<Group>> =
-    [[:residents], [:residents], [:residents, :paying], [:business, :residents], [:loading]]
+  users: List<List<Group>> = [
+    [:residents],
+    [:residents],
+    [:residents, :paying],
+    [:business, :residents],
+    [:loading],
+  ]
 
   var bays = List<Stretch>(), from = 0
   while from < 300 {

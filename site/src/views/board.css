@@ -34,11 +34,11 @@
   font-size: 0.75rem;
 }
 
-.verdicts { position: relative; height: 1.6rem; margin-block: 4px; }
+.verdicts { position: relative; height: 1.6rem; margin-block: 4px; isolation: isolate; }
 
 .verdict {
+  z-index: var(--layer);
   display: flex;
-  min-width: 2px;
   height: 100%;
   overflow: hidden;
   flex-wrap: wrap;
@@ -50,11 +50,18 @@
 
 /* Words that don't fit wrap onto a second line, where they're hidden whole. */
 .verdict::before { height: 100%; content: ""; }
+.verdict i { position: absolute; inset: 0; cursor: crosshair; }
 .verdict strong + span { margin-left: 0.4em; }
 .agrees { background: color-mix(in srgb, var(--agrees) 22%, var(--card)); }
 .within_tolerance { background: var(--within-tolerance); color: black; }
-.unsurveyed { background: var(--hatching); }
-.differs { background: color-mix(in srgb, var(--differs) 12%, var(--card)); box-shadow: inset 0 0 0 1px var(--differs); }
+.unsurveyed { background: var(--gap-mark); }
+
+/* The ends are thicker, since they're nearly all there is of a short one. */
+.differs {
+  background: color-mix(in srgb, var(--differs) 12%, var(--card));
+  box-shadow: inset 0 0 0 1px var(--differs), inset 2px 0 var(--differs), inset -2px 0 var(--differs);
+}
+
 .differs.now { background: var(--differs); color: white; }
 
 .drawing > .days { padding-top: 0.6rem; line-height: 1; }

@@ -6,8 +6,9 @@ import ../rules/street { StreetLength }
 import ../rules/tolerance { Finding, findings_on }
 import ../words
 import ./lane { Lane }
+import ./mark { Mark, pin_within }
 import ./measuring_tape { MeasuringTape }
-import ./scale { Along, percent, ruler_step }
+import ./scale { least_width, percent, ruler_step }
 import ./spot_check { SpotCheck }
 import ./time_slider { TimeSlider }
 import ./week_map { WeekMap }
@@ -29,8 +30,7 @@ pub view Board() {
   <section id="board" class="card board screen-only" aria-label="The two kerbs">
     <TimeSlider findings={@findings}/>
     <div class="scroller">
-      // A long street scrolls sideways, so that its cars stay large enough to see.
-      <div class="drawing" style.min-width="{max(720, @street.length / 2)}px">
+      <div class="drawing" style.min-width="{least_width(@street.length)}px">
         <b>"Metres"</b>
         <Ruler length={@street.length}/>
         <b class="source">"Orders"</b>
@@ -79,8 +79,8 @@ view Verdicts(findings: [Finding], length: StreetLength) {
       is_now = verdict == :differs and section.differs_at(cursor.minute)
       when = if verdict != :differs { "" } else if is_now { " now" } else { " at other times" }
       description = "{words.span(section.span)}: {verdict.label}{when}"
-      <Along
-        span={section.span}
+      <Mark
+        finding={finding}
         length={length}
         class="verdict {verdict.name}"
         class.now={is_now}
@@ -92,7 +92,9 @@ view Verdicts(findings: [Finding], length: StreetLength) {
           <strong>"{index + 1}"</strong>
         }
         <span>"{verdict.label}{when}"</span>
-      </Along>
+        // The spot check does the same for a keyboard.
+        <i role="presentation" on.click={pin_within(event, section.span)}></i>
+      </Mark>
     }
   </div>
 }

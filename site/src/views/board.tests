@@ -111,6 +111,13 @@ test "the pin, the chart's time line and the slider's marks are where they shoul
   expect (mark.width / week.width * 168.0).round() == 10.0
 }
 
+test "the slider's mark for the week's last minute isn't cut off" {
+  last_minute = kept(0, 300, [], hours: Hours { days: [:sunday], start: 1439, end: 0 })
+  tab = open_with_saved([street_of([last_minute], [no_sign(0, 300)])])
+  (week, mark) = (tab.bounding_box(css(".week")), tab.bounding_box(css(".mark")))
+  expect mark.width == 2.0 and mark.x + mark.width <= week.x + week.width
+}
+
 fn answer_at(tab: BrowserTab, target: Str, x: F64, y: F64) -> List<Text> {
   tab.point_at(target, x, y)
   tab.pointer_down()
@@ -147,6 +154,28 @@ test "a click gives the verdict that's drawn under it, right up to its corners" 
     box = tab.bounding_box(css(selector))
     for x in [2.0, box.width - 2.0] {
       for y in [0.5, box.height - 1.0] { expect answer_at(tab, css(selector), x, y) == [verdict] }
+    }
+  }
+}
+
+test "a click on either edge of an enlarged mark checks that mark's own kerb" {
+  set_time_limit(120s)
+  signs = [residents(0, 100), no_sign(100, 101), residents(101, 200), residents(201, 4000)]
+  tab = open_with_saved([
+    Street { name: "Long Lane", length: 4000, orders: [residents(0, 4000)], signs },
+  ])
+  tab.resize(1366, 900)
+
+  for (selector, place, verdict) in [
+    (".verdict.differs", "10", "Differs"),
+    (".verdict.unsurveyed", "20", "Not surveyed"),
+    (".clash:nth-of-type(3)", "10", "Differs"),
+    (".column.unsurveyed", "20", "Not surveyed"),
+  ] {
+    for x in [0.6, 5.4] {
+      tab.type("Check a complaint at", "")
+      expect answer_at(tab, css(selector), x, 4.0) == [verdict]
+      expect tab.value("Check a complaint at") == place
     }
   }
 }

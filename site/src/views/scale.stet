@@ -4,6 +4,9 @@ import ../rules/street { StreetLength }
 
 pub fn percent(part: Int, whole: Int) -> F64 { F64(part * 100_000 / whole) / 1000.0 }
 
+// A long street scrolls sideways, so that its cars stay large enough to see. This is in pixels.
+pub fn least_width(length: StreetLength) -> Int { max(720, length / 2) }
+
 // The point nearest the pointer, on a line from 0 to `last` that's drawn `pixels` long.
 pub fn point_under(offset: F64, pixels: F64, last: Size) -> Size {
   (offset / pixels * F64(last)).round().to_int_clamped(0, last)

@@ -39,7 +39,7 @@ pub view TimeSlider(findings: [Finding]) {
         for (from, size) in @marks key (from, size) {
           <i
             class="mark"
-            style.left="{percent(from, week_minutes)}%"
+            style.left="min({percent(from, week_minutes)}%, 100% - 2px)"
             style.width="{percent(size, week_minutes)}%"
           ></i>
         }

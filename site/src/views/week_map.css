@@ -1,4 +1,4 @@
-.week-map { position: relative; height: 140px; margin-top: 0.6rem; overflow: hidden; cursor: crosshair; }
+.week-map { position: relative; height: 140px; margin-top: 0.6rem; overflow: hidden; isolation: isolate; cursor: crosshair; }
 
 .column { height: 100%; }
 
@@ -8,8 +8,9 @@
     color-mix(in srgb, var(--agrees) 15%, var(--card));
 }
 
-.unsurveyed { background: var(--hatching); }
-.clash, .tolerated { position: absolute; width: 100%; min-width: 2px; min-height: 2px; }
+.unsurveyed, .clash, .tolerated { z-index: var(--layer); }
+.unsurveyed { background: var(--gap-mark); }
+.clash, .tolerated { position: absolute; width: 100%; }
 .clash { background: var(--differs); }
 .tolerated { background: var(--within-tolerance); }
-.time-line { position: absolute; width: 100%; height: 2px; background: var(--primary-text); pointer-events: none; }
+.time-line { position: absolute; z-index: 5; width: 100%; height: 2px; background: var(--primary-text); pointer-events: none; }
