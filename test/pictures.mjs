@@ -1,7 +1,9 @@
 #!/usr/bin/env node
 // Examples of what the verdict strip and the chart have to show, read from their pixels.
 import { withPage } from "./support/page.mjs";
-import { count, day, expect, isHatched, isRed, noSign, streetWithHoles } from "./support/streets.mjs";
+import {
+  colourAt, count, day, days, expect, isHatched, isRed, noSign, residents, showsPin, showsTimeLine, streetWithHoles,
+} from "./support/streets.mjs";
 
 const everyTenMetres = Array.from({ length: 39 }, (_, i) => ({ from: 100 * i + 100, to: 100 * i + 101 }));
 
@@ -30,9 +32,36 @@ async function shortGapsAreHatched(page, width) {
   expect(![...picture.strip, ...picture.chart].flat().some(isRed), `a gap is red at ${width} px`);
 }
 
+function millLane(signedDays) {
+  const mornings = { days: days.slice(0, 5), start: 600, end: 720 };
+  return { length: 400, orders: [residents(0, 400, mornings)], signs: [residents(0, 400, { ...mornings, days: signedDays })] };
+}
+
+async function theTimeLineLeavesItsBandRed(page, width) {
+  for (const [signedDays, minute] of [[days.slice(0, 6), 5 * day + 600], [days.slice(1, 5), 600]]) {
+    await page.open(millLane(signedDays), width);
+    if (minute > day) await page.pressShow();
+    const picture = await page.picture(), where = `on ${days[Math.floor(minute / day)]} at ${width} px`;
+    expect(isRed(colourAt(picture, "chart", 400, 100, minute + 30)), `the time line covers the red ${where}`);
+    expect(showsTimeLine(picture, minute), `the time line can't be seen ${where}`);
+  }
+}
+
+async function thePinLeavesItsDifferenceRed(page, width) {
+  await page.open(withNoSign(4000, everyTenMetres.slice(0, 1)), width);
+  await page.pressShow();
+  const picture = await page.picture();
+  expect(showsPin(picture, 4000, 100), `the pin isn't at 10 m at ${width} px`);
+  for (const part of ["strip", "chart"]) {
+    expect(isRed(colourAt(picture, part, 4000, 100.5, day + 720)), `the pin covers the red in the ${part} at ${width} px`);
+  }
+}
+
 await withPage(async page => {
   for (const width of [1366, 390]) {
     await shortDifferencesAreRed(page, width);
     await shortGapsAreHatched(page, width);
+    await theTimeLineLeavesItsBandRed(page, width);
+    await thePinLeavesItsDifferenceRed(page, width);
   }
 });

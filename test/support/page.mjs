@@ -107,6 +107,11 @@ class Page {
     }, selector, text);
   }
 
+  async pressShow() {
+    await this.run(() => document.querySelector("[aria-label='Show difference 1']").click());
+    await this.waitFor(() => document.querySelector("#pin"));
+  }
+
   // Scrolls the drawing, and says where its parts are in the window. `view` is what isn't under the
   // labels on the left.
   scrollTo(left) {

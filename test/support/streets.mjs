@@ -20,6 +20,8 @@ export function streetWithHoles(length, holes) {
 
 export const isRed = ([red, green, blue]) => red > 180 && green < 90 && blue < 90;
 
+const isBlue = ([red, , blue]) => red < 70 && blue > 150;
+
 // A gap's hatching is plain to see where it's dark grey.
 export const isHatched = colour => Math.max(...colour) < 140 && Math.max(...colour) - Math.min(...colour) < 25;
 
@@ -31,6 +33,26 @@ export function count(picture, part, length, { from, to, start = 0, end = week }
   return near(picture[part], from / length, to / length)
     .flatMap(column => part === "chart" ? near(column, start / week, end / week) : column.slice(0, 6))
     .filter(isColour).length;
+}
+
+// The time line is easy to see if nearly all of the chart's width has blue close to that minute.
+export function showsTimeLine(picture, minute) {
+  const row = Math.round(minute / week * picture.chart[0].length);
+  const hasBlue = column => column.slice(Math.max(0, row - 5), row + 5).some(isBlue);
+  return picture.chart.filter(hasBlue).length > 0.95 * picture.chart.length;
+}
+
+// So is the pin, if it runs all the way down the strip and the chart, close to that place.
+export function showsPin(picture, length, place) {
+  return Object.values(picture).every(columns => {
+    const x = Math.round(place / length * columns.length), near = columns.slice(Math.max(0, x - 6), x + 6);
+    return columns[0].every((_, y) => near.some(column => isBlue(column[y])));
+  });
+}
+
+export function colourAt(picture, part, length, place, minute) {
+  const column = picture[part][Math.floor(place / length * picture[part].length)];
+  return column[Math.floor(minute / week * column.length)];
 }
 
 // Goes on after a failure, so that one run lists them all.
