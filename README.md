@@ -46,6 +46,9 @@ In any window, each difference with a card is red in both, and each gap in the s
 boldly at its ends. However short it is, its mark is at least 6 pixels wide, and red in the chart is at
 least 4 high, which is nearly five hours. A click on a mark checks that mark's own kerb.
 
+The time line and the pin are each a pair of blue rails, with what they point to between them. A rail is
+too thin to cover a mark.
+
 **The limit.** Marks can overlap if their kerb is less than 6 pixels apart, which is at most 1.4 m of
 kerb. There red comes first, then gaps, and then kerb within tolerance. So two short differences can
 look like one, and a difference under 3 m long can cover a short gap or a sliver beside it. One that's

@@ -28,8 +28,11 @@ export const isHatched = colour => Math.max(...colour) < 140 && Math.max(...colo
 // Counts the pixels of a colour along some kerb, or within 3 of it. In the chart, that's for the
 // minutes from `start` to `end`. In the strip, it's above the words.
 export function count(picture, part, length, { from, to, start = 0, end = week }, isColour) {
-  const near = (all, first, last) =>
-    all.slice(Math.max(0, Math.floor(first * all.length) - 3), Math.ceil(last * all.length) + 3);
+  // At either end, a mark has all of its extra size on the inner side.
+  const near = (all, first, last) => all.slice(
+    Math.max(0, Math.min(Math.floor(first * all.length) - 3, all.length - 6)),
+    Math.max(6, Math.ceil(last * all.length) + 3),
+  );
   return near(picture[part], from / length, to / length)
     .flatMap(column => part === "chart" ? near(column, start / week, end / week) : column.slice(0, 6))
     .filter(isColour).length;

@@ -102,8 +102,9 @@ test "the pin, the chart's time line and the slider's marks are where they shoul
   expect tab.texts(css(".answer .badge")) == ["Agrees"]
 
   chart = tab.bounding_box(css(".week-map"))
-  expect ((tab.bounding_box(css(".pin")).x - chart.x) / chart.width * 120.0).round() == 86.0
-  expect ((tab.bounding_box(css(".time-line")).y - chart.y) / chart.height * 168.0).round() == 48.0
+  (pin, line) = (tab.bounding_box(css(".pin")), tab.bounding_box(css(".time-line")))
+  expect ((pin.x + pin.width / 2.0 - chart.x) / chart.width * 120.0).round() == 86.0
+  expect ((line.y + line.height / 2.0 - chart.y) / chart.height * 168.0).round() == 48.0
 
   // Only Saturday's difference is left, from 08:30 for ten hours.
   (week, mark) = (tab.bounding_box(css(".week")), tab.bounding_box(css(".mark")))

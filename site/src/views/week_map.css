@@ -13,4 +13,14 @@
 .clash, .tolerated { position: absolute; width: 100%; }
 .clash { background: var(--differs); }
 .tolerated { background: var(--within-tolerance); }
-.time-line { position: absolute; z-index: 5; width: 100%; height: 2px; background: var(--primary-text); pointer-events: none; }
+
+/* The time line is two rails, with room for the thinnest band between them. Each is too thin to cover one. */
+.time-line {
+  position: absolute;
+  z-index: 5;
+  width: 100%;
+  height: 10px;
+  margin-top: -5px;
+  border-block: 2px solid var(--primary-text);
+  pointer-events: none;
+}
