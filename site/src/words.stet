@@ -133,6 +133,9 @@ pub fn spaces_gained(count: Int) -> Text {
 }
 
 pub fn effect(found: Effect) -> Text {
+  claim (result == "No change to resident spaces")
+    == (found.gain.spaces == 0 and found.gain.space_minutes == 0 and found.shift is none)
+
   Supply { spaces, space_minutes } = found.gain
   if spaces != 0 { return spaces_gained(spaces) }
   if space_minutes != 0 {

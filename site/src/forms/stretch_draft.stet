@@ -2,10 +2,10 @@
 import ../rules/contradictions { Impasse, contradicts, impasses, keeps_a_user, signs_on }
 import ../rules/flaws { is_sound }
 import ../rules/hours { Day, DayMinute, Hours }
-import ../rules/kerb { Span, Stretch, is_covered, outside, restrictions_at }
+import ../rules/kerb { Distance, Span, Stretch, is_covered, outside, restrictions_at }
 import ../rules/restriction { Group, Restriction, are_the_same }
 import ../rules/street { Source, Street }
-import ../rules/terms { Term, terms_along }
+import ../rules/terms { Term, give, terms_along }
 import ../words
 
 pub table Kind | label: Str {
@@ -241,4 +241,25 @@ pub fn StretchDraft.enter(self, take street: Street) -> Street {
 
   proof contradictions.entry_keeps_a_user(street.stretches(@source), rest, entry, stretches)
   street.with_stretches(@source, stretches)
+}
+
+// Replace takes just the restrictions and the kerb that the form named, whether or not it was
+// ticked when she read them. An edited stretch's old self is neither named nor kept.
+pub proof fn replace_cuts_what_is_named(
+  draft: StretchDraft,
+  street: Street,
+  place: Distance,
+  rule: Restriction,
+) {
+  claim if draft.cuts(street) returns named
+      and draft.others(street) returns others
+      and draft.span(street) returns span
+      and draft.restriction() returns entered
+      and StretchDraft { ..draft, replaces: true }.enter(street) returns after {
+    (was_there, is_named) = (restrictions_at(others, place).has(rule), give(named, place, rule))
+    is_entered = span.has(place) and entered == rule
+    (was_there or not is_named)
+      and restrictions_at(after.stretches(draft.source), place).has(rule)
+        == (is_entered or (was_there and not is_named))
+  }
 }

@@ -2,8 +2,8 @@
 import ./hours { WeekMinute, week_minutes }
 import ./kerb { Distance, Span, Stretch, next_end, restrictions_at }
 import ./parking {
-  Measure, are_alike, is_controlled, is_for_residents, is_free_all_week, is_unbroken, minutes_kept,
-  tally, turns_away, worth,
+  Measure, are_alike, is_controlled, is_for_residents, is_for_residents_alone, is_free_all_week,
+  is_unbroken, minutes_kept, tally, turns_away, worth,
 }
 import ./restriction { Access, Group, Restriction, access_at, next_change }
 import ./runs { Run }
@@ -108,6 +108,11 @@ pub fn Bay.access_at(self, minute: WeekMinute) -> Access {
 
 // Returns the next minute at which any of the bays changes hands.
 fn next_turn(bays: [Bay], minute: WeekMinute) -> Int {
+  claim minute < result <= week_minutes
+  claim every later in minute..result {
+    every bay in bays { bay.access_at(later) == bay.access_at(minute) }
+  }
+
   bays.map(bay => bay.period_at(minute).to).min() else week_minutes
 }
 
@@ -125,6 +130,8 @@ pub fn resident_spaces_at(bays: [Bay], minute: WeekMinute) -> Int {
 }
 
 fn unshared_spaces_at(bays: [Bay], minute: WeekMinute) -> Int {
+  claim result == total_of(bays, :unshared_at(minute))
+
   bays.sum(bay => if bay.access_at(minute).is_kept_only_for(:residents) { bay.cars } else { 0 })
 }
 
@@ -133,8 +140,19 @@ fn unshared_spaces_at(bays: [Bay], minute: WeekMinute) -> Int {
 pub type Shift = other_hours | shared_differently
 
 pub fn shift_between(before: [Bay], after: [Bay]) -> Shift? {
+  claim (result == :other_hours)
+    == any at in 0..week_minutes { differ_in(before, after, :spaces_at(at)) }
+  claim result == :other_hours
+    or (result == :shared_differently)
+      == any at in 0..week_minutes { differ_in(before, after, :unshared_at(at)) }
+
   var shift: Shift? = none, minute = 0
   while minute < week_minutes {
+    invariant 0 <= minute <= week_minutes and shift != :other_hours
+    invariant every at in 0..minute { not differ_in(before, after, :spaces_at(at)) }
+    invariant (shift is not none)
+      == any at in 0..minute { differ_in(before, after, :unshared_at(at)) }
+
     if resident_spaces_at(before, minute) != resident_spaces_at(after, minute) {
       return :other_hours
     }
@@ -143,7 +161,17 @@ pub fn shift_between(before: [Bay], after: [Bay]) -> Shift? {
       shift = :shared_differently
     }
 
-    minute = min(next_turn(before, minute), next_turn(after, minute))
+    next = min(next_turn(before, minute), next_turn(after, minute))
+    prove every at in minute..next {
+      differ_in(before, after, :spaces_at(at)) == differ_in(before, after, :spaces_at(minute))
+        and differ_in(before, after, :unshared_at(at))
+          == differ_in(before, after, :unshared_at(minute))
+    } by {
+      counts_hold_until_the_next_turn(before, minute, at)
+      counts_hold_until_the_next_turn(after, minute, at)
+    }
+
+    minute = next
   }
 
   shift
@@ -216,8 +244,8 @@ pub proof fn counts_are_true(
   claim resident_supply(bays).space_minutes == tally(stretches, car, length, :space_minutes)
   claim resident_spaces_at(bays, minute) == tally(stretches, car, length, :spaces_at(minute))
 
-  // One argument serves for all three figures, and only what a car is worth differs.
-  prove every measure: Measure {
+  // One argument serves for all the figures, and only what a car is worth differs.
+  claim every measure: Measure {
     total_of(bays, measure) == tally(stretches, car, length, measure)
   } by {
     bays_add_up(stretches, length, car, measure)

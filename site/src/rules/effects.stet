@@ -1,9 +1,12 @@
 // What the officer's decisions do to resident spaces.
-import ./bays { Bay, Shift, Supply, bays_of, find_bays, resident_supply, shift_between }
+import ./bays {
+  Bay, Shift, Supply, bays_of, differ_in, find_bays, resident_supply, shift_between, total_of,
+}
 import ./comparison { Section }
 import ./decisions { Decision, Remedy, after_work, is_carried_out, remedy_at }
+import ./hours { week_minutes }
 import ./kerb { Span, Stretch, inside, outside, restrictions_at }
-import ./parking { are_alike, is_fenced, is_free_all_week, tally }
+import ./parking { Measure, are_alike, is_fenced, is_free_all_week, tally }
 import ./street { Source, Street }
 
 part proofs/effects
@@ -52,8 +55,8 @@ pub data Effect { gain: Supply, shift: Shift? }
 pub fn Plan.effect_of(self, now: Street, span: Span, remedy: Remedy) -> Effect {
   reach = with_neighbours(span, @bays(remedy.changes))
   planned = @street.stretches(remedy.changes)
-  as_ordered = find_bays(nearby(planned, reach, span, now.orders), now.length, now.car_length)
-  as_signed = find_bays(nearby(planned, reach, span, now.signs), now.length, now.car_length)
+  as_ordered = bays_along(nearby(planned, reach, span, now.orders), now)
+  as_signed = bays_along(nearby(planned, reach, span, now.signs), now)
   match remedy {
     :change_sign => effect_between(as_signed, as_ordered)
     :amend_order => effect_between(as_ordered, as_signed)
@@ -92,6 +95,21 @@ fn nearby(stretches: [Stretch], reach: Span, span: Span, filling: [Stretch]) -> 
   outside(inside(stretches, reach), span) + inside(filling, span)
 }
 
+fn bays_along(stretches: [Stretch], street: Street) -> List<Bay> {
+  claim every measure: Measure {
+    total_of(result, measure) == tally(stretches, street.car_length, street.length, measure)
+  }
+
+  proof bays.counts_are_true(stretches, street.length, street.car_length, 0)
+  find_bays(stretches, street.length, street.car_length)
+}
+
+// The walk finds that this figure has changed.
+spec fn changes(before: Street, after: Street, source: Source, measure: Measure) -> Bool {
+  tally(before.stretches(source), before.car_length, before.length, measure)
+    != tally(after.stretches(source), after.car_length, after.length, measure)
+}
+
 // The same street and decisions, except that she has chosen `remedy` for this span.
 pub spec fn is_redecided(now: Street, other: Street, span: Span, remedy: Remedy?) -> Bool {
   other == Street { ..now, decisions: other.decisions } and every place in 0..now.length {
@@ -123,12 +141,39 @@ pub proof fn effects_are_true(
       and effect.gain.space_minutes == after.space_minutes - before.space_minutes
   }
 
+  // It has a shift just when that count changes at some minute, for residents or for them alone.
+  claim if Plan(now) returns plan
+      and plan.effect_of(now, span, remedy) returns effect
+      and after_work(undecided) returns left
+      and after_work(decided) returns mended {
+    effect.shift
+      == if any at in 0..week_minutes { changes(left, mended, source, :spaces_at(at)) } {
+        some(:other_hours)
+      } else if any at in 0..week_minutes { changes(left, mended, source, :unshared_at(at)) } {
+        some(:shared_differently)
+      } else {
+        none
+      }
+  }
+
   right: Source = if remedy is :change_sign { :orders } else { :signs }
   if Plan(now) returns plan
       and after_work(undecided) returns left
       and after_work(decided) returns mended {
     recounts_nearby(plan.street, left, source, span, now.stretches(source))
     recounts_nearby(plan.street, mended, source, span, now.stretches(right))
+
+    // A figure changes on the whole street just when it changes in the bays nearby.
+    (planned, reach) = (plan.street.stretches(source), with_neighbours(span, plan.bays(source)))
+    before = bays_along(nearby(planned, reach, span, now.stretches(source)), now)
+    after = bays_along(nearby(planned, reach, span, now.stretches(right)), now)
+    prove every measure: Measure {
+      changes(left, mended, source, measure) == differ_in(before, after, measure)
+    }
+
+    prove if plan.effect_of(now, span, remedy) returns effect {
+      effect.shift == shift_between(before, after)
+    }
   }
 }
 

@@ -275,16 +275,17 @@ proof fn ignores_other_decisions(ours: Street, theirs: Street, section: Section)
 pub proof fn agreeing_entries_are_true(street: Street) {
   claim (standing_of(street) == :agrees)
     == every place in 0..street.length { agrees_at(street, place) }
-  claim if standing_of(street) == :unsurveyed {
-    any place in 0..street.length { not is_covered(street.signs, place) }
-  }
+
+  // With no cards, it says "not fully surveyed" just when there's a gap in the survey.
+  spec mentions_a_gap = standing_of(street) is :unsurveyed | :within_tolerance(true)
+  claim standing_of(street) is :differs(_, _)
+    or mentions_a_gap == any place in 0..street.length { not is_covered(street.signs, place) }
 
   sections = compare(street)
   prove (standing_of(street) == :agrees)
     == every section in sections { section.verdict() == :agrees }
-  prove if standing_of(street) == :unsurveyed {
-    any section in sections { section.verdict() == :unsurveyed }
-  }
+  prove standing_of(street) is :differs(_, _)
+    or mentions_a_gap == any section in sections { section.verdict() == :unsurveyed }
 
   prove every place in 0..street.length {
     any section in sections { section.span.has(place) }

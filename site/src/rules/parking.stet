@@ -29,6 +29,13 @@ pub spec fn is_for_residents(stretches: [Stretch], place: Int, minute: Int) -> B
   is_controlled(stretches, place, minute) and not turns_away(stretches, place, minute, :residents)
 }
 
+pub spec fn is_for_residents_alone(stretches: [Stretch], place: Int, minute: Int) -> Bool {
+  opaque
+  is_controlled(stretches, place, minute) and every group: Group {
+    turns_away(stretches, place, minute, group) == (group != :residents)
+  }
+}
+
 pub spec fn is_free_all_week(stretches: [Stretch], place: Int) -> Bool {
   opaque
   every minute in 0..week_minutes { not is_controlled(stretches, place, minute) }
@@ -62,8 +69,8 @@ pub spec fn room(stretches: [Stretch], car: CarLength, place: Int) -> Int {
   if before == car { 1 } else { before + 1 }
 }
 
-// The three figures that the officer reads.
-pub type Measure = spaces | space_minutes | spaces_at(WeekMinute)
+// The figures that the officer reads, or that a remedy's words depend on.
+pub type Measure = spaces | space_minutes | spaces_at(WeekMinute) | unshared_at(WeekMinute)
 
 pub spec fn minutes_kept(stretches: [Stretch], place: Int) -> Int {
   range_list(0, week_minutes).count(minute => is_for_residents(stretches, place, minute))
@@ -76,6 +83,7 @@ pub spec fn worth(stretches: [Stretch], place: Int, measure: Measure) -> Int {
     :spaces => if minutes_kept(stretches, place) > 0 { 1 } else { 0 }
     :space_minutes => minutes_kept(stretches, place)
     :spaces_at(minute) => if is_for_residents(stretches, place, minute) { 1 } else { 0 }
+    :unshared_at(minute) => if is_for_residents_alone(stretches, place, minute) { 1 } else { 0 }
   }
 }
 

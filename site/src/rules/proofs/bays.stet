@@ -19,11 +19,43 @@ spec fn worth_of(timetable: [Run<Access>], measure: Measure) -> Int {
     } else {
       0
     }
+    :unshared_at(minute) => if timetable.first_where(it => it.has(minute)) is some(period)
+        and period.value.is_kept_only_for(:residents) {
+      1
+    } else {
+      0
+    }
   }
 }
 
-spec fn total_of(bays: [Bay], measure: Measure) -> Int {
+pub spec fn total_of(bays: [Bay], measure: Measure) -> Int {
   bays.sum(bay => bay.cars * worth_of(bay.timetable, measure))
+}
+
+pub spec fn differ_in(before: [Bay], after: [Bay], measure: Measure) -> Bool {
+  total_of(before, measure) != total_of(after, measure)
+}
+
+proof fn counts_hold_until_the_next_turn(bays: [Bay], minute: WeekMinute, later: WeekMinute) {
+  require minute <= later < next_turn(bays, minute)
+  claim total_of(bays, :spaces_at(later)) == total_of(bays, :spaces_at(minute))
+  claim total_of(bays, :unshared_at(later)) == total_of(bays, :unshared_at(minute))
+
+  same_worth_adds_the_same(bays, :spaces_at(later), :spaces_at(minute))
+  same_worth_adds_the_same(bays, :unshared_at(later), :unshared_at(minute))
+}
+
+proof fn same_worth_adds_the_same(bays: [Bay], ours: Measure, theirs: Measure) {
+  require every bay in bays {
+    worth_of(bay.timetable, ours) == worth_of(bay.timetable, theirs)
+  }
+
+  decreases bays.size
+  claim total_of(bays, ours) == total_of(bays, theirs)
+
+  if not bays.is_empty() {
+    same_worth_adds_the_same(bays[..bays.size - 1], ours, theirs)
+  }
 }
 
 proof fn timetables_are_equal(ours: [Restriction], theirs: [Restriction]) {
@@ -51,6 +83,7 @@ proof fn access_is_true(stretches: [Stretch], place: Distance, minute: WeekMinut
   }
 
   claim access.is_kept_for(:residents) == is_for_residents(stretches, place, minute)
+  claim access.is_kept_only_for(:residents) == is_for_residents_alone(stretches, place, minute)
 }
 
 proof fn restricted_means_not_free(stretches: [Stretch], place: Distance) {
@@ -111,6 +144,7 @@ proof fn timetables_give_the_worth(stretches: [Stretch], place: Distance, measur
     access_is_true(stretches, place, minute)
   }
 
+  if measure is :unshared_at(minute) { access_is_true(stretches, place, minute) }
   runs.add_up(
     timetable,
     week_minutes,

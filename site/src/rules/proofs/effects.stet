@@ -38,7 +38,7 @@ proof fn recounts_nearby(
   spec length = planned.length
   spec reach = with_neighbours(span, bays_of(planned, source))
   spec local = nearby(base, reach, span, filling)
-  claim every measure: parking.Measure {
+  claim every measure: Measure {
     tally(whole, car, length, measure)
       == tally(base, car, reach.from, measure)
         + tally(local, car, length, measure)
