@@ -7,7 +7,7 @@ experimental, and it has been tried only in Chromium.
 
     stet run --watch    # serves the page, and needs Node 22.15 or later
     stet prove          # proves the claims
-    stet test           # runs the tests
+    stet test           # runs the tests, and with --scripts reads the drawing's pixels too
 
 ## Using it
 
@@ -49,11 +49,11 @@ least 4 high, which is nearly five hours. A click on a mark checks that mark's o
 The time line and the pin are each a pair of blue rails, with what they point to between them. A rail is
 too thin to cover a mark.
 
-**The limit.** Marks can overlap if their kerb is less than 6 pixels apart, which is at most 1.4 m of
-kerb. There red comes first, then gaps, and then kerb within tolerance. So two short differences can
-look like one, and a difference under 3 m long can cover a short gap or a sliver beside it. One that's
-long enough to spare 3 pixels gives those up to a short gap at its end. The cards, the gaps under them
-and the complaint check are always exact.
+**The limit.** Two marks can overlap if their kerb is less than 6 pixels apart, which is 1.4 m at most.
+There red comes first, then gaps, and then kerb within tolerance. So two short differences can look like
+one, and a difference under 3 m long can cover a short gap or a sliver beside it. A longer one gives up a
+few pixels to a short gap at its end, so that both show. The cards, the gaps listed under them and the
+complaint check are always exact.
 
 ## Measuring tolerance
 
@@ -168,7 +168,8 @@ two plain definitions:
 ### What's proved
 
 These hold for every street. They're about the answers that the rules work out, and stop before those
-are worded, drawn or saved. Most don't rule out that a rule stops with an error and gives no answer.
+are drawn, saved or worded, apart from "No change to resident spaces". Most don't rule out that a rule
+stops with an error and gives no answer.
 
 | Comparing signs with orders | Where |
 |-|-|
@@ -187,13 +188,14 @@ are worded, drawn or saved. Most don't rule out that a rule stops with an error 
 | Raising the tolerance can only turn "Differs" into "Within tolerance". Changing it withdraws no decision, and changes no bay or the cars that it holds. | `raising_adds_no_card` |
 | On kerb within tolerance, a complaint reads "Within tolerance" in place of "Differs". No other answer changes. | `complaints_are_true` |
 | The list counts the cards, and the decided cards, that she finds on opening a street. With no cards, it says "within tolerance" just when some difference is. | `entries_are_true` |
-| The list says "signs agree" just when all the kerb is surveyed and matches its orders all week. It says "not fully surveyed" only if there's a gap in the survey. | `agreeing_entries_are_true` |
+| The list says "signs agree" just when all the kerb is surveyed and matches its orders all week. With no cards, it says "not fully surveyed" just when there's a gap in the survey. | `agreeing_entries_are_true` |
 
 | Resident spaces | Where |
 |-|-|
 | A bay is unbroken, overlaps no other, and holds all the whole cars that fit and no part of one. | `find_bays`, `bays_are_true` |
 | Resident spaces, the time that they're kept for, and the spaces at the slider's time are what the walk would count. | `counts_are_true` |
 | A remedy's effect is the change in the walk's count that it makes, once her other decisions are carried out. | `effects_are_true` |
+| A remedy says "No change to resident spaces" just when the walk finds no change at any minute, for residents or for them alone. Other hours and different sharing are told apart as under "What a remedy says". | `effects_are_true`, `words.effect` |
 | The spaces gained by changing the signs on several differences together are what the walk would count, with no other work done. | `gains_are_true` |
 
 | Decisions and jobs | Where |
@@ -209,6 +211,7 @@ are worded, drawn or saved. Most don't rule out that a rule stops with an error 
 |-|-|
 | A stretch that its form accepts is entered. No kerb gains or loses a restriction or a survey, apart from where that stretch is or was. | `enter` |
 | A stretch that's properly filled in is refused just for the two overlaps under "Entries that contradict each other", and never when Replace is ticked. | `enter`, `contradicts` |
+| Replace takes from each place just the restrictions that the form lists for it, and the form lists none that isn't there. An edited stretch's old self is neither listed nor kept. | `replace_cuts_what_is_named` |
 | Entering "Surveyed, with no sign" leaves no sign on that kerb. If she's editing such an entry, signs may stay on the kerb that it already covered. | `enter` |
 | Where overlapping bays have a kind of user in common, no new or edited stretch takes that away. Nor does a finished job, if it was so in both the orders and the signs. | `enter`, `work_keeps_a_user` |
 | Saving a street's details leaves its stretches and decisions alone. It takes each detail that she changed, and never puts back one that another tab has changed meanwhile. | `apply_to` |
@@ -218,11 +221,12 @@ are worded, drawn or saved. Most don't rule out that a rule stops with an error 
 
 ### What's only tested
 
-- All wording. The times on cards and signs are read back from their text on generated streets. The
+- All other wording. The times on cards and signs are read back from their text on generated streets. The
   rest has examples, as does wording stretches that meet as one.
 - That each view and button gives its rule the right street, side and difference.
-- All that the page draws. The tests read its figures, lists and boxes, and not its pixels. A very short
-  difference or gap in the survey can be missing from the verdict strip and the chart (REVIEWS.md).
+- All that the page draws. The page tests read its figures, lists and boxes. The scripts in test/ read
+  the pixels of the verdict strip and the chart, in light mode at one device pixel to the CSS pixel: on
+  examples, on generated streets in windows of many widths, and with the pin and time line on a mark.
 - The summary's lengths of kerb, the team and order of each job, and the CSV.
 - That changing the tolerance changes no job or remedy's effect, and the counts that the work lists
   say they leave out.
@@ -231,7 +235,8 @@ are worded, drawn or saved. Most don't rule out that a rule stops with an error 
 - That marking one job done withdraws no other, and that entering a stretch keeps the decisions that
   it doesn't affect.
 - What a stretch does to its own kerb: that other restrictions there stay unless Replace is ticked,
-  that a restriction entered with Replace clears them, and that an edit removes the old version.
+  and that an edit without Replace removes the old version.
+- The order of the restrictions that Replace would cut, and that Save stays close under a long list.
 - Deleting a stretch, and that a street's form keeps the details that she left alone.
 - How a form reads what was typed, and that it finds no mistake in fields that are valid.
 - Which distances and times a refusal gives, and that the warning never promises what Save refuses.
@@ -241,7 +246,7 @@ are worded, drawn or saved. Most don't rule out that a rule stops with an error 
 Generated streets have ends at any 0.1 m, times at any minute, and any of the six kinds of user. Their
 verdicts, counts, card times and refusals are also compared with a slow model, in rules/model.tests.
 So is what's within tolerance, on streets whose ends are all measured a little out, and so is how each
-street stands in the list.
+street stands in the list. So are a remedy's words, on streets where it often leaves the totals the same.
 
 ### What's checked at run time
 

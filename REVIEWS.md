@@ -1,5 +1,8 @@
 # Reviews
 
+The owner has answered both reviews below. The bug is fixed, as are the first review's points 1 and 4,
+and the second's 1 and 2. The other points are settled, and those things stay as they are.
+
 ## 2027-01-08, at 5a51515
 
 One bug, in the drawing. No wrong card, count or job was found, and no lost data.
