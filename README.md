@@ -154,6 +154,11 @@ backups that have them open with the same verdicts and counts as before, so they
 - If the browser can't save, the page warns until it can, and asks before it's closed. A backup has the
   unsaved work. If another tab saves meanwhile, this one can't save again until it's reloaded.
 - If the saved streets can't be read, their text is offered as a download from then on.
+- A backup's street is renamed "(from backup)" if another has its name and side, so several can share
+  that name.
+- The chart is blank in high contrast.
+- A finger can't drag out a stretch.
+- With "Show after the work" on, Show answers for the street as it will be.
 
 ## The rules, and how they're checked
 
