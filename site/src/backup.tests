@@ -1,10 +1,11 @@
 import test_tabs { css, open_tab }
 import ./example { example_street }
 import ./rules/decisions { Decision, Remedy }
-import ./rules/helpers as streets { differences, kept, no_sign, street_of }
+import ./rules/helpers as streets { differences, elm_road, kept, no_sign, street_of }
 import ./rules/hours { Hours }
 import ./views/helpers {
-  add_street, cards, choose, open_backup, open_panel, open_with_saved, pick_from_menu, verdicts,
+  add_street, cards, choose, entries, open_backup, open_panel, open_with_saved, pick_from_menu,
+  verdicts,
 }
 
 with test_tabs
@@ -147,4 +148,27 @@ test "a backup or a saved street from before the tolerance opens with none" {
   expect cards(tab) == ["10–10.2 m", "29.7–30 m"]
   pick_from_menu(tab, "Edit street details")
   expect tab.value("Measuring tolerance (m)") == "0"
+}
+
+test "a backup's street is renamed if another has its name and side, and is added only once" {
+  set_time_limit(120s)
+  versions = [
+    elm_road(),
+    Street { ..elm_road(), tolerance: 2 },
+    Street { ..elm_road(), tolerance: 0 },
+    Street { ..elm_road(), side: "west side" },
+  ]
+  listed: List<Text> = [
+    "Elm Road — within tolerance",
+    "Elm Road (from backup) — 1 difference",
+    "Elm Road (from backup) — 2 differences",
+    "Elm Road, west side — within tolerance",
+  ]
+  nothing_new = "Every street in that backup is here already."
+
+  tab = open_tab("/")
+  for street in versions { open_backup(tab, backup_of([street])) }
+  expect entries(tab)[1..] == listed and not tab.is_visible(nothing_new)
+  open_backup(tab, backup_of([versions[1]]))
+  expect entries(tab)[1..] == listed and tab.is_visible(nothing_new)
 }

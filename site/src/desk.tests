@@ -2,7 +2,7 @@ import json
 import test_tabs { BrowserTab, css, open_tab }
 import ./rules/helpers as streets { no_sign, street_of }
 import ./views/helpers {
-  add_street, choose, open_backup, open_panel, open_with_saved, pick_from_menu,
+  add_street, choose, entries, open_backup, open_panel, open_with_saved, pick_from_menu,
 }
 
 with test_tabs
@@ -163,4 +163,17 @@ test "each Undo and Redo shows the street that it changes, wherever she has gone
     changed = stored_streets(tab).filter(it => not before.has(it))
     expect changed.map(it => "{it.id}") == [tab.value("Street")]
   }
+}
+
+test "Undo goes back 100 changes, and no further" {
+  set_time_limit(180s)
+  tab = open_tab("/")
+  for _ in 0..101 { choose(tab, 1, :change_sign) }
+  for _ in 0..100 {
+    expect tab.is_enabled("Undo")
+    tab.click("Undo")
+  }
+
+  expect tab.is_disabled("Undo")
+  expect entries(tab) == ["Tanner’s Grove, N16, north side — 4 differences, 1 decided"]
 }

@@ -1,9 +1,11 @@
-import test_tabs { css, open_tab }
+import test_tabs { BrowserTab, css, open_tab }
 import ../rules/helpers as streets { kept, residents, weekdays, zone_hours }
 import ../rules/hours { Day, Hours }
 import ../rules/kerb { Stretch }
 import ../rules/street { Street }
-import ./helpers { cards, choose, open_with_saved, set_tolerance }
+import ./helpers {
+  add_street, begin_stretch, cards, choose, open_panel, open_with_saved, save, set_tolerance,
+}
 
 with test_tabs
 
@@ -111,4 +113,39 @@ test "the widest tolerance hides none of the example's faults" {
   set_tolerance(tab, "1")
   expect cards(tab) == ["6–9 m", "36–58 m", "58–70 m", "83–89.6 m"]
   expect tab.texts(css(".gap b")) == ["102–120 m has not been surveyed."]
+}
+
+fn message_in_differences(tab: BrowserTab) -> List<Text> {
+  open_panel(tab, "Differences")
+  tab.texts(css(".alert"))
+}
+
+test "a new street with no differences says how far its survey has got" {
+  set_time_limit(120s)
+  tab = open_tab("/")
+  add_street(tab, "Mill Lane", "40")
+  expect message_in_differences(tab) == [
+    "There is nothing to compare yet. Enter the orders, and then the signs that the survey found.",
+  ]
+  open_panel(tab, "Resident spaces")
+  for card in [".spaces-orders", ".spaces-signs"] {
+    expect tab.texts(css("{card} p.muted")) == ["No bay is kept for residents."]
+  }
+
+  for (panel, to) in [("Orders", "40"), ("Sign survey", "20")] {
+    begin_stretch(tab, panel, :bay, "0", to)
+    expect save(tab) is none
+  }
+
+  expect message_in_differences(tab)
+    == ["There are no differences on the kerb that has been surveyed so far."]
+  expect tab.texts(css(".totals dt, .totals dd"))[2..] == ["Resident spaces surveyed so far", "4"]
+
+  begin_stretch(tab, "Sign survey", :bay, "20", "40")
+  expect save(tab) is none
+  expect message_in_differences(tab)
+    == ["The signs agree with the orders along the whole kerb, all week."]
+  expect tab.texts(css(".totals dt, .totals dd"))[2..] == ["Resident spaces on the street", "8"]
+  open_panel(tab, "Work lists")
+  expect tab.texts(css(".surveyors p")) == ["The whole kerb has been surveyed."]
 }

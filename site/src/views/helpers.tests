@@ -1,6 +1,7 @@
 // Steps that several page tests take.
 import json
 import test_tabs { BrowserTab, css, open_tab }
+import ../forms/stretch_draft { Kind }
 import ../rules/casebook { Casebook }
 import ../rules/decisions { Remedy }
 import ../rules/street { Street }
@@ -49,3 +50,22 @@ pub fn open_backup(tab: BrowserTab, text: Str) {
   tab.add_file("backup.json", "application/json", text.bytes)
   tab.type(css("input[type=file]"), "backup.json")
 }
+
+pub fn begin_stretch(tab: BrowserTab, panel: Str, kind: Kind, from: Str, to: Str) {
+  open_panel(tab, panel)
+  tab.click("Add a stretch")
+  tab.type("From (m)", from)
+  tab.type("To (m)", to)
+  tab.type("What is here", kind.name)
+}
+
+// Presses Save, and returns why that was refused. Only a refusal keeps the form open.
+pub fn save(tab: BrowserTab) -> Text? {
+  tab.click("Save")
+  refusal = tab.texts(css("form [role=alert]")).first()
+  expect tab.is_visible("Save") == (refusal is not none)
+  refusal
+}
+
+// The list of streets at the top.
+pub fn entries(tab: BrowserTab) -> List<Text> { tab.texts(css(".tools option")) }

@@ -1,5 +1,5 @@
 import test_tabs { BrowserTab, css, open_tab }
-import ./helpers { add_street, open_backup, pick_from_menu, set_tolerance }
+import ./helpers { add_street, entries, open_backup, pick_from_menu, save, set_tolerance }
 
 with test_tabs
 
@@ -50,4 +50,42 @@ test "renaming a street keeps the tolerance that another tab has saved meanwhile
   first.click("Save")
   expect second.texts(css("h1")) == ["Tanner’s Row"]
   expect tolerance_in(first) == "0.3" and tolerance_in(second) == "0.3"
+}
+
+test "a new street needs a name, and a length and a car's space that are in range" {
+  set_time_limit(120s)
+  bad_length = "The kerb’s length must be from 1 to 2000 m, to the nearest 0.1 m."
+  bad_space = "A car’s space must be from 2 to 10 m, to the nearest 0.1 m."
+  tab = open_tab("/")
+  tab.click("New street")
+  for (name, length, space, refusal) in [
+    (" ", "40", "5", some("Give the street a name.")),
+    ("Mill Lane", "0.9", "5", some(bad_length)),
+    ("Mill Lane", "2000.1", "5", some(bad_length)),
+    ("Mill Lane", "40", "1.9", some(bad_space)),
+    ("Mill Lane", "40", "10.1", some(bad_space)),
+    ("Mill Lane", "2000 m", "10", none),
+  ] {
+    tab.type("Name", name)
+    tab.type("Length of kerb (m)", length)
+    tab.type("Space for one car (m)", space)
+    expect save(tab) == refusal
+  }
+
+  expect tab.texts(css(".lengths .unsurveyed dd")) == ["2000 m"]
+}
+
+test "the details of a street that another tab has deleted aren't saved to any street" {
+  first = open_tab("/")
+  add_street(first, "Mill Lane", "40")
+  pick_from_menu(first, "Edit street details")
+  second = open_tab("/")
+  pick_from_menu(second, "Delete this street")
+  second.click("Delete")
+
+  first.type("Name", "Mill Road")
+  expect save(first) == "This street has been deleted in another tab."
+  expect entries(first) == ["Tanner’s Grove, N16, north side — 4 differences"]
+  second.click("More")
+  expect second.is_disabled("Delete this street")
 }

@@ -6,7 +6,7 @@ import ../rules/hours { Hours }
 import ../rules/kerb { Span, Stretch }
 import ../rules/model
 import ../rules/street { Source, Street }
-import ./helpers { choose, open_panel, open_with_saved, verdicts }
+import ./helpers { begin_stretch, cards, choose, open_panel, open_with_saved, save, verdicts }
 
 with test_tabs
 
@@ -109,22 +109,6 @@ test "saving a stretch as it was keeps what Redo would bring back, and her place
   tab.press("enter")
   expect tab.is_disabled("Undo") and tab.is_enabled("Redo")
   expect tab.is_focused("Edit 6–19 m, Residents only")
-}
-
-fn begin_stretch(tab: BrowserTab, panel: Str, kind: Kind, from: Str, to: Str) {
-  open_panel(tab, panel)
-  tab.click("Add a stretch")
-  tab.type("From (m)", from)
-  tab.type("To (m)", to)
-  tab.type("What is here", kind.name)
-}
-
-// Presses Save, and returns why that was refused. Only a refusal keeps the form open.
-fn save(tab: BrowserTab) -> Text? {
-  tab.click("Save")
-  refusal = tab.texts(css("form [role=alert]")).first()
-  expect tab.is_visible("Save") == (refusal is not none)
-  refusal
 }
 
 fn still_signed(spans: Str) -> Text {
@@ -390,4 +374,18 @@ test "Save is on the screen with the list that it would cut, however long that i
   }
 
   expect save(tab) is none
+}
+
+test "Replace names two stretches that meet as one, and cuts them both" {
+  tab = open_tab("/")
+  begin_bay(tab, "Orders", [:residents], "10", "30")
+  expect tab.is_visible("Replace would cut 1 restriction:")
+  expect named_cuts(tab) == ["Residents only, Mon–Fri 08:30–18:30, on 10–30 m"]
+
+  tab.click("Replace what is there")
+  expect save(tab) is none
+  expect tab.texts(css("tbody td:first-child"))[..5]
+    == ["0–6 m", "6–10 m", "10–30 m", "30–36 m", "36–58 m"]
+  open_panel(tab, "Differences")
+  expect cards(tab).size == 4 and tab.texts(css(".totals dd"))[0] == "18"
 }

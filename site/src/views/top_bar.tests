@@ -6,7 +6,7 @@ import ../rules/decisions { Decision, Remedy }
 import ../rules/helpers as streets { differences, elm_road, kept, no_waiting, zone_hours }
 import ../rules/hours { Day, Hours }
 import ./helpers {
-  add_street, cards, choose, open_backup, open_panel, open_with_saved, pick_from_menu,
+  add_street, cards, choose, entries, open_backup, open_panel, open_with_saved, pick_from_menu,
   set_tolerance, verdicts,
 }
 
@@ -89,8 +89,6 @@ test "renaming a street keeps the lengths that another tab has saved meanwhile" 
 
 const elm = Street { ..elm_road(), id: 1, tolerance: 0 }
 const tanners_entry = "Tanner’s Grove, N16, north side — 4 differences"
-
-fn entries(tab: BrowserTab) -> List<Text> { tab.texts(css(".tools option")) }
 
 test "each entry says how its street stands, whichever is open" {
   tab = open_tab("/")

@@ -5,8 +5,11 @@ import ../example { example_street }
 import ../rules/casebook { Casebook }
 import ../rules/decisions { Decision, Remedy }
 import ../rules/helpers as streets { differences, elm_road, kept, no_sign, street_of }
+import ../rules/hours { Hours }
 import ../rules/street { Street }
-import ./helpers { choose, open_backup, open_panel, open_with_saved, set_tolerance, verdicts }
+import ./helpers {
+  add_street, choose, open_backup, open_panel, open_with_saved, set_tolerance, verdicts,
+}
 
 with test_tabs
 
@@ -179,4 +182,33 @@ test "the page, the printout and the download say how many are within tolerance"
 
   set_tolerance(tab, "0")
   expect tab.texts(css(".alert")) == ["These lists leave out 2 undecided differences."]
+}
+
+test "an order for 24 hours from Sunday differs until Monday, to the street's end, and is revoked" {
+  ban = kept(0, 400, [], hours: Hours { days: [:sunday], start: 10 * 60, end: 10 * 60 })
+  tab = open_with_saved([
+    Street { name: "Mill Lane", length: 400, orders: [ban], signs: [no_sign(0, 400)] },
+  ])
+  expect tab.texts(css(".extent, .clashes b"))
+    == ["differs for 24 h a week", "Sun 10:00–10:00 next day"]
+
+  tab.type("Check a complaint at", "40")
+  tab.type("Day", "monday")
+  for (time, verdict) in [("09:59", "Differs"), ("10:00", "Agrees")] {
+    tab.type("Time", time)
+    expect tab.texts(css(".answer .badge")) == [verdict]
+  }
+
+  choose(tab, 1, :amend_order)
+  open_panel(tab, "Work lists")
+  expect tab.texts(css(".order_team td:not(:last-child)"))
+    == ["0–40 m", "Revoke the order", "No waiting (Sun 10:00–10:00 next day)", "No order"]
+}
+
+test "a spreadsheet can't take a street's name in the download for a formula" {
+  tab = open_tab("/")
+  add_street(tab, "=1+1", "40")
+  expect tab.texts(css("h1")) == ["=1+1"]
+  expect download(tab)[1..]
+    == [`"'=1+1","","Surveyors","0","40","Survey the kerb","Not surveyed","Every sign recorded"`]
 }
