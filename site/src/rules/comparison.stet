@@ -10,25 +10,20 @@ pub type Period = Run<Reading>
 // A length of kerb along which the whole week reads the same.
 pub data Section { span: Span, periods: List<Period> }
 
-pub table Verdict  | label: Str {
-  agrees           | "Agrees"
-  within_tolerance | "Within tolerance"
-  differs          | "Differs"
-  unsurveyed       | "Not surveyed"
+// Whether the signs allow just what the orders do. A section where they don't is a difference,
+// however short it is, so no decision depends on the tolerance. She's shown a tolerance.Verdict.
+pub type Agreement = same | different | unknown
+
+pub fn Section.agreement(self) -> Agreement {
+  if @periods.any(period => period.value.signed is none) { return :unknown }
+  if @periods.any(period => period.value.differs()) { :different } else { :same }
 }
 
-// This allows no tolerance, so no decision depends on one. tolerance.stet has the verdict that's
-// shown.
-pub fn Section.verdict(self) -> Verdict {
-  if @periods.any(period => period.value.signed is none) { return :unsurveyed }
-  if @periods.any(period => period.value.differs()) { :differs } else { :agrees }
-}
+pub fn agreement_of(reading: Reading) -> Agreement {
+  claim (result == :same) == (reading.signed == reading.ordered)
+  claim (result == :unknown) == (reading.signed is none)
 
-pub fn verdict_of(reading: Reading) -> Verdict {
-  claim (result == :agrees) == (reading.signed == reading.ordered)
-  claim (result == :unsurveyed) == (reading.signed is none)
-
-  if reading.signed is none { :unsurveyed } else if reading.differs() { :differs } else { :agrees }
+  if reading.signed is none { :unknown } else if reading.differs() { :different } else { :same }
 }
 
 pub fn Section.differs_at(self, minute: WeekMinute) -> Bool {

@@ -3,26 +3,26 @@ import ./hours { Day, Hours }
 import ./kerb { Stretch }
 import ./model
 
-fn verdicts(street: Street) -> List<(Int, Int, Verdict)> {
-  compare(street).map(section => (section.span.from, section.span.to, section.verdict()))
+fn agreements(street: Street) -> List<(Int, Int, Agreement)> {
+  compare(street).map(section => (section.span.from, section.span.to, section.agreement()))
 }
 
 test "adjoining stretches compare equal to one long stretch" {
   halves: List<Stretch> = [kept(120, 300, [:residents]), kept(0, 120, [:residents])]
-  expect verdicts(street_of(halves, [kept(0, 300, [:residents])])) == [(0, 300, :agrees)]
+  expect agreements(street_of(halves, [kept(0, 300, [:residents])])) == [(0, 300, :same)]
 }
 
 test "a gap of ten centimetres is found" {
   parts: List<Stretch> = [kept(0, 120, [:residents]), kept(121, 300, [:residents])]
-  expect verdicts(street_of(parts, [kept(0, 300, [:residents])]))
-    == [(0, 120, :agrees), (120, 121, :differs), (121, 300, :agrees)]
+  expect agreements(street_of(parts, [kept(0, 300, [:residents])]))
+    == [(0, 120, :same), (120, 121, :different), (121, 300, :same)]
 }
 
 test "overnight hours equal the same hours written as two days" {
   night = kept(0, 300, [], hours: Hours { days: [:sunday], start: 22 * 60, end: 120 })
   evening = kept(0, 300, [], hours: Hours { days: [:sunday], start: 22 * 60, end: 0 })
   morning = kept(0, 300, [], hours: Hours { days: [:monday], start: 0, end: 120 })
-  expect verdicts(street_of([night], [evening, morning])) == [(0, 300, :agrees)]
+  expect agreements(street_of([night], [evening, morning])) == [(0, 300, :same)]
 
   missed = compare(street_of([night], [evening]))[0].periods.filter(it => it.value.differs())
   expect missed
@@ -30,7 +30,7 @@ test "overnight hours equal the same hours written as two days" {
 }
 
 test "kerb with no order and no sign agrees only once it has been surveyed" {
-  expect verdicts(street_of([], [no_sign(0, 100)])) == [(0, 100, :agrees), (100, 300, :unsurveyed)]
+  expect agreements(street_of([], [no_sign(0, 100)])) == [(0, 100, :same), (100, 300, :unknown)]
 }
 
 // The model walks forward from each start, and notes which of three drivers is turned away.
@@ -70,8 +70,8 @@ test "every place and time is judged as a plain model judges it" (
     section = sections.first_where(it => it.span.has(tenth * place_step)) else panic("a gap")
     is_surveyed = signs.any(it => reaches(it, tenth))
     (ordered, signed) = (turned_away(orders, tenth), turned_away(signs, tenth))
-    expect (section.verdict() == :unsurveyed) == not is_surveyed
-    expect (section.verdict() == :agrees) == (is_surveyed and ordered == signed)
+    expect (section.agreement() == :unknown) == not is_surveyed
+    expect (section.agreement() == :same) == (is_surveyed and ordered == signed)
 
     for third in 0..21 {
       period = section.periods.first_where(it => it.has(third * minute_step)) else panic("a gap")
@@ -93,8 +93,8 @@ test "with any ends, times and users, every minute reads as the model paints it"
     (ordered, signed) = (model.week_at(street.orders, place), model.week_at(street.signs, place))
     is_surveyed = not model.covering(street.signs, place).is_empty()
     expect gaps.any(gap => gap.has(place)) == not is_surveyed
-    expect (section.verdict() == :unsurveyed) == not is_surveyed
-    expect (section.verdict() == :agrees) == (is_surveyed and ordered == signed)
+    expect (section.agreement() == :unknown) == not is_surveyed
+    expect (section.agreement() == :same) == (is_surveyed and ordered == signed)
 
     for period in section.periods {
       expect (period.value.signed is not none) == is_surveyed

@@ -24,7 +24,7 @@ pub spec fn is_up_to_date(street: Street) -> Bool {
 }
 
 pub spec fn is_difference(street: Street, section: Section) -> Bool {
-  compare(street).has(section) and section.verdict() == :differs
+  compare(street).has(section) and section.agreement() == :different
 }
 
 pub spec fn remedy_at(decisions: [Decision], place: Int) -> Remedy? {
@@ -62,7 +62,7 @@ pub fn drop_lapsed(edit street: Street) -> Int {
   claim identical(street, Street { ..old street, decisions: street.decisions })
   claim if are_decided_once(old street.decisions) { are_decided_once(street.decisions) }
 
-  differences = compare(street).filter(section => section.verdict() == :differs)
+  differences = compare(street).filter(section => section.agreement() == :different)
   count = street.decisions.size
   street.decisions.retain(decision => differences.has(decision.difference))
 

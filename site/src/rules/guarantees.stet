@@ -1,7 +1,7 @@
 // What an officer can rely on, stated from her side. Nothing here runs.
 import ./bays { Bay, bays_of }
 import ./clashes { clashes_in, minutes_differing, report }
-import ./comparison { Section, compare, describes, verdict_of }
+import ./comparison { Section, agreement_of, compare, describes }
 import ./contradictions { share_a_user }
 import ./decisions {
   Decision, after_work, are_decided_once, is_carried_out, is_difference, is_up_to_date, remedy_at,
@@ -23,8 +23,8 @@ pub proof fn verdicts_are_true(street: Street, section: Section, place: Distance
   require compare(street).has(section) and section.span.has(place)
 
   spec is_surveyed = any stretch in street.signs { stretch.span.from <= place < stretch.span.to }
-  claim (section.verdict() == :unsurveyed) == not is_surveyed
-  claim (section.verdict() == :agrees)
+  claim (section.agreement() == :unknown) == not is_surveyed
+  claim (section.agreement() == :same)
     == (is_surveyed and every minute in 0..week_minutes {
       street.reading_at(place, minute).signed == street.reading_at(place, minute).ordered
     })
@@ -216,9 +216,11 @@ pub proof fn complaints_are_true(
   require findings_on(street).has(finding) and finding.section.span.has(place)
 
   spec reading = street.reading_at(place, minute)
-  spec is_let_off = finding.verdict == :within_tolerance and verdict_of(reading) == :differs
-  claim verdict_at(findings_on(street), place, reading)
-    == if is_let_off { :within_tolerance } else { verdict_of(reading) }
+  claim verdict_at(findings_on(street), place, reading) == match agreement_of(reading) {
+    :same => :agrees
+    :different => if finding.verdict == :within_tolerance { :within_tolerance } else { :differs }
+    :unknown => :unsurveyed
+  }
 
   sections = compare(street)
   prove every later in 0..sections.size {
@@ -246,7 +248,7 @@ pub proof fn entries_are_true(saved: Street, opened: Street, findings: List<Find
   prove every section in compare(saved) {
     is_within_tolerance(saved, section) == is_within_tolerance(opened, section)
   } by {
-    prove if section.verdict() == :differs {
+    prove if section.agreement() == :different {
       remedy_for(saved, section) == remedy_for(opened, section)
     }
 
@@ -263,7 +265,7 @@ pub proof fn entries_are_true(saved: Street, opened: Street, findings: List<Find
 // Only the decision about a difference itself bears on whether it's within tolerance.
 proof fn ignores_other_decisions(ours: Street, theirs: Street, section: Section) {
   require identical(theirs, Street { ..ours, decisions: theirs.decisions })
-  require if section.verdict() == :differs {
+  require if section.agreement() == :different {
     remedy_for(ours, section) == remedy_for(theirs, section)
   }
 
@@ -283,9 +285,9 @@ pub proof fn agreeing_entries_are_true(street: Street) {
 
   sections = compare(street)
   prove (standing_of(street) == :agrees)
-    == every section in sections { section.verdict() == :agrees }
+    == every section in sections { section.agreement() == :same }
   prove standing_of(street) is :differs(_, _)
-    or mentions_a_gap == any section in sections { section.verdict() == :unsurveyed }
+    or mentions_a_gap == any section in sections { section.agreement() == :unknown }
 
   prove every place in 0..street.length {
     any section in sections { section.span.has(place) }
@@ -297,16 +299,16 @@ pub proof fn agreeing_entries_are_true(street: Street) {
 
   prove every section in sections {
     every place in section.span.from..section.span.to {
-      agrees_at(street, place) == (section.verdict() == :agrees)
-        and is_covered(street.signs, place) == (section.verdict() != :unsurveyed)
+      agrees_at(street, place) == (section.agreement() == :same)
+        and is_covered(street.signs, place) == (section.agreement() != :unknown)
     }
   } by {
     verdicts_are_true(street, section, place)
   }
 
   prove every section in sections {
-    agrees_at(street, section.span.from) == (section.verdict() == :agrees)
-      and is_covered(street.signs, section.span.from) == (section.verdict() != :unsurveyed)
+    agrees_at(street, section.span.from) == (section.agreement() == :same)
+      and is_covered(street.signs, section.span.from) == (section.agreement() != :unknown)
   } by {
     verdicts_are_true(street, section, section.span.from)
   }

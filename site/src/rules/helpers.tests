@@ -69,7 +69,7 @@ pub fn sketched(orders: [Sketch], signs: [Sketch]) -> Street {
 }
 
 pub fn differences(street: Street) -> List<Section> {
-  compare(street).filter(section => section.verdict() == :differs)
+  compare(street).filter(section => section.agreement() == :different)
 }
 
 // A street of any length, with ends at any place, times at any minute, and any users. Its stretches

@@ -1,5 +1,5 @@
 // Tells a real difference from an end that the measuring wheel has put a little out.
-import ./comparison { Section, Verdict, compare, describes, verdict_of }
+import ./comparison { Agreement, Section, agreement_of, compare, describes }
 import ./decisions { remedy_for }
 import ./guarantees { verdicts_are_true }
 import ./hours { week_minutes }
@@ -12,7 +12,7 @@ part proofs/tolerance
 pub spec fn is_within_tolerance(street: Street, section: Section) -> Bool {
   span = section.span
   (before, after) = (span.from - 1, span.to)
-  section.verdict() == :differs
+  section.agreement() == :different
     and span.to - span.from <= street.tolerance
     and agrees_at(street, before)
     and agrees_at(street, after)
@@ -36,22 +36,34 @@ pub spec fn is_shifted(street: Street, span: Span, ordered_like: Int, signed_lik
   }
 }
 
-// A section, with its verdict once the street's tolerance is allowed.
+// What she's shown, once the street's tolerance is allowed. A difference whose verdict is `differs`
+// has a card.
+pub table Verdict  | label: Str {
+  agrees           | "Agrees"
+  within_tolerance | "Within tolerance"
+  differs          | "Differs"
+  unsurveyed       | "Not surveyed"
+}
+
+table verdict_for(agreement: Agreement, is_excused: Bool) -> Verdict {
+  :same      | _     => :agrees
+  :different | true  => :within_tolerance
+  :different | false => :differs
+  :unknown   | _     => :unsurveyed
+}
+
 pub data Finding { section: Section, verdict: Verdict }
 
 pub fn findings_on(street: Street) -> List<Finding> {
   claim result.map(finding => finding.section) == compare(street)
   claim every finding in result {
-    finding.verdict
-      == if is_within_tolerance(street, finding.section) {
-        :within_tolerance
-      } else {
-        finding.section.verdict()
-      }
+    (finding.verdict == :agrees) == (finding.section.agreement() == :same)
+      and (finding.verdict == :unsurveyed) == (finding.section.agreement() == :unknown)
+      and (finding.verdict == :within_tolerance) == is_within_tolerance(street, finding.section)
   }
 
   claim if street.tolerance == 0 {
-    every finding in result { finding.verdict == finding.section.verdict() }
+    every finding in result { finding.verdict != :within_tolerance }
   }
 
   sections = compare(street)
@@ -63,11 +75,7 @@ pub fn findings_on(street: Street) -> List<Finding> {
 
   List.filled_by(sections.size, i => Finding {
     section: sections[i],
-    verdict: if is_tolerated(street, sections, i) {
-      :within_tolerance
-    } else {
-      sections[i].verdict()
-    },
+    verdict: verdict_for(sections[i].agreement(), is_tolerated(street, sections, i)),
   })
 }
 
@@ -82,7 +90,7 @@ pub fn sections_with(findings: [Finding], verdict: Verdict) -> List<Section> {
 // At a minute when the two sides allow the same, kerb within tolerance agrees like any other.
 pub fn verdict_at(findings: [Finding], place: Int, reading: Reading) -> Verdict {
   is_within = findings.any(it => it.verdict == :within_tolerance and it.section.span.has(place))
-  if is_within and reading.differs() { :within_tolerance } else { verdict_of(reading) }
+  verdict_for(agreement_of(reading), is_within)
 }
 
 fn is_tolerated(street: Street, sections: [Section], index: Int) -> Bool {
@@ -92,9 +100,9 @@ fn is_tolerated(street: Street, sections: [Section], index: Int) -> Bool {
   sliver = sections[index]
   after = sections[index + 1]
   sliver.span.size() <= street.tolerance
-    and sliver.verdict() == :differs
-    and before.verdict() == :agrees
-    and after.verdict() == :agrees
+    and sliver.agreement() == :different
+    and before.agreement() == :same
+    and after.agreement() == :same
     and (takes_after(sliver, before, after) or takes_after(sliver, after, before))
     and remedy_for(street, sliver) is none
 }

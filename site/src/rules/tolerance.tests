@@ -56,6 +56,8 @@ test "kerb is within tolerance just where the model finds it so" (wheeled: Wheel
   for place in model.telling_places(street) {
     found = findings.first_where(it => it.section.span.has(place)) else panic("a gap")
     is_within = model.is_within_tolerance(street, place)
-    expect found.verdict == if is_within { :within_tolerance } else { found.section.verdict() }
+    expect (found.verdict == :within_tolerance) == is_within
+    expect (found.verdict == :agrees) == (found.section.agreement() == :same)
+    expect (found.verdict == :unsurveyed) == (found.section.agreement() == :unknown)
   }
 }

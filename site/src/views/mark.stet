@@ -1,10 +1,9 @@
 // A finding's box in the verdict strip or the chart. One that would be too small to see is drawn
 // larger than its kerb, so it may overlap its neighbours.
 import ../cursor
-import ../rules/comparison { Verdict }
 import ../rules/kerb { Span }
 import ../rules/street { StreetLength }
-import ../rules/tolerance { Finding }
+import ../rules/tolerance { Finding, Verdict }
 import ./scale { least_width, percent, step_under }
 
 table least_pixels(verdict: Verdict) -> Int {

@@ -1,8 +1,7 @@
 // Answers a complaint about one place at the slider's time.
 import ../cursor
-import ../rules/comparison { Verdict }
 import ../rules/street { Reading, Street }
-import ../rules/tolerance { Finding, verdict_at }
+import ../rules/tolerance { Finding, Verdict, verdict_at }
 import ../words
 
 pub view SpotCheck(street: Street, findings: [Finding]) {

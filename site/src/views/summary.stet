@@ -1,9 +1,9 @@
 // The street's nameplate, and its main figures.
 import ../desk
 import ../rules/bays { resident_supply }
-import ../rules/comparison { Verdict }
 import ../rules/effects { supply_in }
 import ../rules/street { Source }
+import ../rules/tolerance { Verdict }
 import ../words
 import ./spaces { Figure }
 

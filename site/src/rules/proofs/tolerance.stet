@@ -9,11 +9,11 @@ proof fn follows_the_rule(street: Street, index: Int) {
 
   if index == 0 or index == sections.size - 1 { return }
   (before, sliver, after) = (sections[index - 1], sections[index], sections[index + 1])
-  prove agrees_at(street, sliver.span.from - 1) == (before.verdict() == :agrees) by {
+  prove agrees_at(street, sliver.span.from - 1) == (before.agreement() == :same) by {
     verdicts_are_true(street, before, sliver.span.from - 1)
   }
 
-  prove agrees_at(street, sliver.span.to) == (after.verdict() == :agrees) by {
+  prove agrees_at(street, sliver.span.to) == (after.agreement() == :same) by {
     verdicts_are_true(street, after, sliver.span.to)
   }
 
