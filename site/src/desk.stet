@@ -33,8 +33,11 @@ live saved = storage.slot(
 pub live streets = @saved.value.streets
 pub live street = with_standing_decisions(@saved.value.street_or_first(@open_id))
 pub live findings = findings_on(@street)
-pub live differences = sections_with(@findings, :differs)
+
+// Each difference is in one of these two lists.
+pub live cards = sections_with(@findings, :differs)
 pub live within_tolerance = sections_with(@findings, :within_tolerance)
+
 pub live unsurveyed = comparison.unsurveyed(@street)
 pub live plan = Plan(@street)
 

@@ -4,9 +4,9 @@ import fields
 import ./rules/comparison { unsurveyed }
 import ./rules/decisions { Decision, Remedy }
 import ./rules/kerb { Span }
-import ./rules/street { Source, Street }
+import ./rules/standing { Standing, standing_of }
+import ./rules/street { Source, Street, Tolerance }
 import ./rules/terms { Term, change_for }
-import ./rules/tolerance { Finding, findings_on }
 import ./words
 
 pub table Team | label: Str            | when_idle: Str {
@@ -61,18 +61,17 @@ fn survey_job(span: Span) -> Job {
   }
 }
 
-// Says how many differences are within tolerance, if any. `findings` are the street's own.
-pub fn tolerance_note(street: Street, findings: [Finding]) -> Text? {
-  count = findings.count(finding => finding.verdict == :within_tolerance)
-  if count == 0 { return none }
-  left_out = count.with_noun("difference", "differences")
-  "These lists leave out {left_out} within the {words.distance(street.tolerance)} tolerance."
+// Says how many differences are within tolerance, if any.
+pub fn tolerance_note(found: Standing, tolerance: Tolerance) -> Text? {
+  if found.within_tolerance == 0 { return none }
+  left_out = found.within_tolerance.with_noun("difference", "differences")
+  "These lists leave out {left_out} within the {words.distance(tolerance)} tolerance."
 }
 
-// Says how many of the other differences have no job yet, if any.
-pub fn undecided_note(street: Street, findings: [Finding]) -> Text? {
-  count = findings.count(finding => finding.verdict == :differs) - street.decisions.size
-  if count <= 0 { return none }
+// Says how many cards have no job yet, if any.
+pub fn undecided_note(found: Standing) -> Text? {
+  count = found.undecided()
+  if count == 0 { return none }
   "These lists leave out {count.with_noun("undecided difference", "undecided differences")}."
 }
 
@@ -93,12 +92,12 @@ pub fn to_csv(street: Street) -> Text {
     ])
   }
 
-  findings = findings_on(street)
-  if tolerance_note(street, findings) is some(note) {
+  found = standing_of(street)
+  if tolerance_note(found, street.tolerance) is some(note) {
     sheet.write_row([street.name, street.side, "Within tolerance", "", "", note, "", ""])
   }
 
-  if undecided_note(street, findings) is some(note) {
+  if undecided_note(found) is some(note) {
     sheet.write_row([street.name, street.side, "Undecided", "", "", note, "", ""])
   }
 

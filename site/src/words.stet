@@ -109,16 +109,22 @@ pub fn term(part: Term) -> Text {
   "{users(part.restriction.users)}, {times(part.restriction.hours)}, on {span(part.span)}"
 }
 
+// The end of a street's entry in the list. Cards hide all else, and nothing else hides a gap.
 pub fn how_it_stands(found: Standing) -> Text {
-  match found {
-    :differs(cards, decided) => {
-      count = cards.with_noun("difference", "differences")
-      if decided == 0 { count } else { "{count}, {decided} decided" }
-    }
-    :within_tolerance(false) => "within tolerance"
-    :within_tolerance(true) => "within tolerance, not fully surveyed"
-    :unsurveyed => "not fully surveyed"
-    :agrees => "signs agree"
+  spec has_slivers = found.cards == 0 and found.within_tolerance > 0
+  spec has_no_difference = found.cards == 0 and found.within_tolerance == 0
+  claim (result == "within tolerance") == (has_slivers and not found.has_gap)
+  claim (result == "within tolerance, not fully surveyed") == (has_slivers and found.has_gap)
+  claim (result == "not fully surveyed") == (has_no_difference and found.has_gap)
+  claim (result == "signs agree") == (has_no_difference and not found.has_gap)
+
+  if found.cards > 0 {
+    count = found.cards.with_noun("difference", "differences")
+    if found.decided == 0 { count } else { "{count}, {found.decided} decided" }
+  } else if found.within_tolerance > 0 {
+    if found.has_gap { "within tolerance, not fully surveyed" } else { "within tolerance" }
+  } else {
+    if found.has_gap { "not fully surveyed" } else { "signs agree" }
   }
 }
 

@@ -23,6 +23,7 @@ pub spec fn is_up_to_date(street: Street) -> Bool {
   every decision in street.decisions { is_difference(street, decision.difference) }
 }
 
+// A difference may have a card, or be within tolerance.
 pub spec fn is_difference(street: Street, section: Section) -> Bool {
   compare(street).has(section) and section.agreement() == :different
 }

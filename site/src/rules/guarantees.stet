@@ -233,15 +233,10 @@ pub proof fn entries_are_true(saved: Street, opened: Street, findings: List<Find
   require opened == with_standing_decisions(saved) and findings == findings_on(opened)
 
   spec cards = sections_with(findings, :differs)
-  claim if cards.size > 0 {
-    standing_of(saved) is :differs(count, decided)
-      and count == cards.size
-      and decided == cards.count(card => remedy_for(opened, card) is not none)
-  } else if sections_with(findings, :within_tolerance).size > 0 {
-    standing_of(saved) is :within_tolerance(_)
-  } else {
-    standing_of(saved) is :unsurveyed | :agrees
-  }
+  spec entry = standing_of(saved)
+  claim entry.cards == cards.size
+  claim entry.decided == cards.count(card => remedy_for(opened, card) is not none)
+  claim entry.within_tolerance == sections_with(findings, :within_tolerance).size
 
   // The decisions that opening it drops change no finding.
   comparison.ignores_joins(saved, opened)
@@ -258,8 +253,6 @@ pub proof fn entries_are_true(saved: Street, opened: Street, findings: List<Find
   prove findings_on(saved) == findings
   prove every card in cards { is_difference(opened, card) }
   prove every card in cards { remedy_for(saved, card) == remedy_for(opened, card) }
-  prove (sections_with(findings, :within_tolerance).size > 0)
-    == findings.any(it => it.verdict == :within_tolerance)
 }
 
 // Only the decision about a difference itself bears on whether it's within tolerance.
@@ -275,19 +268,17 @@ proof fn ignores_other_decisions(ours: Street, theirs: Street, section: Section)
 // The list says that the signs agree just when all the kerb has been surveyed, and matches its
 // orders all week.
 pub proof fn agreeing_entries_are_true(street: Street) {
-  claim (standing_of(street) == :agrees)
-    == every place in 0..street.length { agrees_at(street, place) }
+  spec entry = standing_of(street)
+  spec is_all_clear = entry.cards == 0 and entry.within_tolerance == 0 and not entry.has_gap
+  claim is_all_clear == every place in 0..street.length { agrees_at(street, place) }
 
-  // With no cards, it says "not fully surveyed" just when there's a gap in the survey.
-  spec mentions_a_gap = standing_of(street) is :unsurveyed | :within_tolerance(true)
-  claim standing_of(street) is :differs(_, _)
-    or mentions_a_gap == any place in 0..street.length { not is_covered(street.signs, place) }
+  // It has a gap just when some kerb hasn't been surveyed.
+  claim entry.has_gap == any place in 0..street.length { not is_covered(street.signs, place) }
 
-  sections = compare(street)
-  prove (standing_of(street) == :agrees)
-    == every section in sections { section.agreement() == :same }
-  prove standing_of(street) is :differs(_, _)
-    or mentions_a_gap == any section in sections { section.agreement() == :unknown }
+  (sections, findings) = (compare(street), findings_on(street))
+  prove is_all_clear == every finding in findings { finding.verdict == :agrees }
+  prove is_all_clear == every section in sections { section.agreement() == :same }
+  prove entry.has_gap == any section in sections { section.agreement() == :unknown }
 
   prove every place in 0..street.length {
     any section in sections { section.span.has(place) }

@@ -68,6 +68,7 @@ pub fn sketched(orders: [Sketch], signs: [Sketch]) -> Street {
   street_of(orders.map(sketch => sketch.stretch()), signs.map(sketch => sketch.stretch()))
 }
 
+// These include any that are within tolerance.
 pub fn differences(street: Street) -> List<Section> {
   compare(street).filter(section => section.agreement() == :different)
 }

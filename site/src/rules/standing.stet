@@ -1,24 +1,24 @@
-// How a street stands, in brief, for the list of streets.
+// How a street stands, in brief, for the list of streets and the notes on the work lists.
 import ./decisions { remedy_for }
 import ./street { Street }
-import ./tolerance { findings_on, sections_with }
+import ./tolerance { Finding, findings_on, sections_with }
 
-pub type Standing =
-  | differs(cards: Int, decided: Int)
-  | within_tolerance(has_gap: Bool)
-  | unsurveyed
-  | agrees
+// Each difference counts under `cards` or `within_tolerance`, and `decided` counts some of the
+// cards.
+pub data Standing { cards: Size, decided: Size, within_tolerance: Size, has_gap: Bool }
 
-// This takes a street as it was saved. Decisions are counted by their cards, so one that has lapsed
-// or was saved twice adds nothing.
-pub fn standing_of(street: Street) -> Standing {
-  findings = findings_on(street)
+pub fn Standing.undecided(self) -> Int { @cards - @decided }
+
+pub fn standing_of(street: Street) -> Standing { standing_with(street, findings_on(street)) }
+
+// `findings` are the street's own. Decisions are counted by their cards, so one that has lapsed or
+// was saved twice adds nothing.
+pub fn standing_with(street: Street, findings: [Finding]) -> Standing {
   cards = sections_with(findings, :differs)
-  if not cards.is_empty() {
-    return :differs(cards.size, cards.count(card => remedy_for(street, card) is not none))
+  Standing {
+    cards: cards.size,
+    decided: cards.count(card => remedy_for(street, card) is not none),
+    within_tolerance: findings.count(it => it.verdict == :within_tolerance),
+    has_gap: findings.any(it => it.verdict == :unsurveyed),
   }
-
-  has_gap = findings.any(finding => finding.verdict == :unsurveyed)
-  has_sliver = findings.any(finding => finding.verdict == :within_tolerance)
-  if has_sliver { :within_tolerance(has_gap) } else if has_gap { :unsurveyed } else { :agrees }
 }

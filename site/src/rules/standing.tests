@@ -3,19 +3,22 @@ import ./decisions { Decision, Remedy, after_work }
 import ./helpers { FineStreet, WheeledStreet, differences, elm_road, no_sign, street_of }
 import ./model
 
+fn ending_of(street: Street) -> Text { words.how_it_stands(standing_of(street)) }
+
 test "cards come before slivers, and only cards before a gap in the survey" {
   for length in [400, 500] {
     street = Street { ..elm_road(), length }
-    expect standing_of(Street { ..street, tolerance: 0 }) == :differs(2, 0)
-    expect standing_of(Street { ..street, tolerance: 2 }) == :differs(1, 0)
-    expect standing_of(street) == :within_tolerance(length == 500)
+    expect ending_of(Street { ..street, tolerance: 0 }) == "2 differences"
+    expect ending_of(Street { ..street, tolerance: 2 }) == "1 difference"
+    expect ending_of(street)
+      == if length == 500 { "within tolerance, not fully surveyed" } else { "within tolerance" }
   }
 }
 
 test "a street with no differences agrees only once all of it has been surveyed" {
-  expect standing_of(street_of([], [])) == :unsurveyed
-  expect standing_of(street_of([], [no_sign(0, 150), no_sign(151, 300)])) == :unsurveyed
-  expect standing_of(street_of([], [no_sign(0, 150), no_sign(150, 300)])) == :agrees
+  expect ending_of(street_of([], [])) == "not fully surveyed"
+  expect ending_of(street_of([], [no_sign(0, 150), no_sign(151, 300)])) == "not fully surveyed"
+  expect ending_of(street_of([], [no_sign(0, 150), no_sign(150, 300)])) == "signs agree"
 }
 
 test "a decision that has lapsed, or was saved twice, adds nothing" {
@@ -25,13 +28,13 @@ test "a decision that has lapsed, or was saved twice, adds nothing" {
     decisions: Remedy.all.map(remedy => Decision { difference: sliver, remedy }),
   }
 
-  expect standing_of(street) == :differs(1, 1)
-  expect standing_of(Street { ..street, signs: street.orders }) == :agrees
+  expect ending_of(street) == "1 difference, 1 decided" and standing_of(street).undecided() == 0
+  expect ending_of(Street { ..street, signs: street.orders }) == "signs agree"
 }
 
-// Walks the kerb. A card starts wherever the two sides differ, and either has just changed.
+// Walks the kerb. A difference starts wherever the two sides differ, and either has just changed.
 fn modelled(street: Street) -> Standing {
-  var cards = 0, has_sliver = false, has_gap = false
+  var cards = 0, slivers = 0, has_gap = false
   var previous: (model.Week, model.Week)? = none
   for place in model.telling_places(street).sorted() {
     if model.covering(street.signs, place).is_empty() {
@@ -41,14 +44,13 @@ fn modelled(street: Street) -> Standing {
 
     weeks = (model.week_at(street.orders, place), model.week_at(street.signs, place))
     if weeks.0 != weeks.1 and previous != weeks {
-      if model.is_within_tolerance(street, place) { has_sliver = true } else { cards += 1 }
+      if model.is_within_tolerance(street, place) { slivers += 1 } else { cards += 1 }
     }
 
     previous = weeks
   }
 
-  if cards > 0 { return :differs(cards, street.decisions.size) }
-  if has_sliver { :within_tolerance(has_gap) } else if has_gap { :unsurveyed } else { :agrees }
+  Standing { cards, decided: street.decisions.size, within_tolerance: slivers, has_gap }
 }
 
 test "a street stands as the model finds it" (fine: FineStreet, wheeled: WheeledStreet) {
@@ -65,7 +67,7 @@ test "an entry with no cards says \"not fully surveyed\" just when some kerb has
   jobs = sections_with(findings_on(street), :differs)
     .map(difference => Decision { difference, remedy: :amend_order })
   mended = after_work(Street { ..street, decisions: jobs })
-  ending = words.how_it_stands(standing_of(mended))
+  ending = ending_of(mended)
   has_gap = model.telling_places(mended).any(it => model.covering(mended.signs, it).is_empty())
   expect ending.contains("difference") or ending.ends_with("not fully surveyed") == has_gap
 }

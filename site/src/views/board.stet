@@ -88,7 +88,7 @@ view Verdicts(findings: [Finding], length: StreetLength) {
         aria-label={description}
         data-tip={description}
       >
-        if verdict == :differs and desk.differences.find(section) is some(index) {
+        if verdict == :differs and desk.cards.find(section) is some(index) {
           <strong>"{index + 1}"</strong>
         }
         <span>"{verdict.label}{when}"</span>

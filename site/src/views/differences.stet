@@ -14,10 +14,10 @@ import ./tolerance_list { ToleranceList }
 
 pub view Differences() {
   <div class="stack">
-    if desk.differences.is_empty() { <NoDifferences/> }
+    if desk.cards.is_empty() { <NoCards/> }
     <div class="card-grid">
-      for index, difference in desk.differences key difference.span.from {
-        <Difference number={index + 1} difference={difference}/>
+      for index, difference in desk.cards key difference.span.from {
+        <Card number={index + 1} difference={difference}/>
       }
     </div>
     if not desk.within_tolerance.is_empty() { <ToleranceList key={desk.street.id}/> }
@@ -38,7 +38,7 @@ pub view Differences() {
   </div>
 }
 
-view NoDifferences() {
+view NoCards() {
   if not desk.within_tolerance.is_empty() {
     <p class="alert">
       "No differences beyond the {words.distance(desk.street.tolerance)} tolerance have been found."
@@ -54,7 +54,7 @@ view NoDifferences() {
   }
 }
 
-view Difference(number: Int, difference: Section) {
+view Card(number: Int, difference: Section) {
   live clashes = clashes_in(difference)
 
   <article class="card difference" aria-label="Difference {number}">

@@ -16,7 +16,7 @@ table Panel   | label: Str {
 
 fn count_in(panel: Panel) -> Int? {
   match panel {
-    :differences => desk.differences.size
+    :differences => desk.cards.size
     :work => desk.street.decisions.size + desk.unsurveyed.size
     :spaces => none
     :orders => desk.street.orders.size

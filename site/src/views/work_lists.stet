@@ -3,10 +3,12 @@ import icons { Icon }
 import extra/data_table
 import ../desk
 import ../jobs { Job, Team, jobs_for, to_csv, tolerance_note, undecided_note }
+import ../rules/standing { standing_with }
 import ../words
 
 pub view WorkLists() {
   live all = jobs_for(desk.street)
+  live found = standing_with(desk.street, desk.findings)
 
   <div class="stack">
     <div class="panel-heading screen-only">
@@ -18,8 +20,8 @@ pub view WorkLists() {
       </button>
       <button on.click={Window.print()}><Icon name={icons.printer}/>"Print"</button>
     </div>
-    if tolerance_note(desk.street, desk.findings) is some(note) { <p class="alert">{note}</p> }
-    if undecided_note(desk.street, desk.findings) is some(note) {
+    if tolerance_note(@found, desk.street.tolerance) is some(note) { <p class="alert">{note}</p> }
+    if undecided_note(@found) is some(note) {
       <p class="alert warning">{note}</p>
     }
     for team in Team.all {
