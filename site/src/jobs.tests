@@ -1,6 +1,7 @@
 import ./rules/comparison { compare }
 import ./rules/decisions { Remedy, decide }
-import ./rules/helpers { FineStreet, WheeledStreet, differences, kept, no_sign, street_of }
+import ./rules/generators { FineStreet, WheeledStreet }
+import ./rules/helpers { differences, kept, no_sign, street_of }
 import ./rules/kerb { Stretch }
 import ./rules/model
 

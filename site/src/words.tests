@@ -1,6 +1,7 @@
 import ./rules/clashes { clashes_in, minutes_differing }
 import ./rules/comparison { compare }
-import ./rules/helpers { FineStreet, differences, kept, no_sign, street_of }
+import ./rules/generators { FineStreet }
+import ./rules/helpers { differences, kept, no_sign, street_of }
 import ./rules/kerb { Stretch }
 import ./rules/model
 

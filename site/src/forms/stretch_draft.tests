@@ -2,7 +2,8 @@ import ../example { example_street }
 import ../rules/bays { bays_of }
 import ../rules/comparison { compare }
 import ../rules/decisions { drop_lapsed }
-import ../rules/helpers { FineStreet, Sketch, kept, street_of }
+import ../rules/generators { FineStreet, Sketch }
+import ../rules/helpers { kept, street_of }
 import ../rules/model
 
 // The street with the stretch in it, contradiction or not. The form has to give just that street,

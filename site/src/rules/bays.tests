@@ -1,4 +1,5 @@
-import ./helpers { FineStreet, Sketch, kept, minute_step, no_sign, place_step }
+import ./generators { FineStreet, Sketch, minute_step, place_step }
+import ./helpers { kept, no_sign }
 import ./hours { Day, Hours }
 import ./model
 

@@ -1,4 +1,4 @@
-import ./helpers { FineStreet }
+import ./generators { FineStreet }
 
 fn restored(street: Street) -> Street {
   found = json.decode<Casebook>(json.encode(Casebook { streets: [street] }))

@@ -1,4 +1,5 @@
-import ./helpers { FineStreet, Sketch, kept, minute_step, no_sign, place_step, sketched, street_of }
+import ./generators { FineStreet, Sketch, minute_step, place_step, sketched }
+import ./helpers { kept, no_sign, street_of }
 import ./hours { Day, Hours }
 import ./kerb { Stretch }
 import ./model

@@ -1,4 +1,5 @@
-import ./helpers { FineStreet, Sketch, differences, kept, no_sign, sketched, street_of }
+import ./generators { FineStreet, Sketch, sketched }
+import ./helpers { differences, kept, no_sign, street_of }
 
 fn short_bay() -> Street {
   street_of([kept(0, 200, [:residents])], [kept(0, 150, [:residents]), no_sign(150, 250)])

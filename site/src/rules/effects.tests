@@ -1,9 +1,8 @@
 import ../words
 import ./comparison { compare }
 import ./decisions { decide }
-import ./helpers {
-  EvenStreet, FineStreet, Sketch, WheeledStreet, differences, kept, no_sign, sketched, street_of,
-}
+import ./generators { EvenStreet, FineStreet, Sketch, WheeledStreet, sketched }
+import ./helpers { differences, kept, no_sign, street_of }
 import ./model
 import ./tolerance { findings_on, sections_with }
 

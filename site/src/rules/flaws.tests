@@ -1,5 +1,5 @@
 import ./decisions { after_work }
-import ./helpers { FineStreet }
+import ./generators { FineStreet }
 
 test "deciding and doing the work leave a street that a backup can bring back" (fine: FineStreet) {
   street = fine.decided()

@@ -1,6 +1,7 @@
 import ../words
 import ./decisions { Decision, Remedy, after_work }
-import ./helpers { FineStreet, WheeledStreet, differences, elm_road, no_sign, street_of }
+import ./generators { FineStreet, WheeledStreet }
+import ./helpers { differences, elm_road, no_sign, street_of }
 import ./model
 
 fn ending_of(street: Street) -> Text { words.how_it_stands(standing_of(street)) }

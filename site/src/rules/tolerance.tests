@@ -1,5 +1,6 @@
 import ./decisions { decide }
-import ./helpers { WheeledStreet, elm_road, kept, no_sign, no_waiting, residents }
+import ./generators { WheeledStreet }
+import ./helpers { elm_road, kept, no_sign, no_waiting, residents }
 import ./hours { Hours }
 import ./kerb { Stretch, outside }
 import ./model

@@ -1,7 +1,8 @@
 import json
 import test_tabs { BrowserTab, css, open_tab }
 import ../rules/casebook { Casebook }
-import ../rules/helpers as streets { FineStreet, kept, weekdays }
+import ../rules/generators { FineStreet }
+import ../rules/helpers as streets { kept, weekdays }
 import ../rules/hours { Hours }
 import ../rules/kerb { Span, Stretch }
 import ../rules/model
