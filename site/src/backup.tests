@@ -1,7 +1,7 @@
 import test_tabs { css, open_tab }
 import ./example { example_street }
 import ./rules/decisions { Decision, Remedy }
-import ./rules/helpers as streets { differences, elm_road, kept, no_sign, street_of }
+import ./rules/helpers as streets { differences, elm_road, kept, no_sign, residents, street_of }
 import ./rules/hours { Hours }
 import ./views/helpers {
   add_street, cards, choose, entries, open_backup, open_panel, open_with_saved, pick_from_menu,
@@ -103,11 +103,7 @@ test "a street that was saved as decided twice is backed up as it's shown" {
 }
 
 test "bays that contradict each other still open, and count as they did until one is deleted" {
-  hours = Hours { days: streets.weekdays, start: 8 * 60 + 30, end: 18 * 60 + 30 }
-  street = street_of(
-    [kept(0, 200, [:residents], hours: hours), kept(0, 200, [:paying], hours: hours)],
-    [kept(0, 200, [], hours: hours)],
-  )
+  street = street_of([residents(0, 200), kept(0, 200, [:paying])], [kept(0, 200, [])])
 
   is_backup = each(true, false)
   tab = if is_backup { open_tab("/") } else { open_with_saved([street]) }

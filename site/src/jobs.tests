@@ -1,7 +1,7 @@
 import ./rules/comparison { compare }
 import ./rules/decisions { Remedy, decide }
 import ./rules/generators { FineStreet, WheeledStreet }
-import ./rules/helpers { differences, kept, no_sign, street_of }
+import ./rules/helpers { differences, kept, no_sign, residents, street_of }
 import ./rules/kerb { Stretch }
 import ./rules/model
 
@@ -23,23 +23,18 @@ fn signs_wanted(orders: List<Stretch>) -> List<Text> {
 }
 
 test "a job names a restriction that's along only part of its kerb" {
-  expect signs_wanted([
-    kept(100, 200, [:residents]),
-    kept(0, 300, []),
-    kept(201, 300, [:residents]),
-  ])
-    == [
-      [
-        "No waiting (Mon–Fri 08:00–18:00)",
-        "Residents only (Mon–Fri 08:00–18:00) at 10–20 m",
-        "Residents only (Mon–Fri 08:00–18:00) at 20.1–30 m",
-      ].join("\n"),
-    ]
+  expect signs_wanted([residents(100, 200), kept(0, 300, []), residents(201, 300)]) == [
+    [
+      "No waiting (Mon–Fri 08:30–18:30)",
+      "Residents only (Mon–Fri 08:30–18:30) at 10–20 m",
+      "Residents only (Mon–Fri 08:30–18:30) at 20.1–30 m",
+    ].join("\n"),
+  ]
 }
 
 test "a job words stretches that meet or overlap as one" {
   expect signs_wanted([kept(200, 300, []), kept(0, 100, []), kept(20, 50, []), kept(100, 200, [])])
-    == ["No waiting (Mon–Fri 08:00–18:00)"]
+    == ["No waiting (Mon–Fri 08:30–18:30)"]
 }
 
 data Line { team: Text, work: Text }

@@ -27,7 +27,7 @@ fn ban(on: List<Day>, start_hour: Int, end_hour: Int) -> Stretch {
 }
 
 test "the times of a clash are written as a sign would write them" {
-  expect times_unsigned([kept(0, 300, [])]) == "Mon–Fri 08:00–18:00"
+  expect times_unsigned([kept(0, 300, [])]) == "Mon–Fri 08:30–18:30"
   expect times_unsigned([ban([:saturday, :sunday], 22, 2)]) == "Sat, Sun 22:00–02:00 next day"
   expect times_unsigned([ban([:friday], 20, 0)]) == "Fri 20:00–midnight"
   expect times_unsigned([ban([:sunday, :monday], 0, 0)]) == "Mon, Sun all day"

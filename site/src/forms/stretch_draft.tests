@@ -3,7 +3,7 @@ import ../rules/bays { bays_of }
 import ../rules/comparison { compare }
 import ../rules/decisions { drop_lapsed }
 import ../rules/generators { FineStreet, Sketch }
-import ../rules/helpers { kept, street_of }
+import ../rules/helpers { residents, street_of }
 import ../rules/model
 
 // The street with the stretch in it, contradiction or not. The form has to give just that street,
@@ -109,9 +109,9 @@ test "nor does it among other stretches" (fine: FineStreet, source: Source) {
 }
 
 test "a stretch is added to what's there, unless it's to replace it" {
-  street = street_of([kept(0, 300, [:residents])], [])
+  street = street_of([residents(0, 300)], [])
   var draft = StretchDraft.along(street, :orders, Span { from: 100, to: 166 })
-  expect draft.cuts(street).map(words.term) == ["Residents only, Mon–Fri 08:00–18:00, on 10–16.6 m"]
+  expect draft.cuts(street).map(words.term) == ["Residents only, Mon–Fri 08:30–18:30, on 10–16.6 m"]
   expect draft.enter(street).orders.map(it => words.span(it.span)) == ["0–30 m", "10–16.6 m"]
   draft.replaces = true
   expect draft.enter(street).orders.map(it => words.span(it.span))

@@ -1,5 +1,5 @@
 import ./generators { FineStreet, Sketch, minute_step, place_step }
-import ./helpers { kept, no_sign }
+import ./helpers { kept, no_sign, residents }
 import ./hours { Day, Hours }
 import ./model
 
@@ -7,26 +7,26 @@ fn spaces(stretches: List<Stretch>) -> Int { resident_supply(find_bays(stretches
 
 test "only whole cars are counted" {
   expect spaces([]) == 0
-  expect spaces([kept(0, 49, [:residents])]) == 0
-  expect spaces([kept(0, 149, [:residents])]) == 2
-  expect spaces([kept(0, 150, [:residents])]) == 3
+  expect spaces([residents(0, 49)]) == 0
+  expect spaces([residents(0, 149)]) == 2
+  expect spaces([residents(0, 150)]) == 3
 }
 
 test "adjoining stretches make one bay, and the smallest gap breaks it" {
-  expect spaces([kept(0, 75, [:residents]), kept(75, 150, [:residents])]) == 3
-  expect spaces([kept(0, 75, [:residents]), kept(76, 151, [:residents])]) == 2
+  expect spaces([residents(0, 75), residents(75, 150)]) == 3
+  expect spaces([residents(0, 75), residents(76, 151)]) == 2
 }
 
 test "a yellow line across a bay breaks it" {
-  expect spaces([kept(0, 200, [:residents]), kept(90, 110, [])]) == 2
+  expect spaces([residents(0, 200), kept(90, 110, [])]) == 2
 }
 
 test "a car can't stand half in a resident bay and half in a shared one" {
-  expect spaces([kept(0, 75, [:residents]), kept(75, 150, [:residents, :paying])]) == 2
+  expect spaces([residents(0, 75), kept(75, 150, [:residents, :paying])]) == 2
 }
 
 test "a stretch that's entered twice is counted once" {
-  expect spaces([kept(0, 100, [:residents]), kept(0, 100, [:residents])]) == 2
+  expect spaces([residents(0, 100), residents(0, 100)]) == 2
 }
 
 test "other people's bays and unrestricted kerb aren't resident spaces" {
@@ -35,8 +35,7 @@ test "other people's bays and unrestricted kerb aren't resident spaces" {
 
 test "spaces count only during their hours" {
   night = Hours { days: [:sunday], start: 22 * 60, end: 60 }
-  bays =
-    find_bays([kept(0, 100, [:residents]), kept(150, 300, [:residents], hours: night)], 300, 50)
+  bays = find_bays([residents(0, 100), kept(150, 300, [:residents], hours: night)], 300, 50)
   expect resident_spaces_at(bays, Day.monday.at(30)) == 3
   expect resident_spaces_at(bays, Day.monday.at(60)) == 0
   expect resident_spaces_at(bays, Day.monday.at(600)) == 2

@@ -1,5 +1,5 @@
 import ./generators { FineStreet, Sketch, minute_step, place_step, sketched }
-import ./helpers { kept, no_sign, street_of }
+import ./helpers { kept, no_sign, residents, street_of }
 import ./hours { Day, Hours }
 import ./kerb { Stretch }
 import ./model
@@ -9,13 +9,13 @@ fn agreements(street: Street) -> List<(Int, Int, Agreement)> {
 }
 
 test "adjoining stretches compare equal to one long stretch" {
-  halves: List<Stretch> = [kept(120, 300, [:residents]), kept(0, 120, [:residents])]
-  expect agreements(street_of(halves, [kept(0, 300, [:residents])])) == [(0, 300, :same)]
+  halves: List<Stretch> = [residents(120, 300), residents(0, 120)]
+  expect agreements(street_of(halves, [residents(0, 300)])) == [(0, 300, :same)]
 }
 
 test "a gap of ten centimetres is found" {
-  parts: List<Stretch> = [kept(0, 120, [:residents]), kept(121, 300, [:residents])]
-  expect agreements(street_of(parts, [kept(0, 300, [:residents])]))
+  parts: List<Stretch> = [residents(0, 120), residents(121, 300)]
+  expect agreements(street_of(parts, [residents(0, 300)]))
     == [(0, 120, :same), (120, 121, :different), (121, 300, :same)]
 }
 

@@ -1,14 +1,14 @@
 import ./generators { FineStreet, Sketch, sketched }
-import ./helpers { differences, kept, no_sign, street_of }
+import ./helpers { differences, kept, no_sign, residents, street_of }
 
 fn short_bay() -> Street {
-  street_of([kept(0, 200, [:residents])], [kept(0, 150, [:residents]), no_sign(150, 250)])
+  street_of([residents(0, 200)], [residents(0, 150), no_sign(150, 250)])
 }
 
 test "amending the order cuts it back to what's signed" {
   var street = short_bay()
   decide(edit street, differences(street)[0], :amend_order)
-  expect after_work(street).orders == [kept(0, 150, [:residents])]
+  expect after_work(street).orders == [residents(0, 150)]
 }
 
 test "a sign that has no order is taken down, and its kerb stays surveyed" {

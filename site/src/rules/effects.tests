@@ -2,12 +2,12 @@ import ../words
 import ./comparison { compare }
 import ./decisions { decide }
 import ./generators { EvenStreet, FineStreet, Sketch, WheeledStreet, sketched }
-import ./helpers { differences, kept, no_sign, street_of }
+import ./helpers { differences, kept, no_sign, residents, street_of }
 import ./model
 import ./tolerance { findings_on, sections_with }
 
 test "two remedies may make room for a car that neither does alone" {
-  var street = street_of([kept(0, 60, [:residents])], [kept(0, 30, []), no_sign(30, 60)])
+  var street = street_of([residents(0, 60)], [kept(0, 30, []), no_sign(30, 60)])
   sections = compare(street)
   span = sections[1].span
   expect Plan(street).effect_of(street, span, :change_sign).gain.spaces == 0

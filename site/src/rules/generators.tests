@@ -1,7 +1,7 @@
 // Four kinds of generated street, for a test to take as a parameter.
 import random
 import ./decisions { Remedy, decide }
-import ./helpers { daytime, differences, kept, no_sign, residents, street_of }
+import ./helpers { differences, kept, no_sign, residents, street_of, zone_hours }
 import ./hours { Day, Hours, day_minutes }
 import ./kerb { Span, Stretch }
 import ./restriction { Group, Restriction }
@@ -133,9 +133,9 @@ pub fn EvenStreet.street(self) -> Street {
 
 fn even_bays(edit dice: random.Rng) -> List<Stretch> {
   hours = [
-    daytime,
-    daytime,
-    Hours { ..daytime, start: daytime.start + 1, end: daytime.end + 1 },
+    zone_hours,
+    zone_hours,
+    Hours { ..zone_hours, start: zone_hours.start + 1, end: zone_hours.end + 1 },
     Hours { days: Day.all[2..], start: 20 * 60, end: 6 * 60 },
   ]
   users: List<List<Group>> = [

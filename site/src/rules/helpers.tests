@@ -6,9 +6,16 @@ import ./restriction { Group, Restriction }
 import ./street { Street }
 
 pub const weekdays: List<Day> = [:monday, :tuesday, :wednesday, :thursday, :friday]
-pub const daytime = Hours { days: weekdays, start: 8 * 60, end: 18 * 60 }
 
-pub fn kept(from: Distance, to: Distance, users: List<Group>, hours: Hours = daytime) -> Stretch {
+// Mon–Fri 08:30–18:30, which are also the hours that a new stretch's form starts with.
+pub const zone_hours = Hours { days: weekdays, start: 8 * 60 + 30, end: 18 * 60 + 30 }
+
+pub fn kept(
+  from: Distance,
+  to: Distance,
+  users: List<Group>,
+  hours: Hours = zone_hours,
+) -> Stretch {
   Stretch { span: Span { from, to }, restriction: Restriction { users, hours } }
 }
 
@@ -20,12 +27,9 @@ pub fn street_of(orders: List<Stretch>, signs: List<Stretch>) -> Street {
   Street { name: "Test Street", length: 300, orders, signs }
 }
 
-pub const zone_hours = Hours { days: weekdays, start: 8 * 60 + 30, end: 18 * 60 + 30 }
+pub fn residents(from: Distance, to: Distance) -> Stretch { kept(from, to, [:residents]) }
 
-pub fn residents(from: Distance, to: Distance) -> Stretch {
-  kept(from, to, [:residents], hours: zone_hours)
-}
-
+// This lasts all week. For a ban in the zone's hours, use `kept` with no users.
 pub fn no_waiting(from: Distance, to: Distance) -> Stretch {
   kept(from, to, [], hours: Hours { days: Day.all, start: 0, end: 0 })
 }

@@ -1,6 +1,6 @@
 import test_tabs { BrowserTab, css, open_tab, wait }
 import ../rules/helpers as streets {
-  daytime, elm_road, kept, no_sign, no_waiting, residents, street_of,
+  elm_road, kept, no_sign, no_waiting, residents, street_of, zone_hours,
 }
 import ../rules/hours { Hours }
 import ../rules/street { Street }
@@ -127,8 +127,8 @@ fn answer_at(tab: BrowserTab, target: Str, x: F64, y: F64) -> List<Text> {
 }
 
 test "a click on the red line for half an hour's difference says that it differs" {
-  early = kept(0, 300, [:residents], hours: Hours { ..daytime, start: 7 * 60 + 30 })
-  tab = open_with_saved([street_of([kept(0, 300, [:residents])], [early])])
+  early = kept(0, 300, [:residents], hours: Hours { ..zone_hours, start: zone_hours.start - 30 })
+  tab = open_with_saved([street_of([residents(0, 300)], [early])])
   tab.resize(1300, 1000)
   expect answer_at(tab, css(".clash:first-of-type"), 50.0, 0.1) == ["Differs"]
 }

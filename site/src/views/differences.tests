@@ -58,7 +58,7 @@ fn on_both_sides(effect: Str) -> List<Text> { ["{effect} on the street", "{effec
 test "a remedy says when the same spaces would be kept at other hours" {
   sign = each(
     kept(0, 400, [:residents], hours: nights),
-    kept(0, 400, [:residents], hours: Hours { days: weekdays, start: 8 * 60, end: 18 * 60 }),
+    kept(0, 400, [:residents], hours: Hours { ..zone_hours, start: 8 * 60, end: 18 * 60 }),
     kept(0, 400, [:residents, :paying], hours: nights),
   )
   expect remedies_on_mill_lane(residents(0, 400), sign)
@@ -66,7 +66,7 @@ test "a remedy says when the same spaces would be kept at other hours" {
 }
 
 test "a remedy says when the same spaces would be shared differently" {
-  shared = kept(0, 400, [:residents, :paying], hours: zone_hours)
+  shared = kept(0, 400, [:residents, :paying])
   expect remedies_on_mill_lane(residents(0, 400), shared)
     == on_both_sides("Same spaces, shared differently")
 }
@@ -79,10 +79,7 @@ test "a change in space-hours comes before either" {
 
 test "it's no change if residents share with someone else, or if no car fits" {
   (order, sign) = each(
-    (
-      kept(0, 400, [:residents, :paying], hours: zone_hours),
-      kept(0, 400, [:residents, :business], hours: zone_hours),
-    ),
+    (kept(0, 400, [:residents, :paying]), kept(0, 400, [:residents, :business])),
     (residents(0, 40), kept(0, 40, [:residents], hours: nights)),
   )
   expect remedies_on_mill_lane(order, sign) == on_both_sides("No change to resident spaces")

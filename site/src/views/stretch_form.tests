@@ -2,8 +2,7 @@ import json
 import test_tabs { BrowserTab, css, open_tab }
 import ../rules/casebook { Casebook }
 import ../rules/generators { FineStreet }
-import ../rules/helpers as streets { kept, weekdays }
-import ../rules/hours { Hours }
+import ../rules/helpers as streets { kept, residents, weekdays }
 import ../rules/kerb { Span, Stretch }
 import ../rules/model
 import ../rules/street { Source, Street }
@@ -149,13 +148,7 @@ test "a sign can be edited into no sign, unless another sign is there" {
   expect edit_into_no_sign("58–70 m, Loading only") == still_signed("58–70 m")
 }
 
-const zone_hours = Hours { days: weekdays, start: 8 * 60 + 30, end: 18 * 60 + 30 }
-
-const mill_lane = Street {
-  name: "Mill Lane",
-  length: 300,
-  orders: [kept(0, 200, [:residents], hours: zone_hours)],
-}
+const mill_lane = Street { name: "Mill Lane", length: 300, orders: [residents(0, 200)] }
 
 test "a sign counts over no-sign kerb, and only new kerb counts against editing that entry" {
   set_time_limit(120s)

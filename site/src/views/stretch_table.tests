@@ -1,5 +1,5 @@
 import test_tabs { css, open_tab, wait }
-import ../rules/helpers as streets { daytime, kept, street_of }
+import ../rules/helpers as streets { kept, residents, street_of, zone_hours }
 import ../rules/hours { Hours }
 import ../rules/street { Street }
 import ./helpers { open_panel, open_with_saved }
@@ -18,13 +18,13 @@ test "a double click on Delete leaves the other order on the same kerb" {
 test "a repeated press deletes one stretch, however like it the next one is" {
   set_time_limit(180s)
   next = each(
-    kept(0, 100, [:residents]),
+    residents(0, 100),
     kept(0, 100, [:loading]),
-    kept(0, 100, [:residents], hours: Hours { ..daytime, days: [:saturday] }),
-    kept(100, 200, [:residents]),
+    kept(0, 100, [:residents], hours: Hours { ..zone_hours, days: [:saturday] }),
+    residents(100, 200),
   )
 
-  tab = open_with_saved([street_of([kept(0, 100, [:residents]), next], [])])
+  tab = open_with_saved([street_of([residents(0, 100), next], [])])
   tab.resize(1300, 1500)
   open_panel(tab, "Orders")
   delete = css("tr[aria-rowindex='2'] [data-tip=Delete]")

@@ -44,8 +44,8 @@ test "slivers have no cards, but rows in a list that starts folded" {
 }
 
 test "a row says when its remedy would move a space from a resident bay to a shared one" {
-  orders = [residents(0, 100), kept(100, 199, [:residents, :paying], hours: zone_hours)]
-  signs = [residents(0, 99), kept(99, 199, [:residents, :paying], hours: zone_hours)]
+  orders = [residents(0, 100), kept(100, 199, [:residents, :paying])]
+  signs = [residents(0, 99), kept(99, 199, [:residents, :paying])]
   tab = open_with_saved([Street { name: "Mill Lane", length: 199, tolerance: 1, orders, signs }])
   expect listed(tab) == ["9.9–10 m"]
   expect tab.texts(css(".remedy small")) == [

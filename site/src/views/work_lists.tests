@@ -4,7 +4,7 @@ import test_tabs { BrowserTab, css, open_tab }
 import ../example { example_street }
 import ../rules/casebook { Casebook }
 import ../rules/decisions { Decision, Remedy }
-import ../rules/helpers as streets { differences, elm_road, kept, no_sign, street_of }
+import ../rules/helpers as streets { differences, elm_road, kept, no_sign, residents, street_of }
 import ../rules/hours { Hours }
 import ../rules/street { Street }
 import ./helpers {
@@ -56,11 +56,11 @@ test "a difference stays until its work is done, and a double click does one job
 }
 
 test "marking a job done records no sign that its card and its list left out" {
-  street = street_of([kept(0, 300, []), kept(100, 200, [:residents])], [no_sign(0, 300)])
+  street = street_of([kept(0, 300, []), residents(100, 200)], [no_sign(0, 300)])
   tab = open_tab("/")
   open_backup(tab, json.encode(Casebook { streets: [street] }))
   expect tab.texts(css(".extract p"))
-    == ["No waiting Mon–Fri 08:00–18:00", "Residents only Mon–Fri 08:00–18:00 at 10–20 m"]
+    == ["No waiting Mon–Fri 08:30–18:30", "Residents only Mon–Fri 08:30–18:30 at 10–20 m"]
 
   choose(tab, 1, :change_sign)
   open_panel(tab, "Work lists")
@@ -68,7 +68,7 @@ test "marking a job done records no sign that its card and its list left out" {
     "0–30 m",
     "Put up signs",
     "No sign",
-    "No waiting (Mon–Fri 08:00–18:00) Residents only (Mon–Fri 08:00–18:00) at 10–20 m",
+    "No waiting (Mon–Fri 08:30–18:30) Residents only (Mon–Fri 08:30–18:30) at 10–20 m",
   ]
 
   tab.click("Mark done: 0–30 m")
