@@ -1,11 +1,12 @@
 import test_tabs { css, open_tab }
 import ./example { example_street }
-import ./rules/decisions { Decision, Remedy }
-import ./rules/helpers as streets { differences, elm_road, kept, no_sign, residents, street_of }
+import ./rules/helpers as streets {
+  decided_both_ways, differences, elm_road, kept, no_sign, residents, street_of,
+}
 import ./rules/hours { Hours }
 import ./views/helpers {
-  add_street, cards, choose, entries, open_backup, open_panel, open_with_saved, pick_from_menu,
-  verdicts,
+  add_street, backup_of, cards, choose, chosen_remedies, entries, open_backup, open_panel,
+  open_with_saved, pick_from_menu, verdicts,
 }
 
 with test_tabs
@@ -18,7 +19,7 @@ test "a backup carries streets and decisions to another browser, once, and repla
 
   home = open_tab("/", browser: "home")
   for _ in 0..2 { open_backup(home, office.downloads()[0].text()) }
-  expect home.texts(css(".tools option")) == [
+  expect entries(home) == [
     "Tanner’s Grove, N16, north side — 4 differences",
     "Tanner’s Grove (from backup), N16, north side — 4 differences, 1 decided",
     "Mill Lane — not fully surveyed",
@@ -45,14 +46,8 @@ test "a file that isn't a sound backup changes nothing" {
 
 const no_days = Hours { days: [], start: 0, end: 0 }
 
-fn backup_of(streets: List<Street>) -> Text { json.encode(Casebook { streets }) }
-
-fn decided_both_ways() -> Street {
-  street = example_street()
-  Street {
-    ..street,
-    decisions: Remedy.all.map(remedy => Decision { difference: differences(street)[0], remedy }),
-  }
+fn decided_twice() -> Street {
+  Street { ..example_street(), decisions: decided_both_ways(differences(example_street())[0]) }
 }
 
 test "a street that the forms would refuse is left out, and she's told why" {
@@ -69,37 +64,35 @@ test "a street that the forms would refuse is left out, and she's told why" {
       "one of its restrictions has no days",
     ),
     (street_of([no_sign(0, 50)], []), "Test Street", "one of its orders has no restriction"),
-    (decided_both_ways(), "Tanner’s Grove", "one of its differences is decided twice"),
+    (decided_twice(), "Tanner’s Grove", "one of its differences is decided twice"),
   )
 
   tab = open_tab("/")
   open_backup(tab, backup_of([street]))
   expect tab.is_visible("{name} was left out, since {reason}.") and tab.count(css(".toast")) == 1
-  expect tab.count(css(".tools option")) == 1 and tab.is_disabled("Undo")
+  expect entries(tab).size == 1 and tab.is_disabled("Undo")
 }
 
 test "one flawed street doesn't keep the others out" {
   tab = open_tab("/")
   open_backup(tab, backup_of([Street { name: "", length: 100 }, street_of([], [])]))
-  expect tab.texts(css(".tools option"))[1..] == ["Test Street — not fully surveyed"]
+  expect entries(tab)[1..] == ["Test Street — not fully surveyed"]
   expect tab.is_visible("Added 1 street.")
   expect tab.is_visible("A street was left out, since it has no name.")
 }
 
 test "a flawed street that's already saved still opens, and its order isn't shown as in force" {
   street = street_of([kept(0, 50, [:residents], hours: no_days)], [kept(0, 50, [])])
-  tab = open_tab("/")
-  tab.store(:unsent, "casebook", backup_of([street]))
-  tab.reload()
+  tab = open_with_saved([street])
   expect tab.texts(css(".extract p")) == ["Residents only Never in force"]
 }
 
 test "a street that was saved as decided twice is backed up as it's shown" {
-  office = open_with_saved([decided_both_ways()])
+  office = open_with_saved([decided_twice()])
   office.click("Download a backup")
   home = open_tab("/", browser: "home")
   open_backup(home, office.downloads()[0].text())
-  expect home.texts(css(".remedy[aria-pressed=true] b")) == ["Change the sign"]
+  expect chosen_remedies(home) == ["Change the sign"]
 }
 
 test "bays that contradict each other still open, and count as they did until one is deleted" {

@@ -1,8 +1,8 @@
-import json
 import test_tabs { BrowserTab, css, open_tab }
 import ./rules/helpers as streets { no_sign, street_of }
 import ./views/helpers {
-  add_street, choose, entries, open_backup, open_panel, open_with_saved, pick_from_menu,
+  add_street, backup_of, choose, entries, open_backup, open_panel, open_with_saved, pick_from_menu,
+  stored_streets, streets_in,
 }
 
 with test_tabs
@@ -10,13 +10,9 @@ with test_tabs
 const mill_lane = Street { id: 1, name: "Mill Lane", length: 400 }
 const well_walk = Street { id: 2, name: "Well Walk", length: 400 }
 
-fn stored_streets(tab: BrowserTab) -> List<Street> {
-  json.decode<Casebook>(tab.stored(:unsent, "casebook") else panic("nothing is saved")).streets
-}
-
 // A tab that's frozen, or that she has left and come Back to, misses another tab's save like this.
 fn save_unheard(tab: BrowserTab, streets: List<Street>) {
-  tab.store(:unsent, "casebook", json.encode(Casebook { streets }), is_heard: false)
+  tab.store(:unsent, "casebook", backup_of(streets), is_heard: false)
 }
 
 test "Undo in a tab that has been asleep keeps a street that was added meanwhile" {
@@ -24,7 +20,7 @@ test "Undo in a tab that has been asleep keeps a street that was added meanwhile
   choose(tab, 1, :change_sign)
   save_unheard(tab, stored_streets(tab) + [well_walk])
   tab.click("Undo")
-  expect stored_streets(tab).has(well_walk) and tab.count(css(".tools option")) == 2
+  expect stored_streets(tab).has(well_walk) and entries(tab).size == 2
 }
 
 type Change =
@@ -73,7 +69,7 @@ fn make(tab: BrowserTab, change: Change) {
       pick_from_menu(tab, "Delete this street")
       tab.click("Delete")
     }
-    :backup => open_backup(tab, json.encode(Casebook { streets: [street_of([], [])] }))
+    :backup => open_backup(tab, backup_of([street_of([], [])]))
     :undo => tab.click("Undo")
     :redo => tab.click("Redo")
   }
@@ -88,7 +84,7 @@ test "no change is saved over work that this tab hasn't seen, and a form can be 
   save_unheard(tab, newer)
 
   make(tab, change)
-  expect stored_streets(tab) == newer and tab.count(css(".tools option")) == 3
+  expect stored_streets(tab) == newer and entries(tab).size == 3
   expect tab.count(css(".toast")) == 1 and tab.has_text(css(".toast"), "Another tab")
   expect tab.count(css("[aria-label=Undo]:disabled, [aria-label=Redo]:disabled")) == 2
 
@@ -103,7 +99,7 @@ test "a backup has the streets that this tab hasn't seen" {
   tab = open_tab("/")
   save_unheard(tab, [mill_lane, well_walk])
   tab.click("Download a backup")
-  expect json.decode<Casebook>(tab.downloads()[0].text()).streets == [mill_lane, well_walk]
+  expect streets_in(tab.downloads()[0].text()) == [mill_lane, well_walk]
 }
 
 test "the browser asks before a street that it couldn't save is lost" {
@@ -120,7 +116,7 @@ test "she's warned until her work has been saved, and a backup has it meanwhile"
   choose(tab, 1, :change_sign)
   expect tab.has_text(css(".alert.danger"), "could not save")
   tab.click("Download a backup")
-  expect json.decode<Casebook>(tab.downloads()[0].text()).streets[0].decisions.size == 1
+  expect streets_in(tab.downloads()[0].text())[0].decisions.size == 1
 
   tab.set_storage_full(false)
   choose(tab, 2, :change_sign)

@@ -1,5 +1,6 @@
 // Short ways to write streets in tests.
 import ./comparison { Section, compare }
+import ./decisions { Decision, Remedy }
 import ./hours { Day, Hours }
 import ./kerb { Distance, Span, Stretch }
 import ./restriction { Group, Restriction }
@@ -48,4 +49,9 @@ pub fn elm_road() -> Street {
 // These include any that are within tolerance.
 pub fn differences(street: Street) -> List<Section> {
   compare(street).filter(section => section.agreement() == :different)
+}
+
+// The page never makes both, but a saved street may have them. "Change the sign" comes first.
+pub fn decided_both_ways(difference: Section) -> List<Decision> {
+  Remedy.all.map(remedy => Decision { difference, remedy })
 }

@@ -1,7 +1,7 @@
 import ../words
-import ./decisions { Decision, Remedy, after_work }
+import ./decisions { Decision, after_work }
 import ./generators { FineStreet, WheeledStreet }
-import ./helpers { differences, elm_road, no_sign, street_of }
+import ./helpers { decided_both_ways, differences, elm_road, no_sign, street_of }
 import ./model
 
 fn ending_of(street: Street) -> Text { words.how_it_stands(standing_of(street)) }
@@ -24,10 +24,7 @@ test "a street with no differences agrees only once all of it has been surveyed"
 
 test "a decision that has lapsed, or was saved twice, adds nothing" {
   sliver = differences(elm_road())[0]
-  street = Street {
-    ..elm_road(),
-    decisions: Remedy.all.map(remedy => Decision { difference: sliver, remedy }),
-  }
+  street = Street { ..elm_road(), decisions: decided_both_ways(sliver) }
 
   expect ending_of(street) == "1 difference, 1 decided" and standing_of(street).undecided() == 0
   expect ending_of(Street { ..street, signs: street.orders }) == "signs agree"

@@ -4,14 +4,15 @@ import ../rules/hours { Day, Hours }
 import ../rules/kerb { Stretch }
 import ../rules/street { Street }
 import ./helpers {
-  add_street, begin_stretch, cards, choose, open_panel, open_with_saved, save, set_tolerance,
+  add_street, begin_stretch, cards, choose, chosen_remedies, open_panel, open_with_saved, save,
+  set_tolerance,
 }
 
 with test_tabs
 
 test "each place and period that differs is listed" {
   tab = open_tab("/")
-  expect tab.texts(css(".difference h2")) == ["6–9 m", "36–58 m", "58–70 m", "83–89.6 m"]
+  expect cards(tab) == ["6–9 m", "36–58 m", "58–70 m", "83–89.6 m"]
   expect tab.texts(css(".extent")) == [168, 10, 9, 168].map(hours => "differs for {hours} h a week")
 
   out_of_hours = "Mon–Thu 18:30–08:30 next day; Fri 18:30 to Mon 08:30"
@@ -87,12 +88,11 @@ test "it's no change if residents share with someone else, or if no car fits" {
 
 test "a decision can be changed, and taken back" {
   tab = open_tab("/")
-  chosen = css(".remedy[aria-pressed=true] b")
   choose(tab, 2, :change_sign)
   choose(tab, 2, :amend_order)
-  expect tab.texts(chosen) == ["Amend the order"]
+  expect chosen_remedies(tab) == ["Amend the order"]
   choose(tab, 2, :amend_order)
-  expect tab.count(chosen) == 0
+  expect chosen_remedies(tab).is_empty()
 }
 
 test "Show goes to a place and a time that differ" {

@@ -6,15 +6,28 @@ import ../rules/casebook { Casebook }
 import ../rules/decisions { Remedy }
 import ../rules/street { Street }
 
+// A backup and the browser's storage hold the same text.
+pub fn backup_of(streets: List<Street>) -> Text { json.encode(Casebook { streets }) }
+
+pub fn streets_in(backup: Str) -> List<Street> { json.decode<Casebook>(backup).streets }
+
+pub fn stored_streets(tab: BrowserTab) -> List<Street> {
+  streets_in(tab.stored(:unsent, "casebook") else panic("nothing is saved"))
+}
+
 pub fn open_with_saved(streets: List<Street>) -> BrowserTab {
   tab = open_tab("/")
-  tab.store(:unsent, "casebook", json.encode(Casebook { streets }))
+  tab.store(:unsent, "casebook", backup_of(streets))
   tab.reload()
   tab
 }
 
 pub fn choose(tab: BrowserTab, number: Int, remedy: Remedy) {
   tab.click(css(".difference:nth-child({number}) .{remedy.name}"))
+}
+
+pub fn chosen_remedies(tab: BrowserTab) -> List<Text> {
+  tab.texts(css(".remedy[aria-pressed=true] b"))
 }
 
 pub fn cards(tab: BrowserTab) -> List<Text> { tab.texts(css(".difference h2")) }

@@ -1,12 +1,12 @@
-import json
 import test_tabs { BrowserTab, css, open_tab }
-import ../rules/casebook { Casebook }
 import ../rules/generators { FineStreet }
 import ../rules/helpers as streets { kept, residents, weekdays }
 import ../rules/kerb { Span, Stretch }
 import ../rules/model
 import ../rules/street { Source, Street }
-import ./helpers { begin_stretch, cards, choose, open_panel, open_with_saved, save, verdicts }
+import ./helpers {
+  begin_stretch, cards, choose, open_panel, open_with_saved, save, stored_streets, verdicts,
+}
 
 with test_tabs
 
@@ -340,7 +340,7 @@ test "on any street, what Replace takes from each place is what the form named t
     expect save(tab) is none
     expect named == named.sorted_by(cut => cut.1.from)
 
-    after = json.decode<Casebook>(tab.stored(:unsent, "casebook") else "").streets[0]
+    after = stored_streets(tab)[0]
     kept_or_cut = after.stretches(source)[..after.stretches(source).size - 1]
     for place in 0..before.length {
       left = wordings_at(kept_or_cut, place)

@@ -1,13 +1,13 @@
-import json
 import test_tabs { BrowserTab, css, open_tab }
 import ../example { example_street }
-import ../rules/casebook { Casebook }
-import ../rules/decisions { Decision, Remedy }
-import ../rules/helpers as streets { differences, elm_road, kept, no_waiting, zone_hours }
+import ../rules/decisions { Decision }
+import ../rules/helpers as streets {
+  decided_both_ways, differences, elm_road, kept, no_waiting, zone_hours,
+}
 import ../rules/hours { Day, Hours }
 import ./helpers {
-  add_street, cards, choose, entries, open_backup, open_panel, open_with_saved, pick_from_menu,
-  set_tolerance, verdicts,
+  add_street, backup_of, cards, choose, entries, open_backup, open_panel, open_with_saved,
+  pick_from_menu, set_tolerance, streets_in, verdicts,
 }
 
 with test_tabs
@@ -57,7 +57,7 @@ test "Undo brings back a deleted street" {
   add_street(tab, "Mill Lane", "40")
   pick_from_menu(tab, "Delete this street")
   tab.click("Delete")
-  expect tab.count(css(".tools option")) == 1
+  expect entries(tab).size == 1
   tab.click("Undo")
   expect tab.texts(css("h1")) == ["Mill Lane"]
 }
@@ -71,7 +71,7 @@ test "two tabs that delete the same street don't delete another" {
   pick_from_menu(second, "Delete this street")
   first.click("Delete")
   second.click("Delete")
-  expect second.count(css(".tools option")) == 2
+  expect entries(second).size == 2
 }
 
 test "renaming a street keeps the lengths that another tab has saved meanwhile" {
@@ -93,7 +93,7 @@ const tanners_entry = "Tanner’s Grove, N16, north side — 4 differences"
 test "each entry says how its street stands, whichever is open" {
   tab = open_tab("/")
   expect entries(tab) == [tanners_entry]
-  open_backup(tab, json.encode(Casebook { streets: [elm] }))
+  open_backup(tab, backup_of([elm]))
   expect tab.texts(css("h1")) == ["Elm Road"]
   expect entries(tab) == [tanners_entry, "Elm Road — 2 differences"]
   tab.type("Street", "0")
@@ -182,14 +182,14 @@ test "entries follow a save in another tab" {
 }
 
 test "an entry counts the decisions that she finds on opening the street, and saves nothing" {
-  twice = Remedy.all.map(remedy => Decision { difference: differences(elm)[0], remedy })
+  twice = decided_both_ways(differences(elm)[0])
   lapsed = Decision { difference: differences(example_street())[0], remedy: :change_sign }
   saved = [example_street(), Street { ..elm, decisions: twice + [lapsed] }]
   tab = open_with_saved(saved)
   expect entries(tab) == [tanners_entry, "Elm Road — 2 differences, 1 decided"]
   tab.type("Street", "1")
   expect cards(tab).size == 2 and tab.count(css(".numeral.decided")) == 1
-  expect tab.stored(:unsent, "casebook") == json.encode(Casebook { streets: saved })
+  expect tab.stored(:unsent, "casebook") == backup_of(saved)
 }
 
 test "everything but the list keeps the plain name" {
@@ -203,7 +203,7 @@ test "everything but the list keeps the plain name" {
   [sheet, backup] = tab.downloads() else panic("two files were downloaded")
   expect sheet.name == "Elm Road work lists.csv"
   expect sheet.text().lines()[1].starts_with("Elm Road,,")
-  expect json.decode<Casebook>(backup.text()).streets == [example_street(), elm]
+  expect streets_in(backup.text()) == [example_street(), elm]
 
   pick_from_menu(tab, "Delete this street")
   expect tab.is_visible("Delete Elm Road?")

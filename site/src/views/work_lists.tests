@@ -1,14 +1,13 @@
 import csv
-import json
 import test_tabs { BrowserTab, css, open_tab }
 import ../example { example_street }
-import ../rules/casebook { Casebook }
-import ../rules/decisions { Decision, Remedy }
-import ../rules/helpers as streets { differences, elm_road, kept, no_sign, residents, street_of }
+import ../rules/helpers as streets {
+  decided_both_ways, differences, elm_road, kept, no_sign, residents, street_of,
+}
 import ../rules/hours { Hours }
 import ../rules/street { Street }
 import ./helpers {
-  add_street, choose, open_backup, open_panel, open_with_saved, set_tolerance, verdicts,
+  add_street, backup_of, choose, open_backup, open_panel, open_with_saved, set_tolerance, verdicts,
 }
 
 with test_tabs
@@ -58,7 +57,7 @@ test "a difference stays until its work is done, and a double click does one job
 test "marking a job done records no sign that its card and its list left out" {
   street = street_of([kept(0, 300, []), residents(100, 200)], [no_sign(0, 300)])
   tab = open_tab("/")
-  open_backup(tab, json.encode(Casebook { streets: [street] }))
+  open_backup(tab, backup_of([street]))
   expect tab.texts(css(".extract p"))
     == ["No waiting Mon–Fri 08:30–18:30", "Residents only Mon–Fri 08:30–18:30 at 10–20 m"]
 
@@ -109,7 +108,7 @@ test "a printout has the street's name and its jobs, and no controls" {
 
 test "a difference that was saved as decided both ways goes to one team" {
   street = example_street()
-  decisions = Remedy.all.map(remedy => Decision { difference: differences(street)[0], remedy })
+  decisions = decided_both_ways(differences(street)[0])
   tab = open_with_saved([Street { ..street, decisions }])
   open_panel(tab, "Work lists")
   expect tab.texts(css("td:nth-child(2)")) == ["Replace signs", "Survey the kerb"]
@@ -126,8 +125,7 @@ test "whatever decisions were saved, the jobs are those of the cards that show a
     example,
   )
 
-  decisions = differences(example)
-    .flat_map(difference => Remedy.all.map(remedy => Decision { difference, remedy }))
+  decisions = differences(example).flat_map(decided_both_ways)
   tab = open_with_saved([Street { ..street, decisions }])
   decided = tab.texts(css(".decided + h2"))
   expect decided.size == differences(street).size
