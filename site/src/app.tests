@@ -69,7 +69,7 @@ test "streets that can't be read can still be downloaded after she has made a ch
   expect tab.downloads()[0].text() == damaged
 }
 
-test "whatever couldn't be read is offered as it was, from then on" {
+test "saved text that couldn't be read is offered as it was, from then on" {
   damaged = each("Dear Sir", `{"streets":[{"name":"Mill La`, `{"roads":["Mill Lane"]}`)
   offer = "Download the unreadable streets"
   tab = open_tab("/")

@@ -101,7 +101,10 @@ test "opening a stretch and saving it changes nothing" (sketch: Sketch, day: Day
   expect StretchDraft.editing(street, :signs, stretch).enter(street) == street
 }
 
-test "nor does it among other stretches" (fine: FineStreet, source: Source) {
+test "opening a stretch among others and saving it changes nothing" (
+  fine: FineStreet,
+  source: Source,
+) {
   street = fine.decided()
   for stretch in street.stretches(source) {
     expect entered_anyway(StretchDraft.editing(street, source, stretch), street) == street
@@ -137,7 +140,7 @@ test "a stretch that's shortened, and its rest entered anew, changes no verdict,
 
 fn mistake_in(draft: StretchDraft) -> Text { refusal_of(draft, street_of([], [])) }
 
-test "each mistake is named" {
+test "each mistake in a stretch's form is named" {
   good = StretchDraft { street_id: 0, source: :orders, from: "5", to: "30" }
   expect mistake_in(good) == ""
   expect mistake_in(StretchDraft { ..good, from: "" }).starts_with("“From” needs")

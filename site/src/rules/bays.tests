@@ -65,7 +65,7 @@ test "the count is that of someone who walks the kerb and parks cars" (
   expect resident_supply(find_bays(stretches, 300, car)) == walked
 }
 
-test "so it is with any ends, times and users" (
+test "resident spaces are the cars that the model parks, with any ends, times and users" (
   fine: FineStreet,
   source: Source,
   minute: WeekMinute,

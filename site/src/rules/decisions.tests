@@ -37,7 +37,9 @@ test "the work settles just the decided differences, and surveys nothing" (
   expect_work_to_settle(street)
 }
 
-test "so it does on a street with any ends, times and users" (fine: FineStreet) {
+test "the work settles just the decided differences, with any ends, times and users" (
+  fine: FineStreet,
+) {
   expect_work_to_settle(fine.decided())
 }
 

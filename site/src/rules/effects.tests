@@ -28,7 +28,10 @@ test "a remedy's effect is what a recount of the whole street finds" (
   expect_recounts_to_match(street, remedy)
 }
 
-test "so it is on a street with any ends, times and users" (fine: FineStreet, remedy: Remedy) {
+test "a remedy's effect is what a recount finds, with any ends, times and users" (
+  fine: FineStreet,
+  remedy: Remedy,
+) {
   expect_recounts_to_match(fine.decided(), remedy)
 }
 

@@ -72,13 +72,13 @@ test "a remedy says when the same spaces would be shared differently" {
     == on_both_sides("Same spaces, shared differently")
 }
 
-test "a change in space-hours comes before either" {
+test "a remedy gives a change in space-hours, rather than saying that the hours have moved" {
   six_days = kept(0, 400, [:residents], hours: Hours { ..zone_hours, days: Day.all[..6] })
   expect remedies_on_mill_lane(residents(0, 400), six_days)[1]
     == "Same spaces, +80 space-hours a week in the orders"
 }
 
-test "it's no change if residents share with someone else, or if no car fits" {
+test "a remedy says no change if residents only share with someone else, or if no car fits" {
   (order, sign) = each(
     (kept(0, 400, [:residents, :paying]), kept(0, 400, [:residents, :business])),
     (residents(0, 40), kept(0, 40, [:residents], hours: nights)),
@@ -110,6 +110,21 @@ test "the widest tolerance hides none of the example's faults" {
   set_tolerance(tab, "1")
   expect cards(tab) == ["6–9 m", "36–58 m", "58–70 m", "83–89.6 m"]
   expect tab.texts(css(".gap b")) == ["102–120 m has not been surveyed."]
+}
+
+test "a street is said to agree only once all of it has been surveyed" {
+  tab = open_tab("/")
+  add_street(tab, "Mill Lane", "40")
+  open_panel(tab, "Differences")
+  tab.click("Enter the survey for 0–40 m")
+  tab.type("To (m)", "39.9")
+  tab.type("What is here", "no_sign")
+  tab.click("Save")
+  expect tab.count(css(".alert.success")) == 0
+  tab.click("Enter the survey for 39.9–40 m")
+  tab.type("What is here", "no_sign")
+  tab.click("Save")
+  expect tab.count(css(".alert.success")) == 1
 }
 
 fn message_in_differences(tab: BrowserTab) -> List<Text> {

@@ -1,7 +1,34 @@
 import test_tabs { BrowserTab, css, open_tab }
-import ./helpers { add_street, entries, open_backup, pick_from_menu, save, set_tolerance }
+import ./helpers {
+  add_street, entries, open_backup, open_panel, pick_from_menu, save, set_tolerance, verdicts,
+}
 
 with test_tabs
+
+test "a new street is all unsurveyed, and is still open after a reload" {
+  tab = open_tab("/")
+  add_street(tab, " Mill Lane ", "45.5")
+  tab.reload()
+  expect tab.texts(css("h1")) == ["Mill Lane"]
+  expect verdicts(tab) == ["0–45.5 m: Not surveyed"]
+  expect tab.is_visible("Add a stretch")
+  open_panel(tab, "Differences")
+  expect tab.count(css(".alert.success")) == 0
+  tab.type("Street", "0")
+  expect tab.texts(css("h1")) == ["Tanner’s Grove"]
+}
+
+test "a street can't be made shorter than its stretches, and longer cars mean fewer spaces" {
+  tab = open_tab("/")
+  pick_from_menu(tab, "Edit street details")
+  tab.type("Length of kerb (m)", "119")
+  tab.type("Space for one car (m)", "6")
+  tab.click("Save")
+  expect tab.is_visible("Some stretches go past 119 m. Shorten or delete those first.")
+  tab.type("Length of kerb (m)", "130")
+  tab.click("Save")
+  expect tab.texts(css(".totals dd")) == ["{5 + 3 + 7}", "{4 + 3 + 2 + 2}"]
+}
 
 fn tolerance_in(tab: BrowserTab) -> Text {
   pick_from_menu(tab, "Edit street details")
@@ -40,6 +67,19 @@ test "Undo brings back a tolerance, which a reload and a backup both keep" {
   home = open_tab("/", browser: "home")
   open_backup(home, office.downloads()[0].text())
   expect tolerance_in(home) == "0.2"
+}
+
+test "renaming a street keeps the lengths that another tab has saved meanwhile" {
+  (first, second) = (open_tab("/"), open_tab("/"))
+  pick_from_menu(first, "Edit street details")
+  pick_from_menu(second, "Edit street details")
+  second.type("Length of kerb (m)", "150")
+  second.type("Space for one car (m)", "6")
+  second.click("Save")
+  first.type("Name", "Tanner’s Row")
+  first.click("Save")
+  expect second.texts(css("h1")) == ["Tanner’s Row"]
+  expect second.texts(css(".summary dd")) == ["58.4 m", "43.6 m", "48 m", "15", "11"]
 }
 
 test "renaming a street keeps the tolerance that another tab has saved meanwhile" {

@@ -83,13 +83,6 @@ test "an order can replace the middle of another" {
   expect verdicts(tab).has("83–89.6 m: Agrees")
 }
 
-test "deleting a sign leaves its kerb unsurveyed" {
-  tab = open_tab("/")
-  open_panel(tab, "Sign survey")
-  tab.click("Delete 9–36 m, Residents only")
-  expect verdicts(tab)[2] == "9–36 m: Not surveyed"
-}
-
 test "a stretch that another tab has deleted isn't brought back by saving its form" {
   (first, second) = (open_tab("/"), open_tab("/"))
   open_panel(first, "Orders")

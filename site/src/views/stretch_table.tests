@@ -2,9 +2,16 @@ import test_tabs { css, open_tab, wait }
 import ../rules/helpers as streets { kept, residents, street_of, zone_hours }
 import ../rules/hours { Hours }
 import ../rules/street { Street }
-import ./helpers { open_panel, open_with_saved }
+import ./helpers { open_panel, open_with_saved, verdicts }
 
 with test_tabs
+
+test "deleting a sign leaves its kerb unsurveyed" {
+  tab = open_tab("/")
+  open_panel(tab, "Sign survey")
+  tab.click("Delete 9–36 m, Residents only")
+  expect verdicts(tab)[2] == "9–36 m: Not surveyed"
+}
 
 test "a double click on Delete leaves the other order on the same kerb" {
   tab = open_tab("/")

@@ -54,7 +54,7 @@ test "a row says when its remedy would move a space from a resident bay to a sha
   ]
 }
 
-test "a lower tolerance makes cards of them, and an empty list is absent" {
+test "a lower tolerance makes cards of slivers, and an empty list is absent" {
   tab = open_with_saved([elm_road()])
   set_tolerance(tab, "0.2")
   expect cards(tab) == ["29.7–30 m"] and listed(tab) == ["10–10.2 m"]
@@ -133,7 +133,7 @@ test "a gap in the survey is still given beside the message about the tolerance"
   expect tab.texts(css(".alert, .gap b")) == [all_clear, "40–50 m has not been surveyed."]
 }
 
-test "the list fits a phone" {
+test "the list of differences within tolerance fits a phone" {
   set_time_limit(120s)
   tab = open_with_saved([elm_road()])
   tab.resize(360, 740)

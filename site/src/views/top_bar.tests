@@ -7,50 +7,10 @@ import ../rules/helpers as streets {
 import ../rules/hours { Day, Hours }
 import ./helpers {
   add_street, backup_of, cards, choose, entries, open_backup, open_panel, open_with_saved,
-  pick_from_menu, set_tolerance, streets_in, verdicts,
+  pick_from_menu, set_tolerance, streets_in,
 }
 
 with test_tabs
-
-test "a new street is all unsurveyed, and is still open after a reload" {
-  tab = open_tab("/")
-  add_street(tab, " Mill Lane ", "45.5")
-  tab.reload()
-  expect tab.texts(css("h1")) == ["Mill Lane"]
-  expect verdicts(tab) == ["0–45.5 m: Not surveyed"]
-  expect tab.is_visible("Add a stretch")
-  open_panel(tab, "Differences")
-  expect tab.count(css(".alert.success")) == 0
-  tab.type("Street", "0")
-  expect tab.texts(css("h1")) == ["Tanner’s Grove"]
-}
-
-test "a street is said to agree only once all of it has been surveyed" {
-  tab = open_tab("/")
-  add_street(tab, "Mill Lane", "40")
-  open_panel(tab, "Differences")
-  tab.click("Enter the survey for 0–40 m")
-  tab.type("To (m)", "39.9")
-  tab.type("What is here", "no_sign")
-  tab.click("Save")
-  expect tab.count(css(".alert.success")) == 0
-  tab.click("Enter the survey for 39.9–40 m")
-  tab.type("What is here", "no_sign")
-  tab.click("Save")
-  expect tab.count(css(".alert.success")) == 1
-}
-
-test "a street can't be made shorter than its stretches, and longer cars mean fewer spaces" {
-  tab = open_tab("/")
-  pick_from_menu(tab, "Edit street details")
-  tab.type("Length of kerb (m)", "119")
-  tab.type("Space for one car (m)", "6")
-  tab.click("Save")
-  expect tab.is_visible("Some stretches go past 119 m. Shorten or delete those first.")
-  tab.type("Length of kerb (m)", "130")
-  tab.click("Save")
-  expect tab.texts(css(".totals dd")) == ["{5 + 3 + 7}", "{4 + 3 + 2 + 2}"]
-}
 
 test "Undo brings back a deleted street" {
   tab = open_tab("/")
@@ -72,19 +32,6 @@ test "two tabs that delete the same street don't delete another" {
   first.click("Delete")
   second.click("Delete")
   expect entries(second).size == 2
-}
-
-test "renaming a street keeps the lengths that another tab has saved meanwhile" {
-  (first, second) = (open_tab("/"), open_tab("/"))
-  pick_from_menu(first, "Edit street details")
-  pick_from_menu(second, "Edit street details")
-  second.type("Length of kerb (m)", "150")
-  second.type("Space for one car (m)", "6")
-  second.click("Save")
-  first.type("Name", "Tanner’s Row")
-  first.click("Save")
-  expect second.texts(css("h1")) == ["Tanner’s Row"]
-  expect second.texts(css(".summary dd")) == ["58.4 m", "43.6 m", "48 m", "15", "11"]
 }
 
 const elm = Street { ..elm_road(), id: 1, tolerance: 0 }
@@ -192,7 +139,7 @@ test "an entry counts the decisions that she finds on opening the street, and sa
   expect tab.stored(:unsent, "casebook") == backup_of(saved)
 }
 
-test "everything but the list keeps the plain name" {
+test "only the list of streets adds an ending to a street's name" {
   set_time_limit(120s)
   tab = open_with_saved([example_street(), elm])
   tab.type("Street", "1")
@@ -211,7 +158,7 @@ test "everything but the list keeps the plain name" {
   expect tab.is_visible("Deleted Elm Road. Undo brings it back.")
 }
 
-test "the list takes the room that there is, and pushes nothing off a phone" {
+test "the list of streets takes the room that there is, and pushes nothing off a phone" {
   set_time_limit(120s)
   tab = open_with_saved([example_street()])
   tab.resize(1280, 800)
