@@ -1,12 +1,15 @@
 #!/usr/bin/env node
 // Wherever the pin and the time line lie, both have to be seen, and so has the smallest mark under them.
+import { expect } from "./support/expect.mjs";
 import { withPage } from "./support/page.mjs";
-import {
-  count, day, days, expect, isHatched, isRed, kept, showsPin, showsTimeLine, streetWithHoles, week,
-} from "./support/streets.mjs";
+import { bandHeight, count, isRed, showsGap, showsPin, showsTimeLine } from "./support/pixels.mjs";
+import { briefBan, day, noWaiting, streetWithHoles, week } from "./support/streets.mjs";
 
 // A tenth of a metre is a little under a pixel here, so the lines are moved across every pixel.
 const length = 1400, width = 1366;
+
+// The rails may cross a mark, but have to leave as much red as two columns of the thinnest band.
+const leastRed = 2 * bandHeight;
 
 async function pictureAt(page, place, minute) {
   await page.type("#spot", place / 10);
@@ -21,8 +24,7 @@ async function pictureAt(page, place, minute) {
 async function moveAcross(page, kind, from, start) {
   const mark = { from, to: from + 1, start, end: start + 1 };
   const street = streetWithHoles(length, kind === "gap" ? [mark] : []);
-  const hours = { days: [days[Math.floor(start / day)]], start: start % day, end: (start + 1) % day };
-  if (kind === "difference") street.signs.push(kept(from, from + 1, [], hours));
+  if (kind === "difference") street.signs.push(briefBan(mark));
   await page.open(street, width);
 
   for (let step = -7; step <= 7; step++) {
@@ -31,8 +33,8 @@ async function moveAcross(page, kind, from, start) {
     const [picture, where] = await pictureAt(page, place, minute);
     for (const part of ["strip", "chart"]) {
       const shown = kind === "gap"
-        ? count(picture, part, length, { from, to: from + 1 }, isHatched) >= (part === "chart" ? 140 : 6)
-        : count(picture, part, length, mark, isRed) >= 8;
+        ? showsGap(picture, part, length, mark)
+        : count(picture, part, length, mark, isRed) >= leastRed;
       expect(shown, `the ${kind} at ${from} is covered in the ${part} ${where}`);
     }
   }
@@ -46,6 +48,6 @@ await withPage(async page => {
   }
 
   // Nor are the lines lost in a chart that's all red.
-  await page.open({ ...streetWithHoles(length, []), signs: [kept(0, length, [], { days, start: 0, end: 0 })] }, width);
+  await page.open({ ...streetWithHoles(length, []), signs: [noWaiting(0, length)] }, width);
   await pictureAt(page, 700, 3 * day);
 });

@@ -1,8 +1,13 @@
 #!/usr/bin/env node
 // On streets of any length, in windows of any width, each difference and gap has to show in the
 // verdict strip and the chart, and nothing else may be red. The streets come from a fixed seed.
+import { expect } from "./support/expect.mjs";
 import { withPage } from "./support/page.mjs";
-import { count, day, days, expect, isHatched, isRed, kept, streetWithHoles, week } from "./support/streets.mjs";
+import { count, isRed, markWidth, showsGap } from "./support/pixels.mjs";
+import { briefBan, noWaiting, streetWithHoles, week } from "./support/streets.mjs";
+
+// A difference has to show as much red as one row across the smallest mark.
+const leastRed = markWidth;
 
 let seed = 1;
 const below = limit => (seed = seed * 48271 % 2147483647) % limit;
@@ -46,11 +51,10 @@ function streetWith(length, faults) {
   const street = { ...streetWithHoles(length, faults.filter(it => it.kind === "gap")), tolerance: 1 };
   for (const { kind, from, to, start, end } of faults) {
     if (kind === "difference") {
-      const hours = { days: [days[Math.floor(start / day)]], start: start % day, end: end % day };
-      street.signs.push(kept(from, to, [], hours));
+      street.signs.push(briefBan({ from, to, start, end }));
     } else if (kind === "sliver") {
-      street.orders.push(kept(from - 1, from, [], { days, start: 0, end: 0 }));
-      street.signs.push(kept(from - 1, to, [], { days, start: 0, end: 0 }));
+      street.orders.push(noWaiting(from - 1, from));
+      street.signs.push(noWaiting(from - 1, to));
     }
   }
 
@@ -62,16 +66,15 @@ function expectFaultsToShow(picture, length, faults, where) {
   const gaps = faults.filter(it => it.kind === "gap" && !it.mayBeCovered);
   for (const [part, columns] of Object.entries(picture)) {
     for (const fault of differences) {
-      expect(count(picture, part, length, fault, isRed) >= 6, `no red in the ${part} at ${fault.from}, ${where}`);
+      expect(count(picture, part, length, fault, isRed) >= leastRed, `no red in the ${part} at ${fault.from}, ${where}`);
     }
 
     for (const fault of gaps) {
-      const least = part === "chart" ? 140 : 6;
-      expect(count(picture, part, length, fault, isHatched) >= least, `no gap in the ${part} at ${fault.from}, ${where}`);
+      expect(showsGap(picture, part, length, fault), `no gap in the ${part} at ${fault.from}, ${where}`);
     }
 
     const scale = columns.length / length;
-    const isNearDifference = x => differences.some(it => it.from * scale - 6 <= x && x <= it.to * scale + 6);
+    const isNearDifference = x => differences.some(it => it.from * scale - markWidth <= x && x <= it.to * scale + markWidth);
     expect(columns.every((column, x) => isNearDifference(x) || !column.some(isRed)), `stray red in the ${part}, ${where}`);
   }
 }

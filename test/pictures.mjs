@@ -1,9 +1,9 @@
 #!/usr/bin/env node
 // Examples of what the verdict strip and the chart have to show, read from their pixels.
+import { expect } from "./support/expect.mjs";
 import { withPage } from "./support/page.mjs";
-import {
-  colourAt, count, day, days, expect, isHatched, isRed, noSign, residents, showsPin, showsTimeLine, streetWithHoles,
-} from "./support/streets.mjs";
+import { colourAt, count, isRed, markWidth, oneColumn, showsGap, showsPin, showsTimeLine } from "./support/pixels.mjs";
+import { day, days, noSign, residents, streetWithHoles } from "./support/streets.mjs";
 
 const everyTenMetres = Array.from({ length: 39 }, (_, i) => ({ from: 100 * i + 100, to: 100 * i + 101 }));
 
@@ -12,13 +12,14 @@ function withNoSign(length, holes) {
   return { ...street, signs: [...street.signs, ...holes.map(hole => noSign(hole.from, hole.to))] };
 }
 
+// Each has two columns of red in the strip, and a row of it in the chart at noon on every weekday.
 async function shortDifferencesAreRed(page, width) {
   await page.open(withNoSign(4000, everyTenMetres), width);
   const picture = await page.picture();
   const missing = everyTenMetres.filter(hole =>
-    count(picture, "strip", 4000, hole, isRed) < 12 || [0, 1, 2, 3, 4].some(today => {
+    count(picture, "strip", 4000, hole, isRed) < 2 * oneColumn.strip || [0, 1, 2, 3, 4].some(today => {
       const noon = today * day + 12 * 60;
-      return count(picture, "chart", 4000, { ...hole, start: noon, end: noon + 60 }, isRed) < 6;
+      return count(picture, "chart", 4000, { ...hole, start: noon, end: noon + 60 }, isRed) < markWidth;
     }));
   expect(missing.length === 0, `${missing.length} of 39 short differences lack red at ${width} px`);
 }
@@ -27,7 +28,7 @@ async function shortGapsAreHatched(page, width) {
   await page.open(streetWithHoles(4000, everyTenMetres), width);
   const picture = await page.picture();
   const missing = everyTenMetres.filter(hole =>
-    count(picture, "strip", 4000, hole, isHatched) < 6 || count(picture, "chart", 4000, hole, isHatched) < 140);
+    !showsGap(picture, "strip", 4000, hole) || !showsGap(picture, "chart", 4000, hole));
   expect(missing.length === 0, `${missing.length} of 39 short gaps can't be seen at ${width} px`);
   expect(![...picture.strip, ...picture.chart].flat().some(isRed), `a gap is red at ${width} px`);
 }
