@@ -18,7 +18,8 @@
   --daylight: light-dark(#fffaea, #3a382f);
   --hatching: repeating-linear-gradient(135deg, #88888840 0 2px, transparent 2px 8px);
 
-  /* Faint hatching is lost in a short gap, so each end of one has bold hatching. */
+  /* Faint hatching is lost in a short gap, so each end of one has bold hatching. The two ends
+     fill the narrowest one, which is mark_width in views/mark.stet. */
   --bold-hatching: repeating-linear-gradient(135deg, var(--muted-foreground) 0 2px, var(--card) 2px 4px);
   --gap-mark: var(--bold-hatching) left / 3px 100% no-repeat, var(--bold-hatching) right / 3px 100% no-repeat, var(--hatching), var(--card);
 }

@@ -68,15 +68,4 @@
 
 .overlay { position: absolute; inset: 1.4rem 0 0 var(--gutter); overflow: clip; pointer-events: none; }
 
-/* The pin is two rails, with room for the smallest mark between them. Each is too thin to cover one. */
-.pin {
-  position: absolute;
-  inset-block: 0;
-  width: 8px;
-  margin-left: -4px;
-  border-inline: 1px solid var(--primary-text);
-  box-shadow: 0 0 0 1px var(--card);
-  scroll-margin-inline: 8rem;
-}
-
 .under { display: flex; flex-wrap: wrap; align-items: center; gap: 0.5rem 1rem; }

@@ -6,7 +6,7 @@ import ../rules/street { StreetLength }
 import ../rules/tolerance { Finding, findings_on }
 import ../words
 import ./lane { Lane }
-import ./mark { Mark, pin_within }
+import ./mark { Mark, Pin, pin_within }
 import ./measuring_tape { MeasuringTape }
 import ./scale { least_width, percent, ruler_step }
 import ./spot_check { SpotCheck }
@@ -45,7 +45,7 @@ pub view Board() {
         <WeekMap findings={@findings} length={@street.length}/>
         if cursor.place is some(place) and place <= @street.length {
           <div class="overlay">
-            <i id="pin" class="pin" style.left="{percent(place, @street.length)}%"></i>
+            <Pin place={place} length={@street.length}/>
           </div>
         }
       </div>

@@ -24,7 +24,7 @@
 }
 
 .week .today { font-weight: 800; }
-.mark { position: absolute; bottom: 0; min-width: 2px; height: 9px; background: var(--differs); opacity: 0.5; }
+.mark { bottom: 0; height: 9px; background: var(--differs); opacity: 0.5; }
 
 .slider input {
   position: absolute;

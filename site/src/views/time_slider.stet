@@ -4,7 +4,7 @@ import ../rules/hours { Day, WeekMinute, clock_of, day_of, week_minutes }
 import ../rules/tolerance { Finding }
 import ../words
 import ./clock_field { ClockField }
-import ./scale { percent }
+import ./mark { Enlarged, slider_mark_width }
 
 // The slider's track is marked wherever any of the kerb differs, beyond the tolerance.
 pub view TimeSlider(findings: [Finding]) {
@@ -14,7 +14,7 @@ pub view TimeSlider(findings: [Finding]) {
     findings
       .filter(finding => finding.verdict == :differs)
       .flat_map(finding => finding.section.periods.filter(it => it.value.differs()))
-      .map(it => (it.from, it.size()))
+      .map(it => (it.from, it.to))
   )
 
   <div class="time">
@@ -36,12 +36,15 @@ pub view TimeSlider(findings: [Finding]) {
         for each_day in Day.all {
           <span class.today={each_day == @day}>{each_day.short}</span>
         }
-        for (from, size) in @marks key (from, size) {
-          <i
+        for (from, to) in @marks key (from, to) {
+          <Enlarged
+            from={from}
+            to={to}
+            whole={week_minutes}
+            least={slider_mark_width}
+            growth={:from_start}
             class="mark"
-            style.left="min({percent(from, week_minutes)}%, 100% - 2px)"
-            style.width="{percent(size, week_minutes)}%"
-          ></i>
+          />
         }
       </div>
       <input

@@ -10,17 +10,8 @@
 
 .unsurveyed, .clash, .tolerated { z-index: var(--layer); }
 .unsurveyed { background: var(--gap-mark); }
-.clash, .tolerated { position: absolute; width: 100%; }
+
+/* The week runs downward, so this turns an Enlarged box that way. */
+.clash, .tolerated { width: 100%; writing-mode: vertical-lr; }
 .clash { background: var(--differs); }
 .tolerated { background: var(--within-tolerance); }
-
-/* The time line is two rails, with room for the thinnest band between them. Each is too thin to cover one. */
-.time-line {
-  position: absolute;
-  z-index: 5;
-  width: 100%;
-  height: 10px;
-  margin-top: -5px;
-  border-block: 2px solid var(--primary-text);
-  pointer-events: none;
-}

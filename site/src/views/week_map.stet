@@ -4,11 +4,8 @@ import ../rules/hours { week_minutes }
 import ../rules/kerb { Span }
 import ../rules/street { StreetLength }
 import ../rules/tolerance { Finding }
-import ./mark { Mark, pin_within }
-import ./scale { percent, step_under }
-
-// A brief difference is drawn this many pixels high, about its middle and within the week.
-const least_band = 4
+import ./mark { Enlarged, Mark, TimeLine, band_height, pin_within }
+import ./scale { step_under }
 
 pub view WeekMap(findings: [Finding], length: StreetLength) {
   // A pixel is over an hour, and a short difference is drawn larger than it is. So each box answers
@@ -31,21 +28,19 @@ pub view WeekMap(findings: [Finding], length: StreetLength) {
         role="presentation"
         on.click={look_at(event, section.span, 0, week_minutes)}
       >
-        for period in section.periods key period.from {
-          if period.value.differs() {
-            from = percent(period.from, week_minutes)
-            middle = percent(period.from + period.to, 2 * week_minutes)
-            <i
-              class={if verdict == :differs { "clash" } else { "tolerated" }}
-              role="presentation"
-              on.click={look_at(event, section.span, period.from, period.to)}
-              style.top="clamp(0px, min({from}%, {middle}% - {least_band / 2}px), 100% - {least_band}px)"
-              style.height="max({percent(period.size(), week_minutes)}%, {least_band}px)"
-            ></i>
-          }
+        for period in section.periods.filter(it => it.value.differs()) key period.from {
+          <Enlarged
+            from={period.from}
+            to={period.to}
+            whole={week_minutes}
+            least={band_height}
+            class={if verdict == :differs { "clash" } else { "tolerated" }}
+            role="presentation"
+            on.click={look_at(event, section.span, period.from, period.to)}
+          />
         }
       </Mark>
     }
-    <i class="time-line" style.top="{percent(cursor.minute, week_minutes)}%"></i>
+    <TimeLine minute={cursor.minute}/>
   </div>
 }
