@@ -1,9 +1,9 @@
 // How distances, times and restrictions are written for the officer, and read from what she types.
 import ./rules/bays { Supply }
-import ./rules/clashes { Spell, times_of }
 import ./rules/effects { Effect }
 import ./rules/hours { Day, Hours, clock_of, day_minutes, day_of }
 import ./rules/kerb { Distance, Span, metre }
+import ./rules/mismatches { Spell, times_of }
 import ./rules/restriction { Access, Group, Restriction }
 import ./rules/standing { Standing }
 import ./rules/terms { Term }

@@ -1,8 +1,8 @@
-import ./rules/clashes { clashes_in, minutes_differing }
 import ./rules/comparison { compare }
 import ./rules/generators { FineStreet }
 import ./rules/helpers { differences, kept, no_sign, street_of }
 import ./rules/kerb { Stretch }
+import ./rules/mismatches { mismatches_in, minutes_differing }
 import ./rules/model
 
 test "a distance reads back as it was written" (tenths: Distance) {
@@ -19,14 +19,14 @@ test "days in a row are written as a range" {
 }
 
 fn times_unsigned(orders: List<Stretch>) -> Text {
-  spells(clashes_in(compare(street_of(orders, [no_sign(0, 300)]))[0])[0].spells)
+  spells(mismatches_in(compare(street_of(orders, [no_sign(0, 300)]))[0])[0].spells)
 }
 
 fn ban(on: List<Day>, start_hour: Int, end_hour: Int) -> Stretch {
   kept(0, 300, [], hours: Hours { days: on, start: start_hour * 60, end: end_hour * 60 })
 }
 
-test "the times of a clash are written as a sign would write them" {
+test "the times of a mismatch are written as a sign would write them" {
   expect times_unsigned([kept(0, 300, [])]) == "Mon–Fri 08:30–18:30"
   expect times_unsigned([ban([:saturday, :sunday], 22, 2)]) == "Sat, Sun 22:00–02:00 next day"
   expect times_unsigned([ban([:friday], 20, 0)]) == "Fri 20:00–midnight"
@@ -94,9 +94,9 @@ test "the times on a card read back as just the minutes that differ" (fine: Fine
       List.filled_by(10_080, minute => ordered[minute] != signed[minute]).count(it => it)
     expect minutes_differing(difference) == unlisted
 
-    for clash in clashes_in(difference) {
-      sides = (model.turned_away(clash.ordered), model.turned_away(clash.signed))
-      listed = read_times(spells(clash.spells))
+    for mismatch in mismatches_in(difference) {
+      sides = (model.turned_away(mismatch.ordered), model.turned_away(mismatch.signed))
+      listed = read_times(spells(mismatch.spells))
       expect listed == List.filled_by(10_080, minute => (ordered[minute], signed[minute]) == sides)
       unlisted -= listed.count(it => it)
     }

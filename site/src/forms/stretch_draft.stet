@@ -1,5 +1,5 @@
 // A stretch as it stands in its form, where it may be half filled in or wrong.
-import ../rules/contradictions { Impasse, contradicts, impasses, keeps_a_user, signs_on }
+import ../rules/contradictions { Clash, clashes, contradicts, keeps_a_user, signs_on }
 import ../rules/flaws { is_sound }
 import ../rules/hours { Day, DayMinute, Hours }
 import ../rules/kerb { Distance, Span, Stretch, is_covered, outside, restrictions_at }
@@ -149,7 +149,7 @@ fn StretchDraft.contradiction(self, stretch: Stretch, others: [Stretch]) -> Text
   claim (result is not none) == contradicts(stretch, @original, others)
 
   if stretch.restriction is some(rule) {
-    found = impasses(others, stretch.span, rule)
+    found = clashes(others, stretch.span, rule)
     if not found.is_empty() { return bay_refusal(found, others) }
   } else {
     signs = signs_on(others, stretch.span, @excused())
@@ -164,17 +164,17 @@ fn no_sign_refusal(signs: [Stretch]) -> Text {
 }
 
 // Gives another time only where that names another bay.
-fn bay_refusal(found: [Impasse], others: [Stretch]) -> Text {
+fn bay_refusal(found: [Clash], others: [Stretch]) -> Text {
   var named = Set<Span>(), by_minute = Map<Int, List<Span>>()
-  for impasse in found {
-    bays = impasse.bays(others)
+  for clash in found {
+    bays = clash.bays(others)
     if bays.all(bay => named.has(bay)) { continue }
     for bay in bays { named.add(bay) }
-    by_minute.get_or_insert(impasse.minute, []).extend(bays)
+    by_minute.get_or_insert(clash.minute, []).extend(bays)
   }
 
-  clashes = by_minute.map((minute, bays) => "{words.spans(bays)} on {words.moment(minute)}")
-  "This clashes with {clashes.join(", and with ")}: the bays in force then would have no kind of user in common. "
+  parts = by_minute.map((minute, bays) => "{words.spans(bays)} on {words.moment(minute)}")
+  "This clashes with {parts.join(", and with ")}: the bays in force then would have no kind of user in common. "
     + "A shared bay is one stretch with several users. Enter it that way, or tick “Replace what is there”."
 }
 

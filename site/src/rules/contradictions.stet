@@ -55,11 +55,11 @@ fn share_kerb(one: Span, other: Span, excused: Span?) -> Bool {
 }
 
 // A place and minute at which the bays in force would have no kind of user in common.
-pub data Impasse { place: Int, minute: WeekMinute }
+pub data Clash { place: Int, minute: WeekMinute }
 
-// Where and when a bay would clash with the others. An impasse stands for those that follow it,
+// Where and when a bay would clash with the others. A clash stands for those that follow it,
 // until a stretch or its hours begin or end.
-pub fn impasses(others: [Stretch], span: Span, bay: Restriction) -> List<Impasse> {
+pub fn clashes(others: [Stretch], span: Span, bay: Restriction) -> List<Clash> {
   claim every found in result {
     span.has(found.place) and shuts_out(bay, restrictions_at(others, found.place), found.minute)
   }
@@ -68,10 +68,10 @@ pub fn impasses(others: [Stretch], span: Span, bay: Restriction) -> List<Impasse
     every minute in 0..week_minutes { not shuts_out(bay, restrictions_at(others, place), minute) }
   }
 
-  var all = List<Impasse>(), place: Int = span.from
+  var all = List<Clash>(), place: Int = span.from
   while place < span.to {
     minutes = minutes_shut(bay, restrictions_at(others, place))
-    all.append(minutes.map(minute => Impasse { place, minute }))
+    all.append(minutes.map(minute => Clash { place, minute }))
     place = next_end(others, place, span.to)
   }
 
@@ -99,7 +99,7 @@ fn is_bay_at(rule: Restriction, minute: WeekMinute) -> Bool {
 }
 
 // The spans of the bays that are in force there and then.
-pub fn Impasse.bays(self, stretches: [Stretch]) -> List<Span> {
+pub fn Clash.bays(self, stretches: [Stretch]) -> List<Span> {
   stretches
     .filter(it => it.span.has(@place) and it.restriction is some(rule) and is_bay_at(rule, @minute))
     .map(it => it.span)

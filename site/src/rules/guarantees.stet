@@ -1,6 +1,5 @@
 // What an officer can rely on, stated from her side. Nothing here runs.
 import ./bays { Bay, bays_of }
-import ./clashes { clashes_in, minutes_differing, report }
 import ./comparison { Section, agreement_of, compare, describes }
 import ./contradictions { share_a_user }
 import ./decisions {
@@ -9,6 +8,7 @@ import ./decisions {
 }
 import ./hours { WeekMinute, week_minutes }
 import ./kerb { Distance, Span, Stretch, is_covered, restrictions_at }
+import ./mismatches { mismatches_in, minutes_differing, report }
 import ./restriction { Access, access_at }
 import ./runs
 import ./standing { standing_of }
@@ -48,7 +48,7 @@ pub proof fn cards_are_true(
   require compare(street).has(section) and section.span.has(place)
 
   spec reading = street.reading_at(place, minute)
-  claim if clashes_in(section) returns card {
+  claim if mismatches_in(section) returns card {
     report(card, minute, ordered, signed)
       == (reading.ordered == ordered and reading.signed == signed and ordered != signed)
   }
@@ -58,9 +58,9 @@ pub proof fn cards_are_true(
 
   prove describes(section.periods, street, place)
   spec sides = (ordered, signed)
-  if clashes_in(section) returns card {
+  if mismatches_in(section) returns card {
     prove report(card, minute, sides.0, sides.1)
-      == clashes.clash_at(section.periods, minute, sides.0, sides.1)
+      == mismatches.mismatch_at(section.periods, minute, sides.0, sides.1)
   }
 }
 

@@ -68,7 +68,7 @@ test "a complaint is answered for its place and time" {
 test "the chart draws Saturday's difference in its place, and a click on it goes there" {
   tab = open_tab("/")
   tab.resize(1300, 1000)
-  saturday = css(".week-map .column:nth-child(4) .clash")
+  saturday = css(".week-map .column:nth-child(4) .mismatch")
   (chart, patch) = (tab.bounding_box(css(".week-map")), tab.bounding_box(saturday))
   expect ((patch.x - chart.x) / chart.width * 120.0).round() == 36.0
   expect (patch.width / chart.width * 120.0).round() == 22.0
@@ -130,7 +130,7 @@ test "a click on the red line for half an hour's difference says that it differs
   early = kept(0, 300, [:residents], hours: Hours { ..zone_hours, start: zone_hours.start - 30 })
   tab = open_with_saved([street_of([residents(0, 300)], [early])])
   tab.resize(1300, 1000)
-  expect answer_at(tab, css(".clash:first-of-type"), 50.0, 0.1) == ["Differs"]
+  expect answer_at(tab, css(".mismatch:first-of-type"), 50.0, 0.1) == ["Differs"]
 }
 
 test "a click gives the verdict that's drawn under it, right up to its corners" {
@@ -147,7 +147,7 @@ test "a click gives the verdict that's drawn under it, right up to its corners" 
   tab.resize(1300, 1000)
 
   for (selector, verdict) in [
-    (".clash", "Differs"),
+    (".mismatch", "Differs"),
     (".column:nth-of-type(3)", "Agrees"),
     (".column.unsurveyed", "Not surveyed"),
     (".unknown", "Not surveyed"),
@@ -170,7 +170,7 @@ test "a click on either edge of an enlarged mark checks that mark's own kerb" {
   for (selector, place, verdict) in [
     (".verdict.differs", "10", "Differs"),
     (".verdict.unsurveyed", "20", "Not surveyed"),
-    (".clash:nth-of-type(3)", "10", "Differs"),
+    (".mismatch:nth-of-type(3)", "10", "Differs"),
     (".column.unsurveyed", "20", "Not surveyed"),
   ] {
     for x in [0.6, 5.4] {
@@ -190,13 +190,13 @@ test "kerb within tolerance is never red, on the chart or the slider either" {
     "29.7–30 m: Within tolerance",
     "30–40 m: Agrees",
   ]
-  expect tab.count(css("#board .differs, .verdict strong, .clash, .mark")) == 0
+  expect tab.count(css("#board .differs, .verdict strong, .mismatch, .mark")) == 0
 
   // A sliver's week has five working days, and six spells around them.
   expect tab.count(css(".tolerated")) == 2 * 11
   set_tolerance(tab, "0.2")
   expect verdicts(tab)[3] == "29.7–30 m: Differs now"
-  expect [".tolerated", ".clash", ".mark"].map(drawn => tab.count(css(drawn))) == [11, 11, 11]
+  expect [".tolerated", ".mismatch", ".mark"].map(drawn => tab.count(css(drawn))) == [11, 11, 11]
 }
 
 test "a complaint is within tolerance only where and when it would otherwise differ" {

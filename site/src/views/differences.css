@@ -20,10 +20,10 @@ h2 { margin: 0; font-size: 1.15rem; }
 
 .evidence, .remedies { display: grid; grid-template-columns: repeat(2, minmax(0, 1fr)); gap: 0.6rem; }
 
-.clashes { display: grid; flex: 1; align-content: start; gap: 0.5rem; margin: 0; padding: 0; font-size: 0.875rem; }
-.clashes li { display: grid; margin: 0; }
-.clashes b { font-weight: 600; }
-.clashes span { color: var(--muted-foreground); }
+.mismatches { display: grid; flex: 1; align-content: start; gap: 0.5rem; margin: 0; padding: 0; font-size: 0.875rem; }
+.mismatches li { display: grid; margin: 0; }
+.mismatches b { font-weight: 600; }
+.mismatches span { color: var(--muted-foreground); }
 
 .remedy {
   display: grid;

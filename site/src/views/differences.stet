@@ -3,9 +3,9 @@ import icons { Icon }
 import ../cursor
 import ../desk
 import ../forms/stretch_draft { StretchDraft }
-import ../rules/clashes { clashes_in, minutes_differing }
 import ../rules/comparison { Section }
 import ../rules/decisions { Remedy, remedy_for }
+import ../rules/mismatches { mismatches_in, minutes_differing }
 import ../rules/terms { terms_along }
 import ../words
 import ./plates { OrderExtract, SignPost }
@@ -55,7 +55,7 @@ view NoCards() {
 }
 
 view Card(number: Int, difference: Section) {
-  live clashes = clashes_in(difference)
+  live mismatches = mismatches_in(difference)
 
   <article class="card difference" aria-label="Difference {number}">
     <header>
@@ -72,11 +72,13 @@ view Card(number: Int, difference: Section) {
       <OrderExtract all={terms_along(desk.street.orders, difference.span)} span={difference.span}/>
       <SignPost all={terms_along(desk.street.signs, difference.span)} span={difference.span}/>
     </div>
-    <ul class="clashes">
-      for i, clash in @clashes key i {
+    <ul class="mismatches">
+      for i, mismatch in @mismatches key i {
         <li>
-          <b>{words.spells(clash.spells)}</b>
-          <span>"Order: {words.access(clash.ordered)}. Signs: {words.access(clash.signed)}."</span>
+          <b>{words.spells(mismatch.spells)}</b>
+          <span>
+            "Order: {words.access(mismatch.ordered)}. Signs: {words.access(mismatch.signed)}."
+          </span>
         </li>
       }
     </ul>
@@ -90,7 +92,7 @@ pub view ShowButton(difference: Section, label: Str) {
   action show_on_kerb() {
     restart if running
 
-    cursor.go_to(clashes_in(difference)[0].spells[0].start)
+    cursor.go_to(mismatches_in(difference)[0].spells[0].start)
     cursor.pin((difference.span.from + difference.span.to) / 2)
     Window.scroll_into_view("board")
 

@@ -16,7 +16,7 @@ test "each place and period that differs is listed" {
   expect tab.texts(css(".extent")) == [168, 10, 9, 168].map(hours => "differs for {hours} h a week")
 
   out_of_hours = "Mon–Thu 18:30–08:30 next day; Fri 18:30 to Mon 08:30"
-  expect tab.texts(css(".clashes b")) == [
+  expect tab.texts(css(".mismatches b")) == [
     "Mon–Fri 08:30–18:30",
     out_of_hours,
     "Sat 08:30–18:30",
@@ -24,7 +24,7 @@ test "each place and period that differs is listed" {
     "Mon–Fri 08:30–18:30",
     out_of_hours,
   ]
-  expect tab.texts(css(".difference:first-child .clashes span"))
+  expect tab.texts(css(".difference:first-child .mismatches span"))
     == ["Order: Residents only. Signs: No waiting.", "Order: Anyone may park. Signs: No waiting."]
   expect tab.texts(css(".difference:last-child .extract b")) == ["Residents only"]
   expect tab.texts(css(".difference:last-child .plate b")) == ["Blue Badge only"]

@@ -8,10 +8,10 @@
     color-mix(in srgb, var(--agrees) 15%, var(--card));
 }
 
-.unsurveyed, .clash, .tolerated { z-index: var(--layer); }
+.unsurveyed, .mismatch, .tolerated { z-index: var(--layer); }
 .unsurveyed { background: var(--gap-mark); }
 
 /* The week runs downward, so this turns an Enlarged box that way. */
-.clash, .tolerated { width: 100%; writing-mode: vertical-lr; }
-.clash { background: var(--differs); }
+.mismatch, .tolerated { width: 100%; writing-mode: vertical-lr; }
+.mismatch { background: var(--differs); }
 .tolerated { background: var(--within-tolerance); }

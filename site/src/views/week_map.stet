@@ -34,7 +34,7 @@ pub view WeekMap(findings: [Finding], length: StreetLength) {
             to={period.to}
             whole={week_minutes}
             least={band_height}
-            class={if verdict == :differs { "clash" } else { "tolerated" }}
+            class={if verdict == :differs { "mismatch" } else { "tolerated" }}
             role="presentation"
             on.click={look_at(event, section.span, period.from, period.to)}
           />

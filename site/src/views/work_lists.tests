@@ -187,7 +187,7 @@ test "an order for 24 hours from Sunday differs until Monday, to the street's en
   tab = open_with_saved([
     Street { name: "Mill Lane", length: 400, orders: [ban], signs: [no_sign(0, 400)] },
   ])
-  expect tab.texts(css(".extent, .clashes b"))
+  expect tab.texts(css(".extent, .mismatches b"))
     == ["differs for 24 h a week", "Sun 10:00–10:00 next day"]
 
   tab.type("Check a complaint at", "40")

@@ -15,38 +15,39 @@ pub spec fn is_during(spells: [Spell], minute: Int) -> Bool {
   any spell in spells { spell.has(minute) }
 }
 
-pub data Clash { ordered: Access, signed: Access, spells: List<Spell> }
+// The orders allow one thing during these spells, and the signs another.
+pub data Mismatch { ordered: Access, signed: Access, spells: List<Spell> }
 
-// The clashes say that at this minute the orders allow one thing, and the signs the other.
-pub spec fn report(clashes: [Clash], minute: Int, ordered: Access, signed: Access) -> Bool {
-  any clash in clashes {
-    clash.ordered == ordered and clash.signed == signed and is_during(clash.spells, minute)
+// The mismatches say that at this minute the orders allow one thing, and the signs the other.
+pub spec fn report(mismatches: [Mismatch], minute: Int, ordered: Access, signed: Access) -> Bool {
+  any mismatch in mismatches {
+    mismatch.ordered == ordered and mismatch.signed == signed and is_during(mismatch.spells, minute)
   }
 }
 
-pub spec fn clash_at(periods: [Period], minute: Int, ordered: Access, signed: Access) -> Bool {
+pub spec fn mismatch_at(periods: [Period], minute: Int, ordered: Access, signed: Access) -> Bool {
   ordered != signed and any period in periods {
     period.has(minute) and period.value.ordered == ordered and period.value.signed == signed
   }
 }
 
-pub fn clashes_in(section: Section) -> List<Clash> {
+pub fn mismatches_in(section: Section) -> List<Mismatch> {
   require section.periods.all(period => period.to <= week_minutes)
   claim every minute in 0..week_minutes {
     every sides: (Access, Access) {
       report(result, minute, sides.0, sides.1)
-        == clash_at(section.periods, minute, sides.0, sides.1)
+        == mismatch_at(section.periods, minute, sides.0, sides.1)
     }
   }
 
   found = spells_by_sides(section.periods)
-  clashes = found.map((sides, spells) => Clash {
+  mismatches = found.map((sides, spells) => Mismatch {
     ordered: sides.0,
     signed: sides.1,
     spells: join_round_week(spells),
   })
 
-  clashes.sorted_by(clash => clash.spells[0].start)
+  mismatches.sorted_by(mismatch => mismatch.spells[0].start)
 }
 
 fn spells_by_sides(periods: [Period]) -> Map<(Access, Access), List<Spell>> {
@@ -54,7 +55,7 @@ fn spells_by_sides(periods: [Period]) -> Map<(Access, Access), List<Spell>> {
   claim every minute in 0..week_minutes {
     every sides: (Access, Access) {
       (result.get(sides) is some(spells) and is_during(spells, minute))
-        == clash_at(periods, minute, sides.0, sides.1)
+        == mismatch_at(periods, minute, sides.0, sides.1)
     }
   }
 
@@ -63,7 +64,7 @@ fn spells_by_sides(periods: [Period]) -> Map<(Access, Access), List<Spell>> {
     invariant every minute in 0..week_minutes {
       every sides: (Access, Access) {
         (found.get(sides) is some(spells) and is_during(spells, minute))
-          == clash_at(periods[..i], minute, sides.0, sides.1)
+          == mismatch_at(periods[..i], minute, sides.0, sides.1)
       }
     }
 
