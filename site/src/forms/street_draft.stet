@@ -3,7 +3,7 @@ import ../rules/flaws { is_sound }
 import ../rules/kerb { longest_street }
 import ../rules/street { CarLength, Street, StreetLength, Tolerance, fit_within, usual_car_length }
 import ../words
-import ./stretch_draft { Mistake }
+import ./mistake { Mistake, check_not_deleted }
 
 // `original` is the street as it was when the form was opened, if this isn't a new one.
 pub data StreetDraft {
@@ -55,6 +55,7 @@ pub fn StreetDraft.apply_to(self, take street: Street) -> Street {
         or read_tolerance(@tolerance) == @original?.tolerance)
   }
 
+  if @original is some(was) { check_not_deleted(was.id, street) }
   name = latest<Text>(@name.trim(), @original?.name, street.name)
   if name.is_blank() { fail Mistake { message: "Give the street a name." } }
   typed_length = read_length(@length) else fail Mistake {

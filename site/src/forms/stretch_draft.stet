@@ -7,14 +7,13 @@ import ../rules/restriction { Group, Restriction, are_the_same }
 import ../rules/street { Source, Street }
 import ../rules/terms { Term, give, terms_along }
 import ../words
+import ./mistake { Mistake, check_not_deleted }
 
 pub table Kind | label: Str {
   bay          | "A parking bay"
   no_waiting   | "No waiting"
   no_sign      | "Surveyed, with no sign"
 }
-
-pub data Mistake { message: Text, is_contradiction: Bool = false }
 
 // `original` is the stretch that's being edited, if this isn't a new one.
 pub data StretchDraft {
@@ -131,8 +130,8 @@ pub fn StretchDraft.warning(self, street: Street) -> Text? {
   if @cuts(street).is_empty() { return none }
 
   sharing = "This shares kerb with what is listed below."
-  _ = StretchDraft { ..self, replaces: false }.enter(street) catch mistake {
-    if @replaces or not mistake.is_contradiction { return sharing }
+  _ = StretchDraft { ..self, replaces: false }.enter(street) catch found {
+    if @replaces or not found.is_contradiction { return sharing }
     return "This contradicts what is there, and can’t be saved unless you replace that."
   }
 
@@ -221,10 +220,7 @@ pub fn StretchDraft.enter(self, take street: Street) -> Street {
     keeps_a_user(street.stretches(@source), result.stretches(@source))
   }
 
-  if street.id != @street_id {
-    fail Mistake { message: "This street has been deleted in another tab." }
-  }
-
+  check_not_deleted(@street_id, street)
   stretch = Stretch { span: @span(street), restriction: @restriction() }
   var stretches = @others(street)
   spec entry = stretch

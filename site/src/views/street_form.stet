@@ -8,16 +8,10 @@ pub table Purpose | title: Str {
 }
 
 pub view StreetDialog(purpose: Purpose, on.close) {
-  var street_id = desk.street.id
   var draft = if purpose is :editing { StreetDraft.editing(desk.street) } else { StreetDraft {} }
   var mistake = ""
 
   fn submit() {
-    if purpose is :editing and desk.street.id != @street_id {
-      @mistake = "This street has been deleted in another tab."
-      return
-    }
-
     base = if purpose is :editing { desk.street } else { desk.blank_street() }
     street = @draft.apply_to(base) catch found {
       @mistake = found.message
