@@ -1,5 +1,6 @@
 // How distances, times and restrictions are written for the officer, and read from what she types.
 import ./rules/bays { Supply }
+import ./rules/contradictions { Clash, Contradiction }
 import ./rules/effects { Effect }
 import ./rules/hours { Day, Hours, clock_of, day_minutes, day_of }
 import ./rules/kerb { Distance, Span, metre }
@@ -107,6 +108,28 @@ pub fn rule(restriction: Restriction) -> Text {
 
 pub fn term(part: Term) -> Text {
   "{users(part.restriction.users)}, {times(part.restriction.hours)}, on {span(part.span)}"
+}
+
+// Why a stretch is refused, and what she can do about it.
+pub fn refusal(found: Contradiction) -> Text {
+  match found {
+    :signs_there(signs) =>
+      "The survey has signs on {spans(signs)}. If they have gone, tick “Replace what is there”."
+    :no_user_in_common(clashes) => "This clashes with {bays_and_times(clashes)}: the bays in force then would have no kind of user in common. "
+      + "A shared bay is one stretch with several users. Enter it that way, or tick “Replace what is there”."
+  }
+}
+
+// Gives another time only where that names another bay.
+fn bays_and_times(clashes: [Clash]) -> Text {
+  var named = Set<Span>(), by_minute = Map<Int, List<Span>>()
+  for clash in clashes {
+    if clash.bays.all(bay => named.has(bay)) { continue }
+    for bay in clash.bays { named.add(bay) }
+    by_minute.get_or_insert(clash.minute, []).extend(clash.bays)
+  }
+
+  by_minute.map((minute, bays) => "{spans(bays)} on {moment(minute)}").join(", and with ")
 }
 
 // The end of a street's entry in the list. Cards hide all else, and nothing else hides a gap.

@@ -1,7 +1,7 @@
 // Why a form can't be saved, in the words that she reads.
 import ../rules/street { Street }
 
-pub data Mistake { message: Text, is_contradiction: Bool = false }
+pub data Mistake { message: Text }
 
 // If another tab deletes the street that a form was opened on, a different one is open in its
 // place.

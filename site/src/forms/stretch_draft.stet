@@ -1,11 +1,11 @@
 // A stretch as it stands in its form, where it may be half filled in or wrong.
-import ../rules/contradictions { Clash, clashes, contradicts, keeps_a_user, signs_on }
+import ../rules/contradictions { Contradiction }
+import ../rules/entering { Entry, OriginalIsGone, enter }
 import ../rules/flaws { is_sound }
 import ../rules/hours { Day, DayMinute, Hours }
-import ../rules/kerb { Distance, Span, Stretch, is_covered, outside, restrictions_at }
-import ../rules/restriction { Group, Restriction, are_the_same }
+import ../rules/kerb { Span, Stretch }
+import ../rules/restriction { Group, Restriction }
 import ../rules/street { Source, Street }
-import ../rules/terms { Term, give, terms_along }
 import ../words
 import ./mistake { Mistake, check_not_deleted }
 
@@ -62,7 +62,7 @@ pub fn StretchDraft.hours(self) -> Hours? {
   Hours { days: @days, start: try @start, end: try @end }
 }
 
-fn StretchDraft.span(self, street: Street) -> Span {
+pub fn StretchDraft.span(self, street: Street) -> Span {
   hint = "a distance from 0 to {words.distance(street.length)}, to the nearest 0.1 m."
   from = words.read_distance(@from) else fail Mistake { message: "“From” needs {hint}" }
   to = words.read_distance(@to) else fail Mistake { message: "“To” needs {hint}" }
@@ -77,7 +77,7 @@ fn StretchDraft.span(self, street: Street) -> Span {
   Span { from, to }
 }
 
-fn StretchDraft.restriction(self) -> Restriction? {
+pub fn StretchDraft.restriction(self) -> Restriction? {
   if @kind is :no_sign {
     if @source is :orders {
       fail Mistake { message: "Choose what this order puts here." }
@@ -92,170 +92,38 @@ fn StretchDraft.restriction(self) -> Restriction? {
   Restriction { users: if @kind is :bay { @users } else { [] }, hours }
 }
 
-// An edited stretch keeps its place in the list, and a new one goes last.
-fn StretchDraft.position(self, street: Street) -> Int {
-  original = @original else return street.stretches(@source).size
-  street.stretches(@source).find(original)
-    else fail Mistake { message: "This stretch has been changed in another tab." }
-}
-
-fn StretchDraft.others(self, street: Street) -> List<Stretch> {
-  claim if succeeds {
-    if @original is some(original) {
-      is_permutation(result + [original], street.stretches(@source))
-    } else {
-      result == street.stretches(@source)
-    }
-  }
-
-  claim if succeeds {
-    every other in result { street.stretches(@source).has(other) }
-  }
-
-  var others = copy street.stretches(@source)
-  if @original is not none { others.remove(@position(street)) }
-  others
-}
-
-// The other restrictions on this kerb, which Replace would cut, each with the kerb that it would
-// lose. They're in order along the street.
-pub fn StretchDraft.cuts(self, street: Street) -> List<Term> {
-  (span, others) = (@span(street), @others(street)) catch _ { return [] }
-  terms_along(others, span)
-}
-
-// What she's told of an overlap before she saves. This tries the entry, so that it can't promise
-// what Save will refuse.
-pub fn StretchDraft.warning(self, street: Street) -> Text? {
-  if @cuts(street).is_empty() { return none }
-
-  sharing = "This shares kerb with what is listed below."
-  _ = StretchDraft { ..self, replaces: false }.enter(street) catch found {
-    if @replaces or not found.is_contradiction { return sharing }
-    return "This contradicts what is there, and can’t be saved unless you replace that."
-  }
-
-  "{sharing} Unless you replace what is there, that still applies, and a driver has to satisfy both."
-}
-
-// A sign may have been entered over a no-sign entry, and that mustn't stop her editing the entry.
-fn StretchDraft.excused(self) -> Span? {
-  if @original is some(original) and original.restriction is none { original.span } else { none }
-}
-
-// Says what the stretch contradicts, if anything, and what she can do about it.
-fn StretchDraft.contradiction(self, stretch: Stretch, others: [Stretch]) -> Text? {
-  claim (result is not none) == contradicts(stretch, @original, others)
-
-  if stretch.restriction is some(rule) {
-    found = clashes(others, stretch.span, rule)
-    if not found.is_empty() { return bay_refusal(found, others) }
-  } else {
-    signs = signs_on(others, stretch.span, @excused())
-    if not signs.is_empty() { return no_sign_refusal(signs) }
-  }
-
-  none
-}
-
-fn no_sign_refusal(signs: [Stretch]) -> Text {
-  "The survey has signs on {words.spans(signs.map(sign => sign.span))}. If they have gone, tick “Replace what is there”."
-}
-
-// Gives another time only where that names another bay.
-fn bay_refusal(found: [Clash], others: [Stretch]) -> Text {
-  var named = Set<Span>(), by_minute = Map<Int, List<Span>>()
-  for clash in found {
-    bays = clash.bays(others)
-    if bays.all(bay => named.has(bay)) { continue }
-    for bay in bays { named.add(bay) }
-    by_minute.get_or_insert(clash.minute, []).extend(bays)
-  }
-
-  parts = by_minute.map((minute, bays) => "{words.spans(bays)} on {words.moment(minute)}")
-  "This clashes with {parts.join(", and with ")}: the bays in force then would have no kind of user in common. "
-    + "A shared bay is one stretch with several users. Enter it that way, or tick “Replace what is there”."
-}
-
-// Returns the street with this stretch entered in it.
-pub fn StretchDraft.enter(self, take street: Street) -> Street {
-  claim if succeeds and is_sound(street) { is_sound(result) }
-
-  // Entering an order never passes for a survey, nor a sign for an order.
-  claim if succeeds {
-    if @source is :orders { result.signs == street.signs } else { result.orders == street.orders }
-  }
-
-  // The stretch is entered, and no other kerb gains or loses a restriction or a survey.
-  claim if succeeds and @span(street) returns span and @restriction() returns restriction {
-    (before, after) = (street.stretches(@source), result.stretches(@source))
-    after.has(Stretch { span, restriction }) and every place in 0..street.length {
-      span.has(place)
-        or (@original is some(original) and original.span.has(place))
-        or (are_the_same(restrictions_at(after, place), restrictions_at(before, place))
-          and is_covered(after, place) == is_covered(before, place))
-    }
-  }
-
-  // A form that's properly filled in is refused just for a contradiction, and never with Replace.
-  claim if street.id == @street_id
-      and @span(street) returns span
-      and @restriction() returns restriction
-      and @others(street) returns others {
-    fails == (not @replaces and contradicts(Stretch { span, restriction }, @original, others))
-  }
-
-  // Kerb that she has just entered as having no sign is left with none.
-  claim if succeeds and @kind is :no_sign and @span(street) returns span {
-    every place in span.from..span.to {
-      restrictions_at(result.signs, place).is_empty()
-        or (@original is some(original)
-          and original.restriction is none
-          and original.span.has(place))
-    }
-  }
-
-  // Wherever and whenever the bays in force had a user in common, they still have.
-  claim if succeeds {
-    keeps_a_user(street.stretches(@source), result.stretches(@source))
+pub fn StretchDraft.entry(self, street: Street) -> Entry {
+  claim if succeeds and @kind is :no_sign {
+    result.source is :signs and result.stretch.restriction is none
   }
 
   check_not_deleted(@street_id, street)
   stretch = Stretch { span: @span(street), restriction: @restriction() }
-  var stretches = @others(street)
-  spec entry = stretch
-  spec rest = if @replaces { outside(stretches, stretch.span) } else { stretches }
-  if @replaces {
-    stretches = outside(stretches, stretch.span) + [stretch]
-  } else {
-    if @contradiction(stretch, stretches) is some(message) {
-      fail Mistake { message, is_contradiction: true }
-    }
-
-    stretches.insert(@position(street), stretch)
-  }
-
-  proof contradictions.entry_keeps_a_user(street.stretches(@source), rest, entry, stretches)
-  street.with_stretches(@source, stretches)
+  Entry { source: @source, stretch, original: @original, replaces: @replaces }
 }
 
-// Replace takes just the restrictions and the kerb that the form named, whether or not it was
-// ticked when she read them. An edited stretch's old self is neither named nor kept.
-pub proof fn replace_cuts_what_is_named(
-  draft: StretchDraft,
-  street: Street,
-  place: Distance,
-  rule: Restriction,
-) {
-  claim if draft.cuts(street) returns named
-      and draft.others(street) returns others
-      and draft.span(street) returns span
-      and draft.restriction() returns entered
-      and StretchDraft { ..draft, replaces: true }.enter(street) returns after {
-    (was_there, is_named) = (restrictions_at(others, place).has(rule), give(named, place, rule))
-    is_entered = span.has(place) and entered == rule
-    (was_there or not is_named)
-      and restrictions_at(after.stretches(draft.source), place).has(rule)
-        == (is_entered or (was_there and not is_named))
+// Returns the street with this stretch entered in it.
+pub fn StretchDraft.apply_to(self, take street: Street) -> Street {
+  claim if succeeds and is_sound(street) { is_sound(result) }
+
+  // A form that's properly filled in does just what `enter` does, so all of its claims apply.
+  claim if street.id == @street_id
+      and @span(street) returns span
+      and @restriction() returns restriction {
+    stretch = Stretch { span, restriction }
+    typed = Entry { source: @source, stretch, original: @original, replaces: @replaces }
+    if enter(street, typed) returns entered { succeeds and result == entered } else { fails }
+  } else {
+    fails
+  }
+
+  entry = @entry(street)
+  enter(street, entry) catch refusal {
+    fail Mistake {
+      message: match refusal {
+        Contradiction(found) => words.refusal(found)
+        OriginalIsGone(_) => "This stretch has been changed in another tab."
+      },
+    }
   }
 }

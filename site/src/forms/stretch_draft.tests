@@ -3,8 +3,10 @@ import ../rules/bays { bays_of }
 import ../rules/comparison { compare }
 import ../rules/decisions { drop_lapsed }
 import ../rules/generators { FineStreet, Sketch }
-import ../rules/helpers { residents, street_of }
+import ../rules/helpers as streets { residents, street_of }
 import ../rules/model
+import ./helpers { drafts_for, refusal_of }
+import ./overlap { cuts_by }
 
 // The street with the stretch in it, contradiction or not. The form has to give just that street,
 // or else refuse it where the model does.
@@ -23,7 +25,7 @@ fn entered_anyway(draft: StretchDraft, street: Street) -> Street {
   } else if not bays.is_empty() {
     expect_names(refusal_of(draft, street), bays)
   } else {
-    expect draft.enter(street) == entered
+    expect draft.apply_to(street) == entered
   }
 
   entered
@@ -45,24 +47,6 @@ fn expect_names(refusal: Str, bays: Map<Span, List<Int>>) {
   expect named.size == bays.size
 }
 
-fn refusal_of(draft: StretchDraft, street: Street) -> Text {
-  _ = draft.enter(street) catch mistake { return mistake.message }
-  ""
-}
-
-// Each entry as a new stretch, and as an edit of each stretch that's there.
-fn drafts_for(fine: FineStreet, source: Source) -> List<StretchDraft> {
-  street = fine.street()
-  var drafts = List<StretchDraft>()
-  for entry in fine.entries().filter(it => source is :signs or it.restriction is not none) {
-    draft = StretchDraft { ..StretchDraft.editing(street, source, entry), original: none }
-    drafts.push(draft)
-    for original in street.stretches(source) { drafts.push(StretchDraft { ..draft, original }) }
-  }
-
-  drafts
-}
-
 test "an overlap is refused just where the model finds a contradiction, and never with Replace" (
   fine: FineStreet,
   source: Source,
@@ -70,35 +54,14 @@ test "an overlap is refused just where the model finds a contradiction, and neve
   street = fine.street()
   for draft in drafts_for(fine, source) {
     _ = entered_anyway(draft, street)
-    expect StretchDraft { ..draft, replaces: true }.enter(street) succeeds
-  }
-}
-
-test "the warning says that both will apply just when Save accepts the overlap" (
-  fine: FineStreet,
-  source: Source,
-) {
-  street = fine.street()
-  for whole in drafts_for(fine, source) {
-    for draft in [whole, StretchDraft { ..whole, days: [] }, StretchDraft { ..whole, users: [] }] {
-      refusal = refusal_of(draft, street)
-
-      // The box to tick comes with the warning.
-      warning = draft.warning(street) else {
-        expect not refusal.contains("Replace")
-        continue
-      }
-
-      expect warning.contains("satisfy both") == refusal.is_empty()
-      expect warning.contains("contradicts") == refusal.contains("Replace")
-    }
+    expect StretchDraft { ..draft, replaces: true }.apply_to(street) succeeds
   }
 }
 
 test "opening a stretch and saving it changes nothing" (sketch: Sketch, day: Day) {
   stretch = Sketch { ..sketch, days: sketch.days + [day] }.stretch()
   street = street_of([], [stretch])
-  expect StretchDraft.editing(street, :signs, stretch).enter(street) == street
+  expect StretchDraft.editing(street, :signs, stretch).apply_to(street) == street
 }
 
 test "opening a stretch among others and saving it changes nothing" (
@@ -114,10 +77,11 @@ test "opening a stretch among others and saving it changes nothing" (
 test "a stretch is added to what's there, unless it's to replace it" {
   street = street_of([residents(0, 300)], [])
   var draft = StretchDraft.along(street, :orders, Span { from: 100, to: 166 })
-  expect draft.cuts(street).map(words.term) == ["Residents only, Mon–Fri 08:30–18:30, on 10–16.6 m"]
-  expect draft.enter(street).orders.map(it => words.span(it.span)) == ["0–30 m", "10–16.6 m"]
+  expect cuts_by(draft, street).map(words.term)
+    == ["Residents only, Mon–Fri 08:30–18:30, on 10–16.6 m"]
+  expect draft.apply_to(street).orders.map(it => words.span(it.span)) == ["0–30 m", "10–16.6 m"]
   draft.replaces = true
-  expect draft.enter(street).orders.map(it => words.span(it.span))
+  expect draft.apply_to(street).orders.map(it => words.span(it.span))
     == ["0–10 m", "16.6–30 m", "10–16.6 m"]
 }
 

@@ -37,8 +37,29 @@ pub spec fn contradicts(entry: Stretch, original: Stretch?, others: [Stretch]) -
   }
 }
 
+pub type Contradiction = signs_there(List<Span>) | no_user_in_common(List<Clash>)
+
+pub fn contradiction_in(entry: Stretch, original: Stretch?, others: [Stretch]) -> Contradiction? {
+  claim (result is not none) == contradicts(entry, original, others)
+
+  if entry.restriction is some(rule) {
+    found = clashes(others, entry.span, rule)
+    if not found.is_empty() { return :no_user_in_common(found) }
+  } else {
+    signs = signs_on(others, entry.span, excused_by(original))
+    if not signs.is_empty() { return :signs_there(signs.map(sign => sign.span)) }
+  }
+
+  none
+}
+
+// A sign may have been entered over a no-sign entry, and that mustn't stop her editing the entry.
+fn excused_by(original: Stretch?) -> Span? {
+  if original is some(was) and was.restriction is none { was.span } else { none }
+}
+
 // The signs on a span that's said to have none. Kerb that's within `excused` doesn't count.
-pub fn signs_on(stretches: [Stretch], span: Span, excused: Span?) -> List<Stretch> {
+fn signs_on(stretches: [Stretch], span: Span, excused: Span?) -> List<Stretch> {
   claim every sign: Stretch {
     result.has(sign)
       == (stretches.has(sign) and sign.restriction is not none and any place in span.from..span.to {
@@ -54,12 +75,13 @@ fn share_kerb(one: Span, other: Span, excused: Span?) -> Bool {
   first <= last and not (excused is some(part) and part.has(first) and part.has(last))
 }
 
-// A place and minute at which the bays in force would have no kind of user in common.
-pub data Clash { place: Int, minute: WeekMinute }
+// A place and minute at which the bays in force would have no kind of user in common. `bays` are
+// the spans of those that were there already.
+pub data Clash { place: Int, minute: WeekMinute, bays: List<Span> }
 
 // Where and when a bay would clash with the others. A clash stands for those that follow it,
 // until a stretch or its hours begin or end.
-pub fn clashes(others: [Stretch], span: Span, bay: Restriction) -> List<Clash> {
+fn clashes(others: [Stretch], span: Span, bay: Restriction) -> List<Clash> {
   claim every found in result {
     span.has(found.place) and shuts_out(bay, restrictions_at(others, found.place), found.minute)
   }
@@ -71,7 +93,7 @@ pub fn clashes(others: [Stretch], span: Span, bay: Restriction) -> List<Clash> {
   var all = List<Clash>(), place: Int = span.from
   while place < span.to {
     minutes = minutes_shut(bay, restrictions_at(others, place))
-    all.append(minutes.map(minute => Clash { place, minute }))
+    all.append(minutes.map(minute => Clash { place, minute, bays: bays_at(others, place, minute) }))
     place = next_end(others, place, span.to)
   }
 
@@ -98,10 +120,9 @@ fn is_bay_at(rule: Restriction, minute: WeekMinute) -> Bool {
   not rule.users.is_empty() and rule.hours.has(minute)
 }
 
-// The spans of the bays that are in force there and then.
-pub fn Clash.bays(self, stretches: [Stretch]) -> List<Span> {
+fn bays_at(stretches: [Stretch], place: Int, minute: WeekMinute) -> List<Span> {
   stretches
-    .filter(it => it.span.has(@place) and it.restriction is some(rule) and is_bay_at(rule, @minute))
+    .filter(it => it.span.has(place) and it.restriction is some(rule) and is_bay_at(rule, minute))
     .map(it => it.span)
 }
 

@@ -2,7 +2,7 @@
 // since a browser that has already saved such a street would then be unable to read any of them.
 import ./decisions { are_decided_once }
 import ./kerb { Stretch }
-import ./street { Street }
+import ./street { Source, Street }
 
 pub table Flaw  | description: Str {
   no_name       | "it has no name"
@@ -13,13 +13,13 @@ pub table Flaw  | description: Str {
 
 pub spec fn is_sound(street: Street) -> Bool {
   not street.name.is_blank()
-    and (every order in street.orders {
-      order.restriction is some(rule) and rule.hours.days.size > 0
-    })
-    and (every sign in street.signs {
-      if sign.restriction is some(rule) { rule.hours.days.size > 0 }
-    })
+    and (every order in street.orders { is_sound_in(:orders, order) })
+    and (every sign in street.signs { is_sound_in(:signs, sign) })
     and are_decided_once(street.decisions)
+}
+
+pub spec fn is_sound_in(source: Source, stretch: Stretch) -> Bool {
+  if stretch.restriction is some(rule) { rule.hours.days.size > 0 } else { source is :signs }
 }
 
 pub fn flaw_in(street: Street) -> Flaw? {

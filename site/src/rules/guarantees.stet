@@ -1,4 +1,6 @@
 // What an officer can rely on, stated from her side. Nothing here runs.
+import ../forms/overlap { cuts_by }
+import ../forms/stretch_draft { StretchDraft }
 import ./bays { Bay, bays_of }
 import ./comparison { Section, agreement_of, compare, describes }
 import ./contradictions { share_a_user }
@@ -6,14 +8,15 @@ import ./decisions {
   Decision, after_work, are_decided_once, is_carried_out, is_difference, is_up_to_date, remedy_at,
   remedy_for, with_standing_decisions,
 }
+import ./entering { all_but }
 import ./hours { WeekMinute, week_minutes }
 import ./kerb { Distance, Span, Stretch, is_covered, restrictions_at }
 import ./mismatches { mismatches_in, minutes_differing, report }
-import ./restriction { Access, access_at }
+import ./restriction { Access, Restriction, access_at }
 import ./runs
 import ./standing { standing_of }
 import ./street { Source, Street }
-import ./terms { change_for, spell_out }
+import ./terms { change_for, give, spell_out }
 import ./tolerance {
   Finding, agrees_at, findings_on, is_within_tolerance, sections_with, verdict_at,
 }
@@ -302,5 +305,26 @@ pub proof fn agreeing_entries_are_true(street: Street) {
       and is_covered(street.signs, section.span.from) == (section.agreement() != :unknown)
   } by {
     verdicts_are_true(street, section, section.span.from)
+  }
+}
+
+// Replace takes just the restrictions and the kerb that the form named, whether or not it was
+// ticked when she read them. An edited stretch's old self is neither named nor kept.
+pub proof fn replace_cuts_what_is_named(
+  draft: StretchDraft,
+  street: Street,
+  place: Distance,
+  rule: Restriction,
+) {
+  claim if cuts_by(draft, street) returns named
+      and all_but(street.stretches(draft.source), draft.original) returns others
+      and draft.span(street) returns span
+      and draft.restriction() returns entered
+      and StretchDraft { ..draft, replaces: true }.apply_to(street) returns after {
+    (was_there, is_named) = (restrictions_at(others, place).has(rule), give(named, place, rule))
+    is_entered = span.has(place) and entered == rule
+    (was_there or not is_named)
+      and restrictions_at(after.stretches(draft.source), place).has(rule)
+        == (is_entered or (was_there and not is_named))
   }
 }

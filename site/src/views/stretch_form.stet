@@ -1,6 +1,7 @@
 // The dialog in which a stretch of the orders or the survey is entered.
 import widgets/dialog
 import ../desk
+import ../forms/overlap { cuts_by, warning_for }
 import ../forms/stretch_draft { Kind, StretchDraft }
 import ../rules/hours { Day }
 import ../rules/restriction { Group }
@@ -29,7 +30,7 @@ view StretchForm(first: StretchDraft, on.close) {
   var mistake = ""
 
   fn submit() {
-    entered = @draft.enter(desk.street) catch found {
+    entered = @draft.apply_to(desk.street) catch found {
       @mistake = found.message
       return
     }
@@ -142,9 +143,9 @@ view Tick<T: Equal + Copy + Owned>(label: Str, item: T, all: [T], edit ticked: L
 }
 
 view OverlapChoice(edit draft: StretchDraft) {
-  live cuts = @draft.cuts(desk.street)
+  live cuts = cuts_by(@draft, desk.street)
 
-  if @draft.warning(desk.street) is some(warning) {
+  if warning_for(@draft, desk.street) is some(warning) {
     <div class="overlap">
       <p>{warning}</p>
       <b id="cuts">"Replace would cut {@cuts.size.with_noun("restriction", "restrictions")}:"</b>
