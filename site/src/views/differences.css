@@ -1,7 +1,7 @@
 .difference { display: flex; flex-direction: column; gap: 0.9rem; }
 
 header { display: flex; flex-wrap: wrap; align-items: center; gap: 0.25rem 0.6rem; margin: 0; }
-header button { margin-left: auto; }
+header :global(button) { margin-left: auto; }
 @media (width < 30rem) { .extent { order: 1; width: 100%; } }
 h2 { margin: 0; font-size: 1.15rem; }
 
@@ -24,21 +24,6 @@ h2 { margin: 0; font-size: 1.15rem; }
 .mismatches li { display: grid; margin: 0; }
 .mismatches b { font-weight: 600; }
 .mismatches span { color: var(--muted-foreground); }
-
-.remedy {
-  display: grid;
-  height: auto;
-  align-content: start;
-  justify-content: start;
-  gap: 0.15rem;
-  padding: 0.6rem 0.75rem;
-  text-align: left;
-  white-space: normal;
-}
-
-.remedy b { display: flex; align-items: center; gap: 0.4rem; }
-.remedy small { color: inherit; font-weight: 400; }
-.remedy[aria-pressed="true"] { border-color: var(--sign-blue); background: var(--sign-blue); color: white; }
 
 .gap {
   display: flex;

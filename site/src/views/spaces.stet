@@ -5,6 +5,7 @@ import ../rules/bays { Bay, bays_of, resident_spaces_at, resident_supply }
 import ../rules/effects { gain_if_as_ordered }
 import ../rules/street { Source }
 import ../words
+import ./figure { Figure }
 
 pub view Spaces() {
   <div class="stack">
@@ -60,16 +61,6 @@ view EndsAsOrdered() {
   if @gain != 0 {
     <p class="alert">"With the ends within tolerance as ordered: {words.spaces_gained(@gain)}."</p>
   }
-}
-
-pub view Figure(label: Str, now: Str, after: Str? = none) {
-  <div>
-    <dt>{label}</dt>
-    <dd>
-      {now}
-      if after is some(later) and later != now { <span class="after">" → {later}"</span> }
-    </dd>
-  </div>
 }
 
 view BayList(title: Str, all: [Bay]) {

@@ -5,7 +5,7 @@ import ../rules/effects { supply_in }
 import ../rules/street { Source }
 import ../rules/tolerance { Verdict }
 import ../words
-import ./spaces { Figure }
+import ./figure { Figure }
 
 pub view Summary() {
   <div class="summary">

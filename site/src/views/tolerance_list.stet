@@ -8,8 +8,8 @@ import ../rules/kerb { Span }
 import ../rules/street { Source }
 import ../rules/terms { terms_along }
 import ../words
-import ./differences { RemedyButton, ShowButton }
-import ./work_lists { Lines }
+import ./difference_buttons { RemedyButton, ShowButton }
+import ./lines { Lines }
 
 data Row { difference: Section }
 Row is fields.Fields

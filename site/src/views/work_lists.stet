@@ -5,6 +5,7 @@ import ../desk
 import ../jobs { Job, Team, jobs_for, to_csv, tolerance_note, undecided_note }
 import ../rules/standing { standing_with }
 import ../words
+import ./lines { Lines }
 
 pub view WorkLists() {
   live all = jobs_for(desk.street)
@@ -60,8 +61,6 @@ view WorkList(team: Team, list: List<Job>) {
     }
   </section>
 }
-
-pub view Lines(text: Str) { <span style.white-space="pre-line">{text}</span> }
 
 view DoneButton(job: Job) {
   <button
