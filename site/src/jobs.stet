@@ -5,8 +5,8 @@ import ./rules/comparison { unsurveyed }
 import ./rules/decisions { Decision, Remedy }
 import ./rules/kerb { Span }
 import ./rules/standing { Standing, standing_of }
-import ./rules/street { Source, Street, Tolerance }
-import ./rules/terms { Term, change_for }
+import ./rules/street { Street, Tolerance }
+import ./rules/terms { change_for }
 import ./words
 
 pub table Team | label: Str            | when_idle: Str {
@@ -32,8 +32,8 @@ fn job_for(street: Street, decision: Decision) -> Job {
     team: if remedy is :change_sign { :sign_crew } else { :order_team },
     span,
     work: work_for(remedy, change.now.is_empty(), change.wanted.is_empty()),
-    now: wording(change.now, span, remedy.changes),
-    wanted: wording(change.wanted, span, remedy.changes),
+    now: words.what_is_along(change.now, span, remedy.changes),
+    wanted: words.what_is_along(change.wanted, span, remedy.changes),
   }
 }
 
@@ -44,11 +44,6 @@ table work_for(remedy: Remedy, has_none: Bool, wants_none: Bool) -> Str {
   :amend_order | true | _    => "Make an order"
   :amend_order | _    | true => "Revoke the order"
   :amend_order | _    | _    => "Vary the order"
-}
-
-pub fn wording(all: [Term], span: Span, source: Source) -> Text {
-  if all.is_empty() { return "No {source.noun}" }
-  all.map(term => words.rule(term.restriction) + words.extent(term.span, span)).join("\n")
 }
 
 fn survey_job(span: Span) -> Job {

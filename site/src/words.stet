@@ -7,6 +7,7 @@ import ./rules/kerb { Distance, Span, metre }
 import ./rules/mismatches { Spell, times_of }
 import ./rules/restriction { Access, Group, Restriction }
 import ./rules/standing { Standing }
+import ./rules/street { Source }
 import ./rules/terms { Term }
 
 type Metres = Decimal(1)
@@ -102,11 +103,19 @@ pub fn access(allowed: Access) -> Text {
   }
 }
 
-pub fn rule(restriction: Restriction) -> Text {
+// What the orders or the signs have along some kerb, for a job or a row within tolerance. Each
+// restriction has a line.
+pub fn what_is_along(all: [Term], whole: Span, source: Source) -> Text {
+  if all.is_empty() { return "No {source.noun}" }
+  all.map(term => users_and_times(term.restriction) + extent(term.span, whole)).join("\n")
+}
+
+fn users_and_times(restriction: Restriction) -> Text {
   "{users(restriction.users)} ({times(restriction.hours)})"
 }
 
-pub fn term(part: Term) -> Text {
+// An item in the form's list of what Replace would cut.
+pub fn what_replace_cuts(part: Term) -> Text {
   "{users(part.restriction.users)}, {times(part.restriction.hours)}, on {span(part.span)}"
 }
 

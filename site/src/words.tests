@@ -111,7 +111,7 @@ test "a restriction's wording reads back as its hours and its users" (fine: Fine
     week = model.week_at([stretch], stretch.span.from)
     expect read_times(times(restriction.hours)) == week.map(refused => refused != 0)
     for group in Group.all {
-      expect rule(restriction).contains(group.label) == restriction.users.has(group)
+      expect users_and_times(restriction).contains(group.label) == restriction.users.has(group)
     }
   }
 }

@@ -77,7 +77,7 @@ test "opening a stretch among others and saving it changes nothing" (
 test "a stretch is added to what's there, unless it's to replace it" {
   street = street_of([residents(0, 300)], [])
   var draft = StretchDraft.along(street, :orders, Span { from: 100, to: 166 })
-  expect cuts_by(draft, street).map(words.term)
+  expect cuts_by(draft, street).map(words.what_replace_cuts)
     == ["Residents only, Mon–Fri 08:30–18:30, on 10–16.6 m"]
   expect draft.apply_to(street).orders.map(it => words.span(it.span)) == ["0–30 m", "10–16.6 m"]
   draft.replaces = true

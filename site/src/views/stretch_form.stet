@@ -150,7 +150,7 @@ view OverlapChoice(edit draft: StretchDraft) {
       <p>{warning}</p>
       <b id="cuts">"Replace would cut {@cuts.size.with_noun("restriction", "restrictions")}:"</b>
       <ul aria-labelledby="cuts" tabindex="0">
-        for i, cut in @cuts key i { <li>{words.term(cut)}</li> }
+        for i, cut in @cuts key i { <li>{words.what_replace_cuts(cut)}</li> }
       </ul>
       <label><input type="checkbox" checked={edit @draft.replaces}/>"Replace what is there"</label>
     </div>

@@ -2,7 +2,6 @@
 import fields
 import extra/data_table
 import ../desk
-import ../jobs { wording }
 import ../rules/comparison { Section }
 import ../rules/kerb { Span }
 import ../rules/street { Source }
@@ -47,5 +46,7 @@ pub view ToleranceList() {
 }
 
 view Wording(source: Source, span: Span) {
-  <Lines text={wording(terms_along(desk.street.stretches(source), span), span, source)}/>
+  terms = terms_along(desk.street.stretches(source), span)
+
+  <Lines text={words.what_is_along(terms, span, source)}/>
 }
