@@ -107,7 +107,7 @@ pub fn Bay.access_at(self, minute: WeekMinute) -> Access {
 }
 
 // Returns the next minute at which any of the bays changes hands.
-fn next_turn(bays: [Bay], minute: WeekMinute) -> Int {
+pub fn next_turn(bays: [Bay], minute: WeekMinute) -> Int {
   claim minute < result <= week_minutes
   claim every later in minute..result {
     every bay in bays { bay.access_at(later) == bay.access_at(minute) }
@@ -129,52 +129,10 @@ pub fn resident_spaces_at(bays: [Bay], minute: WeekMinute) -> Int {
   bays.sum(bay => if bay.access_at(minute).is_kept_for(:residents) { bay.cars } else { 0 })
 }
 
-fn unshared_spaces_at(bays: [Bay], minute: WeekMinute) -> Int {
+pub fn unshared_spaces_at(bays: [Bay], minute: WeekMinute) -> Int {
   claim result == total_of(bays, :unshared_at(minute))
 
   bays.sum(bay => if bay.access_at(minute).is_kept_only_for(:residents) { bay.cars } else { 0 })
-}
-
-// What the week's totals can hide. At some minute there's another number of spaces for residents,
-// or failing that, for residents alone.
-pub type Shift = other_hours | shared_differently
-
-pub fn shift_between(before: [Bay], after: [Bay]) -> Shift? {
-  claim (result == :other_hours)
-    == any at in 0..week_minutes { differ_in(before, after, :spaces_at(at)) }
-  claim result == :other_hours
-    or (result == :shared_differently)
-      == any at in 0..week_minutes { differ_in(before, after, :unshared_at(at)) }
-
-  var shift: Shift? = none, minute = 0
-  while minute < week_minutes {
-    invariant 0 <= minute <= week_minutes and shift != :other_hours
-    invariant every at in 0..minute { not differ_in(before, after, :spaces_at(at)) }
-    invariant (shift is not none)
-      == any at in 0..minute { differ_in(before, after, :unshared_at(at)) }
-
-    if resident_spaces_at(before, minute) != resident_spaces_at(after, minute) {
-      return :other_hours
-    }
-
-    if unshared_spaces_at(before, minute) != unshared_spaces_at(after, minute) {
-      shift = :shared_differently
-    }
-
-    next = min(next_turn(before, minute), next_turn(after, minute))
-    prove every at in minute..next {
-      differ_in(before, after, :spaces_at(at)) == differ_in(before, after, :spaces_at(minute))
-        and differ_in(before, after, :unshared_at(at))
-          == differ_in(before, after, :unshared_at(minute))
-    } by {
-      counts_hold_until_the_next_turn(before, minute, at)
-      counts_hold_until_the_next_turn(after, minute, at)
-    }
-
-    minute = next
-  }
-
-  shift
 }
 
 // `spaces` are those kept for residents at any time of the week. `space_minutes` adds up how long

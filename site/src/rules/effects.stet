@@ -1,6 +1,7 @@
 // What the officer's decisions do to resident spaces.
 import ./bays {
-  Bay, Shift, Supply, bays_of, differ_in, find_bays, resident_supply, shift_between, total_of,
+  Bay, Supply, bays_of, differ_in, find_bays, next_turn, resident_spaces_at, resident_supply,
+  total_of, unshared_spaces_at,
 }
 import ./comparison { Section }
 import ./decisions { Decision, Remedy, after_work, is_carried_out, remedy_at }
@@ -48,6 +49,10 @@ pub fn Plan.bays(self, source: Source) -> read List<Bay> {
   }
 }
 
+// What the week's totals can hide. At some minute there's another number of spaces for residents,
+// or failing that, for residents alone.
+pub type Shift = other_hours | shared_differently
+
 pub data Effect { gain: Supply, shift: Shift? }
 
 // What one remedy would change, given her other decisions. Those matter, since it may take two
@@ -68,6 +73,44 @@ fn effect_between(before: [Bay], after: [Bay]) -> Effect {
     gain: resident_supply(after).minus(resident_supply(before)),
     shift: shift_between(before, after),
   }
+}
+
+fn shift_between(before: [Bay], after: [Bay]) -> Shift? {
+  claim (result == :other_hours)
+    == any at in 0..week_minutes { differ_in(before, after, :spaces_at(at)) }
+  claim result == :other_hours
+    or (result == :shared_differently)
+      == any at in 0..week_minutes { differ_in(before, after, :unshared_at(at)) }
+
+  var shift: Shift? = none, minute = 0
+  while minute < week_minutes {
+    invariant 0 <= minute <= week_minutes and shift != :other_hours
+    invariant every at in 0..minute { not differ_in(before, after, :spaces_at(at)) }
+    invariant (shift is not none)
+      == any at in 0..minute { differ_in(before, after, :unshared_at(at)) }
+
+    if resident_spaces_at(before, minute) != resident_spaces_at(after, minute) {
+      return :other_hours
+    }
+
+    if unshared_spaces_at(before, minute) != unshared_spaces_at(after, minute) {
+      shift = :shared_differently
+    }
+
+    next = min(next_turn(before, minute), next_turn(after, minute))
+    prove every at in minute..next {
+      differ_in(before, after, :spaces_at(at)) == differ_in(before, after, :spaces_at(minute))
+        and differ_in(before, after, :unshared_at(at))
+          == differ_in(before, after, :unshared_at(minute))
+    } by {
+      bays.counts_hold_until_the_next_turn(before, minute, at)
+      bays.counts_hold_until_the_next_turn(after, minute, at)
+    }
+
+    minute = next
+  }
+
+  shift
 }
 
 // Only the bays that touch a span can gain or lose by it, so a long street needn't all be

@@ -36,7 +36,7 @@ pub spec fn differ_in(before: [Bay], after: [Bay], measure: Measure) -> Bool {
   total_of(before, measure) != total_of(after, measure)
 }
 
-proof fn counts_hold_until_the_next_turn(bays: [Bay], minute: WeekMinute, later: WeekMinute) {
+pub proof fn counts_hold_until_the_next_turn(bays: [Bay], minute: WeekMinute, later: WeekMinute) {
   require minute <= later < next_turn(bays, minute)
   claim total_of(bays, :spaces_at(later)) == total_of(bays, :spaces_at(minute))
   claim total_of(bays, :unshared_at(later)) == total_of(bays, :unshared_at(minute))
