@@ -152,60 +152,3 @@ pub fn resident_supply(bays: [Bay]) -> Supply {
 pub fn Supply.minus(self, other: Supply) -> Supply {
   Supply { spaces: @spaces - other.spaces, space_minutes: @space_minutes - other.space_minutes }
 }
-
-// How stretches are divided or ordered makes no difference to the bays, and so none to the counts.
-pub proof fn ignores_joins(
-  ours: [Stretch],
-  theirs: [Stretch],
-  length: StreetLength,
-  car: CarLength,
-) {
-  require kerb.say_the_same(ours, theirs)
-  claim find_bays(ours, length, car) == find_bays(theirs, length, car)
-
-  prove every place in 0..length { timetable_at(ours, place) == timetable_at(theirs, place) } by {
-    prove every minute in 0..week_minutes {
-      access_at(restrictions_at(ours, place), minute)
-        == access_at(restrictions_at(theirs, place), minute)
-    } by {
-      restriction.ignores_order(
-        restrictions_at(ours, place),
-        restrictions_at(theirs, place),
-        minute,
-      )
-    }
-
-    timetables_are_equal(restrictions_at(ours, place), restrictions_at(theirs, place))
-  }
-
-  prove every a in timetables_along(ours, length) {
-    every b in timetables_along(theirs, length) {
-      if a.from < b.to and b.from < a.to {
-        a.value == timetable_at(ours, max(a.from, b.from))
-          and b.value == timetable_at(theirs, max(a.from, b.from))
-      }
-    }
-  }
-
-  runs.are_unique(timetables_along(ours, length), timetables_along(theirs, length), length)
-}
-
-// Each figure that the officer reads is what a walk along the kerb would count.
-pub proof fn counts_are_true(
-  stretches: [Stretch],
-  length: StreetLength,
-  car: CarLength,
-  minute: WeekMinute,
-) {
-  spec bays = find_bays(stretches, length, car)
-  claim resident_supply(bays).spaces == tally(stretches, car, length, :spaces)
-  claim resident_supply(bays).space_minutes == tally(stretches, car, length, :space_minutes)
-  claim resident_spaces_at(bays, minute) == tally(stretches, car, length, :spaces_at(minute))
-
-  // One argument serves for all the figures, and only what a car is worth differs.
-  claim every measure: Measure {
-    total_of(bays, measure) == tally(stretches, car, length, measure)
-  } by {
-    bays_add_up(stretches, length, car, measure)
-  }
-}

@@ -17,7 +17,7 @@ pub fn supply_in(street: Street, source: Source) -> Supply {
   claim result.space_minutes
     == tally(street.stretches(source), street.car_length, street.length, :space_minutes)
 
-  proof bays.counts_are_true(street.stretches(source), street.length, street.car_length, 0)
+  proof bays.totals_match_the_walk(street.stretches(source), street.length, street.car_length)
   resident_supply(bays_of(street, source))
 }
 
@@ -143,12 +143,12 @@ fn bays_along(stretches: [Stretch], street: Street) -> List<Bay> {
     total_of(result, measure) == tally(stretches, street.car_length, street.length, measure)
   }
 
-  proof bays.counts_are_true(stretches, street.length, street.car_length, 0)
+  proof bays.totals_match_the_walk(stretches, street.length, street.car_length)
   find_bays(stretches, street.length, street.car_length)
 }
 
 // The walk finds that this figure has changed.
-spec fn changes(before: Street, after: Street, source: Source, measure: Measure) -> Bool {
+pub spec fn changes(before: Street, after: Street, source: Source, measure: Measure) -> Bool {
   tally(before.stretches(source), before.car_length, before.length, measure)
     != tally(after.stretches(source), after.car_length, after.length, measure)
 }
@@ -159,86 +159,4 @@ pub spec fn is_redecided(now: Street, other: Street, span: Span, remedy: Remedy?
     remedy_at(other.decisions, place)
       == if span.has(place) { remedy } else { remedy_at(now.decisions, place) }
   }
-}
-
-// A remedy's effect is what she'd find by counting the whole street after the work, with that
-// remedy and without it.
-pub proof fn effects_are_true(
-  now: Street,
-  span: Span,
-  remedy: Remedy,
-  undecided: Street,
-  decided: Street,
-) {
-  require span.to <= now.length
-  require is_redecided(now, undecided, span, none) and is_redecided(now, decided, span, remedy)
-
-  spec source = remedy.changes
-  claim if Plan(now) returns plan
-      and plan.effect_of(now, span, remedy) returns effect
-      and after_work(undecided) returns left
-      and supply_in(left, source) returns before
-      and after_work(decided) returns mended
-      and supply_in(mended, source) returns after {
-    effect.gain.spaces == after.spaces - before.spaces
-      and effect.gain.space_minutes == after.space_minutes - before.space_minutes
-  }
-
-  // It has a shift just when that count changes at some minute, for residents or for them alone.
-  claim if Plan(now) returns plan
-      and plan.effect_of(now, span, remedy) returns effect
-      and after_work(undecided) returns left
-      and after_work(decided) returns mended {
-    effect.shift
-      == if any at in 0..week_minutes { changes(left, mended, source, :spaces_at(at)) } {
-        some(:other_hours)
-      } else if any at in 0..week_minutes { changes(left, mended, source, :unshared_at(at)) } {
-        some(:shared_differently)
-      } else {
-        none
-      }
-  }
-
-  right: Source = if remedy is :change_sign { :orders } else { :signs }
-  if Plan(now) returns plan
-      and after_work(undecided) returns left
-      and after_work(decided) returns mended {
-    recounts_nearby(plan.street, left, source, span, now.stretches(source))
-    recounts_nearby(plan.street, mended, source, span, now.stretches(right))
-
-    // A figure changes on the whole street just when it changes in the bays nearby.
-    (planned, reach) = (plan.street.stretches(source), with_neighbours(span, plan.bays(source)))
-    before = bays_along(nearby(planned, reach, span, now.stretches(source)), now)
-    after = bays_along(nearby(planned, reach, span, now.stretches(right)), now)
-    prove every measure: Measure {
-      changes(left, mended, source, measure) == differ_in(before, after, measure)
-    }
-
-    prove if plan.effect_of(now, span, remedy) returns effect {
-      effect.shift == shift_between(before, after)
-    }
-  }
-}
-
-// The gain is what the walk would find, if the signs said what the orders do along just those
-// differences.
-pub proof fn gains_are_true(street: Street, differences: [Section], signs: [Stretch]) {
-  require every place in 0..street.length {
-    is_changed = any difference in differences { difference.span.has(place) }
-    restrictions_at(signs, place)
-      == if is_changed {
-        restrictions_at(street.orders, place)
-      } else {
-        restrictions_at(street.signs, place)
-      }
-  }
-
-  claim if gain_if_as_ordered(street, differences) returns gain {
-    gain
-      == tally(signs, street.car_length, street.length, :spaces)
-        - tally(street.signs, street.car_length, street.length, :spaces)
-  }
-
-  decisions = differences.map(difference => Decision { difference, remedy: :change_sign })
-  if after_work(Street { ..street, decisions }) returns mended { count_the_same(mended, signs) }
 }

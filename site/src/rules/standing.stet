@@ -1,7 +1,11 @@
 // How a street stands, in brief, for the list of streets and the notes on the work lists.
-import ./decisions { remedy_for }
+import ./comparison { Section, compare }
+import ./decisions { is_difference, remedy_for, with_standing_decisions }
+import ./kerb { is_covered }
 import ./street { Street }
-import ./tolerance { Finding, findings_on, sections_with }
+import ./tolerance { Finding, agrees_at, findings_on, is_within_tolerance, sections_with }
+
+part proofs/standing
 
 // Each difference counts under `cards` or `within_tolerance`, and `decided` counts some of the
 // cards.

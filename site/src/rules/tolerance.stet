@@ -1,7 +1,6 @@
 // Tells a real difference from an end that the measuring wheel has put a little out.
 import ./comparison { Agreement, Section, agreement_of, compare, describes }
 import ./decisions { remedy_for }
-import ./guarantees { verdicts_are_true }
 import ./hours { week_minutes }
 import ./kerb { Span }
 import ./street { Reading, Street }

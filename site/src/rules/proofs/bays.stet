@@ -200,6 +200,16 @@ proof fn each_bay_adds_its_cars(
   )
 }
 
+// One argument serves for all the figures, and only what a car is worth differs.
+pub proof fn totals_match_the_walk(stretches: [Stretch], length: StreetLength, car: CarLength) {
+  spec bays = find_bays(stretches, length, car)
+  claim every measure: Measure {
+    total_of(bays, measure) == tally(stretches, car, length, measure)
+  } by {
+    bays_add_up(stretches, length, car, measure)
+  }
+}
+
 proof fn bays_add_up(stretches: [Stretch], length: StreetLength, car: CarLength, measure: Measure) {
   spec bays = find_bays(stretches, length, car)
   claim total_of(bays, measure) == tally(stretches, car, length, measure)
@@ -244,4 +254,41 @@ proof fn add_up_to(
     add_up_to(stretches, car, bays[..bays.size - 1], last.span.from, measure)
     parking.free_kerb_adds_nothing(stretches, car, last.span.to, end, measure)
   }
+}
+
+// How stretches are divided or ordered makes no difference to the bays, and so none to the counts.
+pub proof fn ignores_joins(
+  ours: [Stretch],
+  theirs: [Stretch],
+  length: StreetLength,
+  car: CarLength,
+) {
+  require kerb.say_the_same(ours, theirs)
+  claim find_bays(ours, length, car) == find_bays(theirs, length, car)
+
+  prove every place in 0..length { timetable_at(ours, place) == timetable_at(theirs, place) } by {
+    prove every minute in 0..week_minutes {
+      access_at(restrictions_at(ours, place), minute)
+        == access_at(restrictions_at(theirs, place), minute)
+    } by {
+      restriction.ignores_order(
+        restrictions_at(ours, place),
+        restrictions_at(theirs, place),
+        minute,
+      )
+    }
+
+    timetables_are_equal(restrictions_at(ours, place), restrictions_at(theirs, place))
+  }
+
+  prove every a in timetables_along(ours, length) {
+    every b in timetables_along(theirs, length) {
+      if a.from < b.to and b.from < a.to {
+        a.value == timetable_at(ours, max(a.from, b.from))
+          and b.value == timetable_at(theirs, max(a.from, b.from))
+      }
+    }
+  }
+
+  runs.are_unique(timetables_along(ours, length), timetables_along(theirs, length), length)
 }

@@ -70,7 +70,47 @@ proof fn recounts_nearby(
   }
 }
 
-proof fn count_the_same(street: Street, signs: [Stretch]) {
+// Each figure changes on the whole street by as much as it does in the bays nearby.
+pub proof fn nearby_bays_are_enough(
+  now: Street,
+  span: Span,
+  remedy: Remedy,
+  undecided: Street,
+  decided: Street,
+) {
+  require span.to <= now.length
+  require is_redecided(now, undecided, span, none) and is_redecided(now, decided, span, remedy)
+
+  spec source = remedy.changes
+  spec right = if remedy is :change_sign { Source.orders } else { Source.signs }
+  claim if Plan(now) returns plan
+      and after_work(undecided) returns left
+      and after_work(decided) returns mended {
+    (planned, reach) = (plan.street.stretches(source), with_neighbours(span, plan.bays(source)))
+    before = bays_along(nearby(planned, reach, span, now.stretches(source)), now)
+    after = bays_along(nearby(planned, reach, span, now.stretches(right)), now)
+    (every measure: Measure {
+      tally(mended.stretches(source), now.car_length, now.length, measure)
+          - tally(left.stretches(source), now.car_length, now.length, measure)
+        == total_of(after, measure) - total_of(before, measure)
+    })
+      and (every measure: Measure {
+        changes(left, mended, source, measure) == differ_in(before, after, measure)
+      })
+      and if plan.effect_of(now, span, remedy) returns effect {
+        effect.shift == shift_between(before, after)
+      }
+  }
+
+  if Plan(now) returns plan
+      and after_work(undecided) returns left
+      and after_work(decided) returns mended {
+    recounts_nearby(plan.street, left, source, span, now.stretches(source))
+    recounts_nearby(plan.street, mended, source, span, now.stretches(right))
+  }
+}
+
+pub proof fn count_the_same(street: Street, signs: [Stretch]) {
   require every place in 0..street.length {
     restrictions_at(signs, place) == restrictions_at(street.signs, place)
   }

@@ -10,11 +10,11 @@ proof fn follows_the_rule(street: Street, index: Int) {
   if index == 0 or index == sections.size - 1 { return }
   (before, sliver, after) = (sections[index - 1], sections[index], sections[index + 1])
   prove agrees_at(street, sliver.span.from - 1) == (before.agreement() == :same) by {
-    verdicts_are_true(street, before, sliver.span.from - 1)
+    comparison.agreement_is_true(street, before, sliver.span.from - 1)
   }
 
   prove agrees_at(street, sliver.span.to) == (after.agreement() == :same) by {
-    verdicts_are_true(street, after, sliver.span.to)
+    comparison.agreement_is_true(street, after, sliver.span.to)
   }
 
   periods_show_a_shift(street, sliver, before, sliver.span.from - 1, after, sliver.span.to)
