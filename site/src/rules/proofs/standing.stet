@@ -64,7 +64,5 @@ pub proof fn speaks_for_every_place(street: Street) {
   prove every section in sections {
     agrees_at(street, section.span.from) == (section.agreement() == :same)
       and is_covered(street.signs, section.span.from) == (section.agreement() != :unknown)
-  } by {
-    comparison.agreement_is_true(street, section, section.span.from)
   }
 }
