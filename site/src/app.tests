@@ -1,7 +1,37 @@
 import test_tabs { becomes_true, css, open_tab }
-import ./views/helpers { choose, chosen_remedies, open_panel }
+import ./views/helpers { cards, choose, chosen_remedies, open_panel }
 
 with test_tabs
+
+test "README.md's example goes from a complaint to a finished job, with the figures that it gives" {
+  tab = open_tab("/")
+  expect tab.texts(css(".summary dd")) == ["58.4 m", "43.6 m", "18 m", "18", "13"]
+  expect cards(tab).size == 4
+
+  tab.type("Check a complaint at", "7.5")
+  expect tab.texts(css(".answer"))
+    == ["Differs Monday 10:00. Order: Residents only. Signs: No waiting."]
+  expect cards(tab)[0] == "6–9 m" and tab.texts(css(".extent"))[0] == "differs for 168 h a week"
+  expect tab.texts(css(".remedy small"))[..2]
+    == ["+1 resident space on the street", "−1 resident space in the orders"]
+
+  choose(tab, 1, :change_sign)
+  expect tab.texts(css(".totals dd")) == ["18", "13 → 14"]
+  open_panel(tab, "Work lists")
+  expect tab.texts(css(".sign_crew td:not(:last-child)")) == [
+    "6–9 m",
+    "Replace signs",
+    "No waiting (At all times)",
+    "Residents only (Mon–Fri 08:30–18:30)",
+  ]
+  expect tab.is_visible("These lists leave out 3 undecided differences.")
+
+  tab.click("Mark done: 6–9 m")
+  expect tab.texts(css(".answer .badge")) == ["Agrees"]
+  expect tab.texts(css(".summary dd")) == ["61.4 m", "40.6 m", "18 m", "18", "14"]
+  open_panel(tab, "Differences")
+  expect cards(tab).size == 3
+}
 
 test "decisions are still there after a reload" {
   tab = open_tab("/")
